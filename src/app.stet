@@ -5,6 +5,10 @@ import ./plan { Plan, Refusal, mouth }
 // While a pen is down, it draws wherever the cursor goes.
 pub table Pen | activity: Str {
   lane        | "Drawing the lane"
+  hedge       | "Planting a hedge"
+  building    | "Drawing a building"
+  trim        | "Trimming hedges"
+  eraser      | "Erasing"
 }
 
 pub type App {
@@ -12,6 +16,11 @@ pub type App {
   pub readonly plan: Frozen<Plan>,
   pub readonly cursor: Point = mouth,
   pub readonly pen: Pen? = none,
+  // The plans that undo and redo go back to, the nearest last.
+  past: List<Frozen<Plan>> = [],
+  future: List<Frozen<Plan>> = [],
+  // Whether the pen has changed the plan since it went down. A whole stroke is undone at once.
+  is_mid_stroke: Bool = false,
   // Why the last key did nothing.
   pub notice: Text = "",
   // The square at the top left of the map.
@@ -28,26 +37,80 @@ fn App.change(edit self, apply: fn(edit Plan) fails Refusal) -> Bool {
     return false
   }
 
-  @plan = Frozen.of(draft)
+  if draft == @plan.value { return true }
+  if not @is_mid_stroke { @past.push(@plan) }
+  @is_mid_stroke = @pen is not none
+  @future.clear()
+  @set_plan(Frozen.of(draft))
   true
 }
 
-pub fn App.lift_pen(edit self) { @pen = none }
+fn App.set_plan(edit self, take plan: Frozen<Plan>) { @plan = plan }
 
-pub fn App.toggle_pen(edit self, pen: Pen) {
-  if @pen == pen { return @lift_pen() }
-  @pen = pen
-  @cursor = @plan.lane_end()
+pub fn App.undo(edit self) {
+  @lift_pen()
+  earlier = @past.pop() else return @notice.add("There's nothing to undo.")
+  @future.push(@plan)
+  @set_plan(earlier)
 }
 
-pub fn App.move(edit self, direction: Direction) {
-  target = @cursor.step(direction) else return
-  if @pen == :lane and not @draw_lane_to(target) { return }
-  @cursor = target
+pub fn App.redo(edit self) {
+  @lift_pen()
+  later = @future.pop() else return @notice.add("There's nothing to redo.")
+  @past.push(@plan)
+  @set_plan(later)
+}
+
+pub fn App.lift_pen(edit self) {
+  @pen = none
+  @is_mid_stroke = false
+}
+
+pub fn App.toggle_pen(edit self, pen: Pen) {
+  was_down = @pen == pen
+  @lift_pen()
+  if was_down { return }
+
+  @pen = pen
+  if pen == :lane { @cursor = @plan.lane_end() } else { @draw_at(@cursor) }
+}
+
+pub fn App.move(edit self, direction: Direction) { @draw_at(@cursor.step(direction) else return) }
+
+// Moves the cursor, and draws there if a pen is down. Every pen but the lane's skips over a square
+// that it can't draw on.
+fn App.draw_at(edit self, point: Point) {
+  if @pen is some(pen) {
+    is_drawn = @change((edit plan) => match pen {
+      :lane => draw_lane(edit plan, point)
+      :hedge => plan.put_obstacle(point, :hedge)
+      :building => plan.put_obstacle(point, :building)
+      :trim => plan.trim(point)
+      :eraser => plan.erase(point)
+    })
+
+    if pen == :lane and not is_drawn { return }
+  }
+
+  @cursor = point
 }
 
 // Going back along the lane rubs it out.
-fn App.draw_lane_to(edit self, target: Point) -> Bool {
-  is_going_back = @plan.lane.get(@plan.lane.size - 2) == target
-  @change((edit plan) => if is_going_back { plan.shorten_lane() } else { plan.extend_lane(target) })
+fn draw_lane(edit plan: Plan, point: Point) {
+  if plan.lane.get(plan.lane.size - 2) == point {
+    plan.shorten_lane()
+  } else {
+    plan.extend_lane(point)
+  }
+}
+
+pub fn App.hedge_both_sides(edit self) {
+  @lift_pen()
+  _ = @change((edit plan) => plan.hedge_both_sides())
+}
+
+pub fn App.erase(edit self) {
+  @lift_pen()
+  point = @cursor
+  _ = @change((edit plan) => plan.erase(point))
 }

@@ -24,6 +24,18 @@ pub fn Point.shifted(self, dx: Int, dy: Int) -> Point? {
 
 pub fn Point.step(self, direction: Direction) -> Point? { @shifted(direction.dx, direction.dy) }
 
+// Returns this square and all that are within `reach` of it, across and down.
+pub fn Point.around(self, reach: Size) -> List<Point> {
+  var points = List<Point>()
+  for dy in -reach..=reach {
+    for dx in -reach..=reach {
+      if @shifted(dx, dy) is some(point) { points.push(point) }
+    }
+  }
+
+  points
+}
+
 // Whether the two squares share a side.
 pub fn Point.is_beside(self, other: Point) -> Bool {
   (@x - other.x).abs() + (@y - other.y).abs() == 1

@@ -2,6 +2,7 @@
 import extra/tui { Frame, Style }
 import ./app { App }
 import ./grid { Point }
+import ./plan { Obstacle }
 
 // The map scrolls when the cursor comes this close to its edge.
 const margin = 3
@@ -25,6 +26,7 @@ pub fn paint(edit frame: Frame, edit app: App) {
   app.corner = (left, top)
 
   var picture = Picture { left, top, columns, rows }
+  for point, obstacle in app.plan.obstacles { picture.put(point, obstacle_tile(obstacle)) }
   paint_lane(edit picture, app)
 
   for row in 0..rows {
@@ -52,6 +54,14 @@ fn ground(point: Point) -> Tile {
   }
 
   Tile { glyph: "  " }
+}
+
+fn obstacle_tile(obstacle: Obstacle) -> Tile {
+  match obstacle {
+    :hedge => Tile { glyph: "▒▒", style: Style { color: :green } }
+    :trimmed => Tile { glyph: ",,", style: Style { color: :green, bold: true } }
+    :building => Tile { glyph: "▓▓" }
+  }
 }
 
 fn paint_lane(edit picture: Picture, app: App) {

@@ -16,3 +16,45 @@ test "the lane can be shortened as far as its mouth" {
   expect plan.shorten_lane() fails :on_road
   expect plan == Plan.new()
 }
+
+fn straight_lane(squares: Int) -> Plan {
+  var plan = Plan.new()
+  for x in 1..=squares { plan.extend_lane(at(x, 0)) }
+  plan
+}
+
+test "the lane cuts through a hedge, but not through a building" {
+  var plan = Plan.new()
+  plan.put_obstacle(at(1, 0), :hedge)
+  plan.put_obstacle(at(2, 0), :building)
+  plan.extend_lane(at(1, 0))
+  expect plan.extend_lane(at(2, 0)) fails :on_building
+  expect plan.obstacles.keys() == [at(2, 0)]
+}
+
+test "nothing stands on the lane or the road" {
+  var plan = straight_lane(2)
+  expect plan.put_obstacle(at(1, 0), each(Obstacle.all)) fails :on_lane
+  expect plan.put_obstacle(at(0, 5), :hedge) fails :on_road
+}
+
+test "hedging both sides leaves buildings and trims as they are" {
+  var plan = straight_lane(2)
+  plan.put_obstacle(at(1, 1), :building)
+  plan.put_obstacle(at(2, 1), :trimmed)
+  plan.hedge_both_sides()
+  expect plan.obstacles.count((_, obstacle) => obstacle == :hedge) == 5
+  expect plan.obstacles.size == 7
+}
+
+test "only a hedge can be trimmed, and erasing the trim brings it back" {
+  var plan = Plan.new()
+  plan.put_obstacle(at(1, 1), :building)
+  plan.put_obstacle(at(2, 1), :hedge)
+  before = copy plan
+  for x in 1..=3 { plan.trim(at(x, 1)) }
+  expect plan.obstacles
+    == Map.of_pairs([(at(1, 1), Obstacle.building), (at(2, 1), Obstacle.trimmed)])
+  plan.erase(at(2, 1))
+  expect plan == before
+}

@@ -1,7 +1,7 @@
 // What the screen shows, and what each key does.
 import extra/term_ui as ui
 import extra/tui { Style }
-import ./app { App }
+import ./app { App, Pen }
 import ./grid { Direction, meters }
 import ./map_view
 
@@ -10,6 +10,14 @@ table arrow_key(direction: Direction) -> tui.Key {
   :down  => :down
   :left  => :left
   :right => :right
+}
+
+table pen_key(pen: Pen) -> Char {
+  :lane     => 'l'
+  :hedge    => 'h'
+  :building => 'b'
+  :trim     => 'c'
+  :eraser   => 'e'
 }
 
 // This runs again after every key, so the plan only changes inside a handler.
@@ -24,7 +32,10 @@ pub fn show(edit app: App) {
   ui.canvas((edit frame) => map_view.paint(edit frame, edit app))
   ui.separator()
   status_line(app)
-  ui.label("arrows move  l lane  q quit", style: Style { dim: true })
+  ui.label("l lane  h hedge  b building  c trim  x erase  u undo  q quit", style: Style {
+    dim: true,
+  })
+
   map_keys(edit app)
 }
 
@@ -43,6 +54,7 @@ fn status_line(app: App) {
 fn under_cursor(app: App) -> Text {
   if app.cursor.is_on_road() { return "The public road." }
   if app.plan.lane.find(app.cursor) is some(at) { return "The lane, {meters(at)} from the road." }
+  if app.plan.obstacles.get(app.cursor) is some(obstacle) { return "{obstacle.title}." }
   "Open ground."
 }
 
@@ -51,7 +63,14 @@ fn map_keys(edit app: App) {
     if ui.is_pressed(arrow_key(direction)) { app.move(direction) }
   }
 
-  if ui.is_pressed(:char('l')) { app.toggle_pen(:lane) }
+  for pen in Pen.all {
+    if ui.is_pressed(:char(pen_key(pen))) { app.toggle_pen(pen) }
+  }
+
+  if ui.is_pressed(:char('H')) { app.hedge_both_sides() }
+  if ui.is_pressed(:char('x')) or ui.is_pressed(:delete) { app.erase() }
+  if ui.is_pressed(:char('u')) { app.undo() }
+  if ui.is_pressed(:char('r')) { app.redo() }
   if ui.is_pressed(:enter) or ui.is_pressed(:escape) { app.lift_pen() }
   if ui.is_pressed(:char('q')) { ui.quit() }
 }

@@ -52,3 +52,26 @@ test "a screen of any size can be drawn" (columns: u8, rows: u8) {
   desk.session.resize((Int(columns), Int(rows)))
   _ = desk.press("l→→↓")
 }
+
+test "hedges and buildings are drawn, trimmed and erased" {
+  var desk = Desk.new()
+  expect desk.press("→↓h→→→h→b→\r").contains("┃ ▒▒▒▒▒▒▒▒▓▓▓▓")
+  expect desk.press("x←←c←\r").contains("┃ ▒▒▒▒,,,,▓▓\n")
+  expect desk.press("e←←\r").contains("┃     ▒▒,,▓▓")
+}
+
+test "a hedge that crosses the lane leaves a gap for it" {
+  var desk = Desk.new()
+  expect desk.press("l→→→\r←↑h↓↓\r").contains("┣══════")
+  expect desk.app.plan.obstacles.size == 2
+}
+
+test "undo takes back a whole stroke, and a new edit ends redo" {
+  var desk = Desk.new()
+  _ = desk.press("l→→→Hu")
+  expect desk.app.plan.lane.size == 4 and desk.app.plan.obstacles.is_empty()
+  expect desk.press("uu").contains("nothing to undo") and desk.app.plan.value == Plan.new()
+  _ = desk.press("rr")
+  expect desk.app.plan.obstacles.size == 9
+  expect desk.press("u↓br").contains("nothing to redo")
+}
