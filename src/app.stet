@@ -1,4 +1,5 @@
 // The state of the interface, and what the user can do to it. It knows nothing about the screen.
+import ./form { Form }
 import ./grid { Direction, Point }
 import ./plan { Plan, Refusal, mouth }
 
@@ -21,6 +22,7 @@ pub type App {
   future: List<Frozen<Plan>> = [],
   // Whether the pen has changed the plan since it went down. A whole stroke is undone at once.
   is_mid_stroke: Bool = false,
+  pub form: Form? = none,
   // Why the last key did nothing.
   pub notice: Text = "",
   // The square at the top left of the map.
@@ -113,4 +115,18 @@ pub fn App.erase(edit self) {
   @lift_pen()
   point = @cursor
   _ = @change((edit plan) => plan.erase(point))
+}
+
+pub fn App.edit_driveway(edit self) {
+  @lift_pen()
+  if @plan.driveway_conflict(@cursor) is some(refusal) { return @notice.add(refusal.message) }
+  @form = form.for_driveway(@plan, @cursor)
+}
+
+// A form that's refused stays open, to be corrected.
+pub fn App.submit_form(edit self) {
+  var filled = @form.take() else return
+  if @change((edit plan) => filled.apply(edit plan)) { return }
+  filled.problem = replace(edit @notice, "")
+  @form = filled
 }

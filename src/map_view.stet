@@ -27,6 +27,10 @@ pub fn paint(edit frame: Frame, edit app: App) {
 
   var picture = Picture { left, top, columns, rows }
   for point, obstacle in app.plan.obstacles { picture.put(point, obstacle_tile(obstacle)) }
+  for household in app.plan.households {
+    picture.put(household.driveway, driveway_tile(household.name))
+  }
+
   paint_lane(edit picture, app)
 
   for row in 0..rows {
@@ -62,6 +66,17 @@ fn obstacle_tile(obstacle: Obstacle) -> Tile {
     :trimmed => Tile { glyph: ",,", style: Style { color: :green, bold: true } }
     :building => Tile { glyph: "▓▓" }
   }
+}
+
+// A driveway shows as much of its household's name as fits in a square.
+fn driveway_tile(name: Str) -> Tile {
+  var glyph = ""
+  for char in name.chars {
+    if tui.display_width("{glyph}{char}") > 2 { break }
+    glyph.push_char(char)
+  }
+
+  Tile { glyph, style: Style { color: :cyan, bold: true } }
 }
 
 fn paint_lane(edit picture: Picture, app: App) {

@@ -1,12 +1,19 @@
 // The drawing, and the edits that keep it a map of one lane. An edit that's refused changes
 // nothing.
+import unicode
 import ./grid { Point }
 
-pub table Refusal | message: Str {
-  on_road         | "That's the public road."
-  on_lane         | "The lane is already there."
-  gap_in_lane     | "The lane can't skip a square."
-  on_building     | "There's a building in the way."
+pub table Refusal  | message: Str {
+  on_road          | "That's the public road."
+  on_lane          | "The lane is already there."
+  gap_in_lane      | "The lane can't skip a square."
+  on_building      | "There's a building in the way."
+  on_driveway      | "There's a driveway in the way."
+  away_from_lane   | "A driveway has to be on a square beside the lane."
+  strands_driveway | "That would cut off a driveway. Erase it first."
+  bad_name         | "A household needs a name, on one line."
+  name_taken       | "Another household has that name."
+  bad_length       | "A length is a whole number of meters, from 1 to 100."
 }
 
 // A hedge that's `trimmed` is one that the plan pays to cut down below eye level.
@@ -16,11 +23,26 @@ pub table Obstacle | blocks_view: Bool | title: Str {
   building         | true              | "A building"
 }
 
+// The length of a vehicle or a turnout, in meters.
+pub type Length = Int where 1 <= it <= 100
+
+pub const car_length: Length = 5
+
+pub type Name = Text where is_name(it), "has to be a name on one line"
+
+fn is_name(text: Str) -> Bool {
+  not unicode.trim(text).is_empty() and not text.chars.any(char => char.is_unsafe_to_print())
+}
+
+// `driveway` is a square beside the lane, and `vehicle` is the longest that comes to the house.
+pub data Household { name: Name, driveway: Point, vehicle: Length }
+
 // `lane` runs from its mouth on the public road to its far end, so a square's index is also its
 // distance from the road.
 pub type Plan {
   pub readonly lane: List<Point>,
   pub readonly obstacles: Map<Point, Obstacle> = Map(),
+  pub readonly households: List<Household> = [],
 } where lane.size > 0
 
 pub const mouth = Point { x: 0, y: 0 }
@@ -29,11 +51,26 @@ pub fn Plan.new() -> Plan { Plan { lane: [mouth] } }
 
 pub fn Plan.lane_end(self) -> Point { @lane[@lane.size - 1] }
 
+pub fn Plan.household_at(self, point: Point) -> Household? {
+  @households.first_where(household => household.driveway == point)
+}
+
+// Returns where a driveway on this square would join the lane. On the inside of a bend, that's the
+// side nearer the road.
+pub fn Plan.junction(self, driveway: Point) -> Size? {
+  @lane.find_where(square => square.is_beside(driveway))
+}
+
+pub fn Plan.home(self, household: Household) -> Size {
+  @junction(household.driveway) else panic("every driveway is beside the lane")
+}
+
 // Says why nothing new can go on this square. A hedge is no reason, since it gives way.
 pub fn Plan.conflict(self, point: Point) -> Refusal? {
   if point.is_on_road() { return :on_road }
   if @lane.has(point) { return :on_lane }
   if @obstacles.get(point) == :building { return :on_building }
+  if @households.any(household => household.driveway == point) { return :on_driveway }
   none
 }
 
@@ -47,8 +84,32 @@ pub fn Plan.extend_lane(edit self, point: Point) {
 
 pub fn Plan.shorten_lane(edit self) {
   if @lane.size == 1 { fail Refusal.on_road }
+  last = @lane.size - 1
+  if @households.any(household => @home(household) == last) { fail Refusal.strands_driveway }
 
-  @lane.truncate(@lane.size - 1)
+  @lane.truncate(last)
+}
+
+pub fn Plan.driveway_conflict(self, point: Point) -> Refusal? {
+  if @conflict(point) is some(refusal) and refusal != :on_driveway { return refusal }
+  if @junction(point) is none { :away_from_lane } else { none }
+}
+
+// Adds a household, or replaces the one that has the same driveway.
+pub fn Plan.put_household(edit self, take household: Household) {
+  point = household.driveway
+  if @driveway_conflict(point) is some(refusal) { fail refusal }
+  key = unicode.name_key(household.name)
+  if @households.any(other => other.driveway != point and unicode.name_key(other.name) == key) {
+    fail Refusal.name_taken
+  }
+
+  _ = @obstacles.swap_remove(point)
+  if @households.find_where(other => other.driveway == point) is some(index) {
+    @households[index] = household
+  } else {
+    @households.push(household)
+  }
 }
 
 pub fn Plan.put_obstacle(edit self, point: Point, obstacle: Obstacle) {
@@ -74,6 +135,7 @@ pub fn Plan.hedge_both_sides(edit self) {
 
 // Erasing a trim leaves the hedge standing. The lane itself is only changed by drawing it.
 pub fn Plan.erase(edit self, point: Point) {
+  @households.retain(household => household.driveway != point)
   if @obstacles.get(point) == :trimmed {
     @obstacles[point] = :hedge
   } else {

@@ -58,3 +58,30 @@ test "only a hedge can be trimmed, and erasing the trim brings it back" {
   plan.erase(at(2, 1))
   expect plan == before
 }
+
+fn household(name: Name, driveway: Point) -> Household { Household { name, driveway, vehicle: 5 } }
+
+test "a driveway is beside the lane, and the lane can't be taken from it" {
+  var plan = straight_lane(3)
+  expect plan.put_household(household("Ames", at(3, 2))) fails :away_from_lane
+  expect plan.put_household(household("Ames", at(3, 0))) fails :on_lane
+  plan.put_household(household("Ames", at(3, 1)))
+  expect plan.shorten_lane() fails :strands_driveway
+  expect plan.extend_lane(at(3, 1)) fails :on_driveway
+}
+
+test "a driveway inside a bend joins the side nearer the road" {
+  var plan = straight_lane(3)
+  plan.extend_lane(at(3, 1))
+  expect plan.junction(at(2, 1)) == 2
+}
+
+test "two households can't share a name, however it's spelled" {
+  var plan = straight_lane(3)
+  plan.put_household(household("Ames", at(1, 1)))
+  expect plan.put_household(household("AMES", at(2, 1))) fails :name_taken
+  plan.put_household(household("AMES", at(1, 1)))
+  expect plan.households == [household("AMES", at(1, 1))]
+}
+
+expect not is_name(" ") and not is_name("a\nb") and not is_name("\x1b[2J") and is_name("Núñez")

@@ -32,11 +32,13 @@ pub fn show(edit app: App) {
   ui.canvas((edit frame) => map_view.paint(edit frame, edit app))
   ui.separator()
   status_line(app)
-  ui.label("l lane  h hedge  b building  c trim  x erase  u undo  q quit", style: Style {
-    dim: true,
-  })
+  ui.label(
+    "l lane  h hedge  b building  d driveway  c trim  x erase  u undo  q quit",
+    style: Style { dim: true },
+  )
 
   map_keys(edit app)
+  form_dialog(edit app)
 }
 
 fn status_line(app: App) {
@@ -55,6 +57,11 @@ fn under_cursor(app: App) -> Text {
   if app.cursor.is_on_road() { return "The public road." }
   if app.plan.lane.find(app.cursor) is some(at) { return "The lane, {meters(at)} from the road." }
   if app.plan.obstacles.get(app.cursor) is some(obstacle) { return "{obstacle.title}." }
+  if app.plan.household_at(app.cursor) is some(household) {
+    return "{household.name}'s driveway, {meters(app.plan.home(household))} from the road. "
+      + "Longest vehicle {household.vehicle} m."
+  }
+
   "Open ground."
 }
 
@@ -69,8 +76,31 @@ fn map_keys(edit app: App) {
 
   if ui.is_pressed(:char('H')) { app.hedge_both_sides() }
   if ui.is_pressed(:char('x')) or ui.is_pressed(:delete) { app.erase() }
+  if ui.is_pressed(:char('d')) { app.edit_driveway() }
   if ui.is_pressed(:char('u')) { app.undo() }
   if ui.is_pressed(:char('r')) { app.redo() }
   if ui.is_pressed(:enter) or ui.is_pressed(:escape) { app.lift_pen() }
   if ui.is_pressed(:char('q')) { ui.quit() }
+}
+
+fn form_dialog(edit app: App) {
+  edit form = app.form else return
+  var is_submitted = false, is_canceled = false
+  ui.dialog("form", form.title, width: :fixed(60), gap: 1, () => {
+    for edit field in form.fields {
+      ui.column(() => {
+        ui.label(field.label, style: Style { bold: true })
+        if ui.text_input(field.label, edit field.value, placeholder: field.hint) {
+          is_submitted = true
+        }
+      })
+    }
+
+    if not form.problem.is_empty() { ui.text(form.problem, style: Style { color: :red }) }
+    ui.label("Tab next field  Enter done  Esc cancel", style: Style { dim: true })
+    if ui.is_pressed(:escape) { is_canceled = true }
+  })
+
+  if is_submitted { app.submit_form() }
+  if is_canceled { app.form = none }
 }

@@ -75,3 +75,24 @@ test "undo takes back a whole stroke, and a new edit ends redo" {
   expect desk.app.plan.obstacles.size == 9
   expect desk.press("u↓br").contains("nothing to redo")
 }
+
+test "a driveway is named, changed and erased" {
+  var desk = Desk.new()
+  expect desk.press("l→→→\r↓dAmes\r")
+    .contains("Ames's driveway, 15 m from the road. Longest vehicle 5 m.")
+  screen = desk.press("d\t\x7f12\r")
+  expect screen.contains("Longest vehicle 12 m.") and screen.contains("┃     Am\n")
+  expect not desk.press("x").contains("Am")
+}
+
+test "a form that's refused stays open, and Esc changes nothing" {
+  var desk = Desk.new()
+  expect desk.press("l→→→\r↓d\r").contains("needs a name")
+  expect desk.press("quill\t{each("0", "101", "5.5", "long")}\r").contains("whole number of meters")
+  expect not desk.press("\x1b").contains("Driveway")
+  expect desk.app.plan.households.is_empty() and not desk.session.has_quit()
+}
+
+test "a driveway away from the lane is refused before its name is asked" {
+  expect screen_after("→→→↓d").contains("beside the lane")
+}
