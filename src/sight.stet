@@ -1,0 +1,139 @@
+// Who can see whom. A driver sits at the center of a square, and a hedge or a building fills its
+// whole square, so a line of sight that only grazes a corner is blocked too.
+import ./grid { Column, Point, Row }
+
+// Whether the straight line between the centers of two squares touches the square at (x, y). The
+// last test says that the square's corners aren't all on one side of the line.
+spec fn touches(from: Point, to: Point, x: Int, y: Int) -> Bool {
+  (dx, dy) = (to.x - from.x, to.y - from.y)
+  min(from.x, to.x) <= x <= max(from.x, to.x)
+    and min(from.y, to.y) <= y <= max(from.y, to.y)
+    and 2 * (dx * (y - from.y) - dy * (x - from.x)).abs() <= dx.abs() + dy.abs()
+}
+
+pub spec fn is_clear(blockers: Set<Point>, from: Point, to: Point) -> Bool {
+  every blocker in blockers { not touches(from, to, blocker.x, blocker.y) }
+}
+
+// Returns the first and last rows that the line touches in this column.
+fn rows_touched(left: Point, right: Point, x: Column) -> (Row, Row) {
+  require left.x <= x <= right.x
+  claim every y: Int { (result.0 <= y <= result.1) == touches(left, right, x, y) }
+
+  (dx, dy) = (right.x - left.x, right.y - left.y)
+  (top, bottom) = (min(left.y, right.y), max(left.y, right.y))
+  if dx == 0 { return (top, bottom) }
+
+  middle = 2 * dy * (x - left.x)
+  spread = dx + dy.abs()
+  first = left.y - (spread - middle).floor_div(2 * dx)
+  last = left.y + (spread + middle).floor_div(2 * dx)
+  prove every y: Int {
+    (first <= y <= last) == (2 * (dx * (y - left.y) - dy * (x - left.x)).abs() <= spread)
+  } by {
+    at_most_quotient(left.y - y, spread - middle, 2 * dx)
+    at_most_quotient(y - left.y, spread + middle, 2 * dx)
+  }
+
+  (max(first, top), min(last, bottom))
+}
+
+proof fn at_most_quotient(n: Int, dividend: Int, divisor: Int) {
+  require divisor > 0
+  claim (n <= dividend.floor_div(divisor)) == (n * divisor <= dividend)
+}
+
+pub fn can_see(blockers: Set<Point>, one: Point, other: Point) -> Bool {
+  claim result == is_clear(blockers, one, other)
+
+  (left, right) = if one.x <= other.x { (one, other) } else { (other, one) }
+  for x in left.x..right.x + 1 {
+    invariant every blocker in blockers {
+      blocker.x >= x or not touches(left, right, blocker.x, blocker.y)
+    }
+
+    (first, last) = rows_touched(left, right, x)
+    for y in first..last + 1 {
+      invariant every row in first..y { not blockers.has(Point { x, y: row }) }
+
+      if blockers.has(Point { x, y }) { return false }
+    }
+  }
+
+  true
+}
+
+// Drivers never see through a hedge or a building: if they can see each other, then no point on the
+// line between them, `part / whole` of the way along it, is in a blocker's square or on its edge.
+pub proof fn never_sees_through(
+  blockers: Set<Point>,
+  one: Point,
+  other: Point,
+  blocker: Point,
+  part: Int,
+  whole: Int,
+) {
+  require blockers.has(blocker), 0 <= part <= whole, whole > 0
+  require 2 * (whole * (one.x - blocker.x) + part * (other.x - one.x)).abs() <= whole
+  require 2 * (whole * (one.y - blocker.y) + part * (other.y - one.y)).abs() <= whole
+  claim not can_see(blockers, one, other)
+
+  (dx, dy) = (other.x - one.x, other.y - one.y)
+  (u, v) = (blocker.x - one.x, blocker.y - one.y)
+  stays_between(dx, u, part, whole)
+  stays_between(dy, v, part, whole)
+  stays_near(dx, dy, u, v, part, whole)
+  prove touches(one, other, blocker.x, blocker.y)
+}
+
+proof fn stays_between(span: Int, offset: Int, part: Int, whole: Int) {
+  require 0 <= part <= whole, whole > 0, 2 * (part * span - whole * offset).abs() <= whole
+  claim min(0, span) <= offset <= max(0, span)
+}
+
+proof fn stays_near(dx: Int, dy: Int, u: Int, v: Int, part: Int, whole: Int) {
+  require whole > 0
+  require 2 * (part * dx - whole * u).abs() <= whole, 2 * (part * dy - whole * v).abs() <= whole
+  claim 2 * (dx * v - dy * u).abs() <= dx.abs() + dy.abs()
+
+  (off_x, off_y) = (part * dx - whole * u, part * dy - whole * v)
+  prove whole * (dx * v - dy * u) == dy * off_x - dx * off_y
+  scaled_bound(dy, off_x, whole)
+  scaled_bound(dx, off_y, whole)
+  prove 2 * (whole * (dx * v - dy * u)).abs() <= whole * (dx.abs() + dy.abs())
+}
+
+proof fn scaled_bound(factor: Int, n: Int, bound: Int) {
+  require 2 * n.abs() <= bound
+  claim 2 * (factor * n).abs() <= factor.abs() * bound
+}
+
+// Two drivers' squares, as distances along the lane. The inbound one is coming from the road.
+pub data Sighting { inbound: Size, outbound: Size } where inbound <= outbound
+
+// Two drivers approach at the same speed, so their distances from the road always add up to the
+// same `timing`. Returns where they first see each other, once the outbound one has reached
+// `start`.
+pub fn first_sighting(lane: [Point], blockers: Set<Point>, timing: Size, start: Size) -> Sighting {
+  require start < lane.size, start <= timing <= 2 * start
+  claim result.inbound + result.outbound == timing and result.outbound <= start
+  claim is_clear(blockers, lane[result.inbound], lane[result.outbound])
+    or result.outbound - result.inbound <= 1
+  claim every earlier in result.outbound + 1..start + 1 {
+    not is_clear(blockers, lane[timing - earlier], lane[earlier])
+  }
+
+  // With nothing between their bumpers, they can't miss each other.
+  var outbound = start
+  while 2 * outbound - timing > 1
+      and not can_see(blockers, lane[timing - outbound], lane[outbound]) {
+    invariant timing <= 2 * outbound and outbound <= start
+    invariant every earlier in outbound + 1..start + 1 {
+      not is_clear(blockers, lane[timing - earlier], lane[earlier])
+    }
+
+    outbound -= 1
+  }
+
+  Sighting { inbound: timing - outbound, outbound }
+}
