@@ -1,7 +1,7 @@
 // The state of the interface, and what the user can do to it. It knows nothing about the screen.
 import ./form { Form }
 import ./grid { Direction, Point }
-import ./plan { Plan, Refusal, mouth }
+import ./plan { Plan, Refusal, Turnout, mouth }
 
 // While a pen is down, it draws wherever the cursor goes.
 pub table Pen | activity: Str {
@@ -121,6 +121,22 @@ pub fn App.edit_driveway(edit self) {
   @lift_pen()
   if @plan.driveway_conflict(@cursor) is some(refusal) { return @notice.add(refusal.message) }
   @form = form.for_driveway(@plan, @cursor)
+}
+
+// A new turnout is long enough for everyone who passes it. One that's there already is opened for
+// editing.
+pub fn App.place_turnout(edit self) {
+  @lift_pen()
+  square = @cursor
+  if @plan.turnout_at(square) is some(turnout) {
+    @form = form.for_turnout(turnout)
+    return
+  }
+
+  _ = @change((edit plan) => {
+    at = plan.lane.find(square) else fail Refusal.off_lane
+    plan.put_turnout(Turnout { square, length: plan.longest_vehicle(at) })
+  })
 }
 
 // A form that's refused stays open, to be corrected.

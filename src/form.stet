@@ -1,9 +1,9 @@
 // The dialogs that ask for a name or a number, and what they do to the plan.
 import unicode
 import ./grid { Point }
-import ./plan { Household, Length, Name, Plan, Refusal, car_length }
+import ./plan { Household, Length, Name, Plan, Refusal, Turnout, car_length }
 
-pub type Subject = driveway(Point)
+pub type Subject = driveway(Point) | turnout(Point)
 
 // `hint` says what a blank field means.
 pub data Field { label: Text, value: Text, hint: Text = "" }
@@ -26,14 +26,23 @@ pub fn for_driveway(plan: Plan, point: Point) -> Form {
   }
 }
 
+pub fn for_turnout(turnout: Turnout) -> Form {
+  Form {
+    subject: :turnout(turnout.square),
+    title: "Turnout",
+    fields: [Field { label: "Longest vehicle that fits, in meters", value: "{turnout.length}" }],
+  }
+}
+
 pub fn Form.apply(self, edit plan: Plan) {
-  (first, second) = (unicode.trim(@fields[0].value), unicode.trim(@fields[1].value))
+  values = @fields.map(field => unicode.trim(field.value))
   match @subject {
     :driveway(driveway) => {
-      name = Name.of(first) else fail Refusal.bad_name
-      vehicle = if second.is_empty() { car_length } else { parse_length(second) }
+      name = Name.of(values[0]) else fail Refusal.bad_name
+      vehicle = if values[1].is_empty() { car_length } else { parse_length(values[1]) }
       plan.put_household(Household { name, driveway, vehicle })
     }
+    :turnout(square) => plan.put_turnout(Turnout { square, length: parse_length(values[0]) })
   }
 }
 

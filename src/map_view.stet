@@ -32,6 +32,7 @@ pub fn paint(edit frame: Frame, edit app: App) {
   }
 
   paint_lane(edit picture, app)
+  for turnout in app.plan.turnouts { picture.put(turnout.square, turnout_tile(turnout.length)) }
 
   for row in 0..rows {
     for column in 0..columns {
@@ -77,6 +78,12 @@ fn driveway_tile(name: Str) -> Tile {
   }
 
   Tile { glyph, style: Style { color: :cyan, bold: true } }
+}
+
+// A turnout shows its length, if that fits in a square.
+fn turnout_tile(length: Int) -> Tile {
+  glyph = if length < 10 { "T{length}" } else if length < 100 { "{length}" } else { "T+" }
+  Tile { glyph, style: Style { color: :white, background: :blue, bold: true } }
 }
 
 fn paint_lane(edit picture: Picture, app: App) {

@@ -14,6 +14,8 @@ pub table Refusal  | message: Str {
   bad_name         | "A household needs a name, on one line."
   name_taken       | "Another household has that name."
   bad_length       | "A length is a whole number of meters, from 1 to 100."
+  off_lane         | "Put the cursor on the lane, where the turnout should be."
+  strands_turnout  | "That would cut off a turnout. Erase it first."
 }
 
 // A hedge that's `trimmed` is one that the plan pays to cut down below eye level.
@@ -37,12 +39,16 @@ fn is_name(text: Str) -> Bool {
 // `driveway` is a square beside the lane, and `vehicle` is the longest that comes to the house.
 pub data Household { name: Name, driveway: Point, vehicle: Length }
 
+// A turnout widens one square of the lane.
+pub data Turnout { square: Point, length: Length }
+
 // `lane` runs from its mouth on the public road to its far end, so a square's index is also its
 // distance from the road.
 pub type Plan {
   pub readonly lane: List<Point>,
   pub readonly obstacles: Map<Point, Obstacle> = Map(),
   pub readonly households: List<Household> = [],
+  pub readonly turnouts: List<Turnout> = [],
 } where lane.size > 0
 
 pub const mouth = Point { x: 0, y: 0 }
@@ -55,6 +61,16 @@ pub fn Plan.household_at(self, point: Point) -> Household? {
   @households.first_where(household => household.driveway == point)
 }
 
+// The longest vehicle that comes this far up the lane. A visitor's car may come to any house.
+pub fn Plan.longest_vehicle(self, at: Size) -> Length {
+  var longest = car_length
+  for household in @households {
+    if @home(household) >= at { longest = max(longest, household.vehicle) }
+  }
+
+  longest
+}
+
 // Returns where a driveway on this square would join the lane. On the inside of a bend, that's the
 // side nearer the road.
 pub fn Plan.junction(self, driveway: Point) -> Size? {
@@ -63,6 +79,14 @@ pub fn Plan.junction(self, driveway: Point) -> Size? {
 
 pub fn Plan.home(self, household: Household) -> Size {
   @junction(household.driveway) else panic("every driveway is beside the lane")
+}
+
+pub fn Plan.turnout_at(self, point: Point) -> Turnout? {
+  @turnouts.first_where(turnout => turnout.square == point)
+}
+
+pub fn Plan.position(self, turnout: Turnout) -> Size {
+  @lane.find(turnout.square) else panic("every turnout is on the lane")
 }
 
 // Says why nothing new can go on this square. A hedge is no reason, since it gives way.
@@ -86,6 +110,7 @@ pub fn Plan.shorten_lane(edit self) {
   if @lane.size == 1 { fail Refusal.on_road }
   last = @lane.size - 1
   if @households.any(household => @home(household) == last) { fail Refusal.strands_driveway }
+  if @turnout_at(@lane_end()) is not none { fail Refusal.strands_turnout }
 
   @lane.truncate(last)
 }
@@ -109,6 +134,18 @@ pub fn Plan.put_household(edit self, take household: Household) {
     @households[index] = household
   } else {
     @households.push(household)
+  }
+}
+
+// Adds a turnout, or replaces the one on the same square.
+pub fn Plan.put_turnout(edit self, turnout: Turnout) {
+  if turnout.square.is_on_road() { fail Refusal.on_road }
+  if not @lane.has(turnout.square) { fail Refusal.off_lane }
+
+  if @turnouts.find_where(other => other.square == turnout.square) is some(index) {
+    @turnouts[index] = turnout
+  } else {
+    @turnouts.push(turnout)
   }
 }
 
@@ -136,6 +173,7 @@ pub fn Plan.hedge_both_sides(edit self) {
 // Erasing a trim leaves the hedge standing. The lane itself is only changed by drawing it.
 pub fn Plan.erase(edit self, point: Point) {
   @households.retain(household => household.driveway != point)
+  @turnouts.retain(turnout => turnout.square != point)
   if @obstacles.get(point) == :trimmed {
     @obstacles[point] = :hedge
   } else {

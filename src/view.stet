@@ -33,7 +33,7 @@ pub fn show(edit app: App) {
   ui.separator()
   status_line(app)
   ui.label(
-    "l lane  h hedge  b building  d driveway  c trim  x erase  u undo  q quit",
+    "l lane  h hedge  b building  d driveway  t turnout  c trim  x erase  u undo  q quit",
     style: Style { dim: true },
   )
 
@@ -55,6 +55,10 @@ fn status_line(app: App) {
 
 fn under_cursor(app: App) -> Text {
   if app.cursor.is_on_road() { return "The public road." }
+  if app.plan.turnout_at(app.cursor) is some(turnout) {
+    return "A turnout for vehicles up to {turnout.length} m, {meters(app.plan.position(turnout))} from the road. t edits it."
+  }
+
   if app.plan.lane.find(app.cursor) is some(at) { return "The lane, {meters(at)} from the road." }
   if app.plan.obstacles.get(app.cursor) is some(obstacle) { return "{obstacle.title}." }
   if app.plan.household_at(app.cursor) is some(household) {
@@ -77,6 +81,7 @@ fn map_keys(edit app: App) {
   if ui.is_pressed(:char('H')) { app.hedge_both_sides() }
   if ui.is_pressed(:char('x')) or ui.is_pressed(:delete) { app.erase() }
   if ui.is_pressed(:char('d')) { app.edit_driveway() }
+  if ui.is_pressed(:char('t')) { app.place_turnout() }
   if ui.is_pressed(:char('u')) { app.undo() }
   if ui.is_pressed(:char('r')) { app.redo() }
   if ui.is_pressed(:enter) or ui.is_pressed(:escape) { app.lift_pen() }

@@ -96,3 +96,12 @@ test "a form that's refused stays open, and Esc changes nothing" {
 test "a driveway away from the lane is refused before its name is asked" {
   expect screen_after("→→→↓d").contains("beside the lane")
 }
+
+test "a new turnout fits the longest vehicle that passes it, and can be changed" {
+  var desk = Desk.new()
+  _ = desk.press("l→→→→→→\r↓dAmes\r←←←dBell\t12\r")
+  expect desk.press("↑t→t").contains("┣═════12T5═══ ")
+  expect desk.press("t\x7f8\r").contains("A turnout for vehicles up to 8 m, 20 m from the road.")
+  expect desk.press("x").contains("┣═════12═════ ")
+  expect desk.press("↑t").contains("Put the cursor on the lane")
+}
