@@ -1,0 +1,81 @@
+// A slow, plain version of the rules, which drives every pair of vehicles at each other a square at
+// a time. It reads a plan's fields, and calls none of the code that it checks.
+import ./grid { Point }
+import ./plan { Plan }
+
+data Vehicle { home: Int, length: Int }
+
+// Doubles every coordinate, so that a square's corners are whole numbers.
+fn crosses(from: Point, to: Point, square: Point) -> Bool {
+  if square.x < min(from.x, to.x) or square.x > max(from.x, to.x) { return false }
+  if square.y < min(from.y, to.y) or square.y > max(from.y, to.y) { return false }
+  sides = [(-1, -1), (-1, 1), (1, -1), (1, 1)].map(((dx, dy)) => {
+    (x, y) = (2 * (square.x - from.x) + dx, 2 * (square.y - from.y) + dy)
+    (to.x - from.x) * y - (to.y - from.y) * x
+  })
+
+  not (sides.all(side => side > 0) or sides.all(side => side < 0))
+}
+
+fn sees(plan: Plan, a: Int, b: Int) -> Bool {
+  not plan.obstacles.any(
+    (square, obstacle) => obstacle != :trimmed and crosses(plan.lane[a], plan.lane[b], square)
+  )
+}
+
+pub fn home_of(plan: Plan, driveway: Point) -> Int {
+  plan.lane.find_where(square => (square.x - driveway.x).abs() + (square.y - driveway.y).abs() == 1)
+    else panic("a driveway is beside the lane")
+}
+
+fn has_refuge(plan: Plan, vehicle: Vehicle, at: Int) -> Bool {
+  at == 0
+    or at == vehicle.home
+    or plan.turnouts.any(
+      turnout => turnout.square == plan.lane[at] and turnout.length >= vehicle.length
+    )
+}
+
+fn reverse_after_sighting(plan: Plan, inbound: Vehicle, outbound: Vehicle, a: Int, b: Int) -> Int {
+  for at in a..=b {
+    if has_refuge(plan, inbound, at) or has_refuge(plan, outbound, at) { return 0 }
+  }
+
+  var squares = 1
+  while not has_refuge(plan, inbound, a - squares) and not has_refuge(plan, outbound, b + squares) {
+    squares += 1
+  }
+
+  squares
+}
+
+// Returns the longest reverse for a meeting at each square, as far as the last driveway.
+pub fn reverses_by_spot(plan: Plan) -> List<Int> {
+  var vehicles = plan.households.map(household => Vehicle {
+    home: home_of(plan, household.driveway),
+    length: household.vehicle,
+  })
+
+  last_home = vehicles.map(vehicle => vehicle.home).max() else return []
+  vehicles.push(Vehicle { home: last_home, length: 5 })
+
+  var longest = List.filled(last_home + 1, 0)
+  for i, inbound in vehicles {
+    for j, outbound in vehicles {
+      if i == j { continue }
+
+      // They're both on the lane from the moment that the later one sets off.
+      var starts = List.filled_by(outbound.home + 1, b => (0, Int(b)))
+      for a in 1..=min(inbound.home, outbound.home) { starts.push((a, outbound.home)) }
+      for start in starts {
+        var (a, b) = start
+        while a < inbound.home and not sees(plan, a, b) { (a, b) = (a + 1, b - 1) }
+        if a == inbound.home { continue }
+        longest[(a + b) / 2] =
+          max(longest[(a + b) / 2], reverse_after_sighting(plan, inbound, outbound, a, b))
+      }
+    }
+  }
+
+  longest
+}

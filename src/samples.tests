@@ -1,0 +1,65 @@
+// Plans for tests.
+import random
+import ./grid { Column, Direction, Point, Row }
+import ./plan { Household, Length, Plan, Turnout }
+
+pub fn at(x: Column, y: Row) -> Point { Point { x, y } }
+
+// Returns a plan whose lane runs this many squares in each direction in turn.
+pub fn lane(legs: [(Direction, Int)]) -> Plan {
+  var plan = Plan.new()
+  for (direction, squares) in legs {
+    for _ in 0..squares {
+      plan.extend_lane(plan.lane_end().step(direction) else panic("off the paper"))
+    }
+  }
+
+  plan
+}
+
+pub fn settle(edit plan: Plan, name: Str, driveway: Point, vehicle: Length = 5) {
+  plan.put_household(Household { name, driveway, vehicle })
+}
+
+// A hedged lane of 200 m with one bend halfway, and a house at its end.
+pub fn blind_bend() -> Plan {
+  var plan = lane([(:right, 20), (:down, 20)])
+  settle(edit plan, "Ames", at(20, 21))
+  plan.hedge_both_sides()
+  plan
+}
+
+// A short, winding lane with some of everything.
+pub fn random_plan(seed: u32) -> Plan {
+  var rng = random.new(seed), plan = lane([(:right, 1)])
+  for _ in 0..16 {
+    direction = Direction.all[rng.below(4)]
+    for _ in 0..=rng.below(5) {
+      next = plan.lane_end().step(direction) else break
+      if plan.conflict(next) is none { plan.extend_lane(next) }
+    }
+  }
+
+  density = rng.below(30)
+  for square in copy plan.lane {
+    for point in square.around(1) {
+      if plan.conflict(point) is not none or rng.below(40) >= density { continue }
+      plan.put_obstacle(point, if rng.below(12) == 0 { :building } else { :hedge })
+      if rng.below(20) == 0 { plan.trim(point) }
+    }
+  }
+
+  for number in 0..rng.below(12) {
+    driveway = plan.lane[rng.below(plan.lane.size)].step(Direction.all[rng.below(4)]) else continue
+    if plan.conflict(driveway) is none {
+      settle(edit plan, "House {number}", driveway, 4 + rng.below(5))
+    }
+  }
+
+  for _ in 0..rng.below(4) {
+    square = plan.lane[1 + rng.below(plan.lane.size - 1)]
+    plan.put_turnout(Turnout { square, length: 4 + rng.below(5) })
+  }
+
+  plan
+}
