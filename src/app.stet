@@ -2,6 +2,7 @@
 import ./form { Form }
 import ./grid { Direction, Point }
 import ./plan { Plan, Refusal, Turnout, mouth }
+import ./survey { Meeting, Survey }
 
 // While a pen is down, it draws wherever the cursor goes.
 pub table Pen | activity: Str {
@@ -15,6 +16,9 @@ pub table Pen | activity: Str {
 pub type App {
   // The state is copied at every key, so its large parts are shared.
   pub readonly plan: Frozen<Plan>,
+  pub readonly survey: Frozen<Survey>,
+  // The longest reverse before the last edit, to compare with.
+  pub readonly earlier_reverse: Size? = none,
   pub readonly cursor: Point = mouth,
   pub readonly pen: Pen? = none,
   // The plans that undo and redo go back to, the nearest last.
@@ -29,7 +33,9 @@ pub type App {
   pub corner: (Int, Int)? = none,
 }
 
-pub fn App.new(take plan: Plan) -> App { App { plan: Frozen.of(plan) } }
+pub fn App.new(take plan: Plan) -> App {
+  App { survey: Frozen.of(Survey.new(plan)), plan: Frozen.of(plan) }
+}
 
 // Every change to the plan goes through here. Returns false if it was refused.
 fn App.change(edit self, apply: fn(edit Plan) fails Refusal) -> Bool {
@@ -41,13 +47,17 @@ fn App.change(edit self, apply: fn(edit Plan) fails Refusal) -> Bool {
 
   if draft == @plan.value { return true }
   if not @is_mid_stroke { @past.push(@plan) }
-  @is_mid_stroke = @pen is not none
   @future.clear()
   @set_plan(Frozen.of(draft))
+  @is_mid_stroke = @pen is not none
   true
 }
 
-fn App.set_plan(edit self, take plan: Frozen<Plan>) { @plan = plan }
+fn App.set_plan(edit self, take plan: Frozen<Plan>) {
+  if not @is_mid_stroke { @earlier_reverse = @survey.longest_reverse() }
+  @survey = Frozen.of(Survey.new(plan))
+  @plan = plan
+}
 
 pub fn App.undo(edit self) {
   @lift_pen()
@@ -78,6 +88,32 @@ pub fn App.toggle_pen(edit self, pen: Pen) {
 }
 
 pub fn App.move(edit self, direction: Direction) { @draw_at(@cursor.step(direction) else return) }
+
+// Moves the cursor this many squares away from the road, along the lane. From off the lane, it goes
+// to the nearest square of it.
+pub fn App.follow_lane(edit self, squares: Int) {
+  @lift_pen()
+  at = @plan.nearest_on_lane(@cursor)
+  @cursor = if @plan.lane[at] != @cursor {
+    @plan.lane[at]
+  } else {
+    @plan.lane.get(at + squares) else return
+  }
+}
+
+pub fn App.go_to_worst(edit self) {
+  @lift_pen()
+  worst = @survey.worst() else return @notice.add("Nobody has to back up.")
+  @cursor = @plan.lane[worst.spot()]
+}
+
+// The worst meeting under the cursor, if drivers can meet there.
+pub fn App.meeting_here(self) -> Meeting? {
+  if @pen is not none { return none }
+  @survey.worst_by_spot.get(try @plan.lane.find(@cursor))
+}
+
+pub fn App.shown_meeting(self) -> Meeting? { @meeting_here() else @survey.worst() }
 
 // Moves the cursor, and draws there if a pen is down. Every pen but the lane's skips over a square
 // that it can't draw on.

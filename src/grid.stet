@@ -41,6 +41,11 @@ pub fn Point.is_beside(self, other: Point) -> Bool {
   (@x - other.x).abs() + (@y - other.y).abs() == 1
 }
 
+pub fn Point.distance_squared(self, other: Point) -> Int {
+  (dx, dy) = (@x - other.x, @y - other.y)
+  dx * dx + dy * dy
+}
+
 pub fn Point.is_on_road(self) -> Bool { @x == 0 }
 
 pub fn meters(squares: Int) -> Text { "{(squares * meters_per_square).with_commas()} m" }

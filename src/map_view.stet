@@ -3,9 +3,16 @@ import extra/tui { Frame, Style }
 import ./app { App }
 import ./grid { Point }
 import ./plan { Obstacle }
+import ./sight
+import ./survey { Meeting }
 
 // The map scrolls when the cursor comes this close to its edge.
 const margin = 3
+
+// A reverse this long is shown in red.
+const long_reverse_meters = 50
+
+const bars = ["_", "▁", "▂", "▃", "▄", "▅", "▆", "▇", "█"]
 
 // What one square shows.
 data Tile { glyph: Text, style: Style = Style {} }
@@ -26,12 +33,15 @@ pub fn paint(edit frame: Frame, edit app: App) {
   app.corner = (left, top)
 
   var picture = Picture { left, top, columns, rows }
+  meeting = app.shown_meeting()
+  if meeting is some(shown) { paint_sight_line(edit picture, app.plan.lane, shown) }
   for point, obstacle in app.plan.obstacles { picture.put(point, obstacle_tile(obstacle)) }
   for household in app.plan.households {
     picture.put(household.driveway, driveway_tile(household.name))
   }
 
   paint_lane(edit picture, app)
+  if meeting is some(shown) { paint_drivers(edit picture, app.plan.lane, shown) }
   for turnout in app.plan.turnouts { picture.put(turnout.square, turnout_tile(turnout.length)) }
 
   for row in 0..rows {
@@ -88,8 +98,87 @@ fn turnout_tile(length: Int) -> Tile {
 
 fn paint_lane(edit picture: Picture, app: App) {
   for index, point in app.plan.lane {
-    picture.put(point, Tile { glyph: lane_glyph(app.plan.lane, index) })
+    reverse = app.survey.worst_by_spot.get(index)?.outcome.reverse else 0
+    picture.put(point, Tile { glyph: lane_glyph(app.plan.lane, index), style: heat(reverse) })
   }
+}
+
+// The color for a reverse of this many squares.
+pub fn heat(reverse: Size) -> Style {
+  if reverse == 0 { return Style {} }
+  Style {
+    color: if reverse * grid.meters_per_square < long_reverse_meters { :yellow } else { :red },
+  }
+}
+
+fn paint_sight_line(edit picture: Picture, lane: [Point], meeting: Meeting) {
+  _ = sight.all_touched(lane[meeting.seen.inbound], lane[meeting.seen.outbound], point => {
+    if not point.is_on_road() {
+      picture.put(point, Tile { glyph: "··", style: Style { color: :cyan } })
+    }
+
+    true
+  })
+}
+
+fn paint_drivers(edit picture: Picture, lane: [Point], meeting: Meeting) {
+  (inbound, outbound) = (meeting.seen.inbound, meeting.seen.outbound)
+  place = meeting.outcome.place
+  trail = Style { color: :magenta, bold: true }
+  for at in place..inbound { picture.put(lane[at], Tile { glyph: "• ", style: trail }) }
+  for at in outbound + 1..=place { picture.put(lane[at], Tile { glyph: "• ", style: trail }) }
+
+  car = Style { color: :white, background: :magenta, bold: true }
+  facing_in = heading(lane[inbound], lane.get(inbound + 1) else lane[inbound])
+  facing_out = heading(lane[outbound], lane[max(outbound - 1, 0)])
+  picture.put(lane[inbound], Tile { glyph: facing_in, style: car })
+  picture.put(lane[outbound], Tile {
+    glyph: if inbound == outbound { "><" } else { facing_out },
+    style: car,
+  })
+}
+
+fn heading(from: Point, to: Point) -> Str {
+  if to.y < from.y {
+    "^^"
+  } else if to.y > from.y {
+    "vv"
+  } else if to.x < from.x {
+    "<<"
+  } else {
+    ">>"
+  }
+}
+
+// A bar chart in one row of the longest reverse at each place, from the road to the last driveway.
+pub fn paint_profile(edit frame: Frame, app: App) {
+  spots = app.survey.worst_by_spot
+  if spots.is_empty() {
+    return frame.put(0, 0, "─".repeat(frame.columns), Style { dim: true })
+  }
+
+  (start, end) = ("road ", " {grid.meters(spots.size - 1)}")
+  width = frame.columns - start.size - end.size
+  longest = max(app.survey.longest_reverse(), 1)
+  cursor = app.plan.lane.find(app.cursor)
+
+  frame.put(0, 0, start, Style { dim: true })
+  for column in 0..width {
+    first = column * spots.size / width
+    after = max((column + 1) * spots.size / width, first + 1)
+    reverse = spots[first..after].map(meeting => meeting.outcome.reverse).max()
+      else panic("it has a square")
+    is_here = cursor is some(at) and first <= at < after
+    style = if is_here {
+      Style { color: :cyan }
+    } else {
+      Style { ..heat(reverse), dim: reverse == 0 }
+    }
+
+    frame.put(start.size + column, 0, bars[(8 * reverse).ceil_div(longest)], style)
+  }
+
+  frame.put(frame.columns - end.size, 0, end, Style { dim: true })
 }
 
 fn lane_glyph(lane: [Point], index: Size) -> Str {

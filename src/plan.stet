@@ -89,6 +89,16 @@ pub fn Plan.position(self, turnout: Turnout) -> Size {
   @lane.find(turnout.square) else panic("every turnout is on the lane")
 }
 
+// Of several squares that are equally near, it returns the one that's farthest from the road.
+pub fn Plan.nearest_on_lane(self, point: Point) -> Size {
+  var nearest: Size = 0
+  for at, square in @lane {
+    if square.distance_squared(point) <= @lane[nearest].distance_squared(point) { nearest = at }
+  }
+
+  nearest
+}
+
 // Says why nothing new can go on this square. A hedge is no reason, since it gives way.
 pub fn Plan.conflict(self, point: Point) -> Refusal? {
   if point.is_on_road() { return :on_road }

@@ -63,6 +63,20 @@ pub fn can_see(blockers: Set<Point>, one: Point, other: Point) -> Bool {
   true
 }
 
+// Whether `test` is true of all the squares that the line touches. It stops at the first that
+// fails.
+pub fn all_touched(one: Point, other: Point, test: fn(Point) -> Bool) -> Bool {
+  (left, right) = if one.x <= other.x { (one, other) } else { (other, one) }
+  for x in left.x..=right.x {
+    (first, last) = rows_touched(left, right, x)
+    for y in first..=last {
+      if not test(Point { x, y }) { return false }
+    }
+  }
+
+  true
+}
+
 // Drivers never see through a hedge or a building: if they can see each other, then no point on the
 // line between them, `part / whole` of the way along it, is in a blocker's square or on its edge.
 pub proof fn never_sees_through(

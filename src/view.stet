@@ -4,6 +4,12 @@ import extra/tui { Style }
 import ./app { App, Pen }
 import ./grid { Direction, meters }
 import ./map_view
+import ./wording
+
+const key_lines = [
+  "l lane  h hedge  b building  d driveway  t turnout  c trim  x erase  u undo",
+  "[ ] follow the lane  w worst spot  q quit",
+]
 
 table arrow_key(direction: Direction) -> tui.Key {
   :up    => :up
@@ -28,45 +34,64 @@ pub fn show(edit app: App) {
     false
   })
 
-  ui.label("Passing Places", style: Style { bold: true })
+  headline(app)
   ui.canvas((edit frame) => map_view.paint(edit frame, edit app))
-  ui.separator()
+  ui.canvas(height: :fixed(1), (edit frame) => map_view.paint_profile(edit frame, app))
+  ui.column(height: :fixed(2), () => story(app))
   status_line(app)
-  ui.label(
-    "l lane  h hedge  b building  d driveway  t turnout  c trim  x erase  u undo  q quit",
-    style: Style { dim: true },
-  )
-
+  for line in key_lines { ui.label(line, style: Style { dim: true }) }
   map_keys(edit app)
   form_dialog(edit app)
+}
+
+fn headline(app: App) {
+  ui.row(gap: 3, () => {
+    ui.label("Passing Places", style: Style { bold: true })
+    if app.plan.households.is_empty() { return }
+    longest = app.survey.longest_reverse()
+    change: Text = if app.earlier_reverse is some(earlier) and earlier != longest {
+      " (was {meters(earlier)})"
+    } else {
+      ""
+    }
+
+    ui.label("Longest reverse {meters(longest)}{change}", style: Style {
+      ..map_view.heat(longest),
+      bold: true,
+    })
+  })
+}
+
+// Tells the meeting that's on the map, or else what to do next.
+fn story(app: App) {
+  if app.shown_meeting() is some(meeting) {
+    ui.label(wording.sighting(app.plan, app.survey, meeting))
+    title = if app.meeting_here() is none { "Worst of all" } else { "Worst here" }
+    ui.label("{title}: {wording.outcome(app.plan, app.survey, meeting)}", style: Style {
+      bold: true,
+    })
+  } else if app.plan.lane.size == 1 {
+    ui.text("Press l, and draw the lane with the arrow keys. Each square is 5 m.")
+  } else if app.plan.households.is_empty() {
+    ui.text("Move beside the lane, and press d for each household's driveway.")
+  } else {
+    ui.text(
+      "Nobody has to back up. Draw whatever blocks the view: h for a hedge, H for hedges along the whole lane, and b for a building."
+    )
+  }
 }
 
 fn status_line(app: App) {
   if not app.notice.is_empty() {
     ui.label(app.notice, style: Style { color: :red, bold: true })
   } else if app.pen is some(pen) {
-    ui.label("{pen.activity} with the arrows. Enter stops. {under_cursor(app)}", style: Style {
-      color: :cyan,
-    })
+    ui.label(
+      "{pen.activity} with the arrows. Enter stops. {wording.square(app.plan, app.cursor)}",
+      style: Style { color: :cyan },
+    )
   } else {
-    ui.label(under_cursor(app))
+    ui.label(wording.square(app.plan, app.cursor))
   }
-}
-
-fn under_cursor(app: App) -> Text {
-  if app.cursor.is_on_road() { return "The public road." }
-  if app.plan.turnout_at(app.cursor) is some(turnout) {
-    return "A turnout for vehicles up to {turnout.length} m, {meters(app.plan.position(turnout))} from the road. t edits it."
-  }
-
-  if app.plan.lane.find(app.cursor) is some(at) { return "The lane, {meters(at)} from the road." }
-  if app.plan.obstacles.get(app.cursor) is some(obstacle) { return "{obstacle.title}." }
-  if app.plan.household_at(app.cursor) is some(household) {
-    return "{household.name}'s driveway, {meters(app.plan.home(household))} from the road. "
-      + "Longest vehicle {household.vehicle} m."
-  }
-
-  "Open ground."
 }
 
 fn map_keys(edit app: App) {
@@ -82,6 +107,9 @@ fn map_keys(edit app: App) {
   if ui.is_pressed(:char('x')) or ui.is_pressed(:delete) { app.erase() }
   if ui.is_pressed(:char('d')) { app.edit_driveway() }
   if ui.is_pressed(:char('t')) { app.place_turnout() }
+  if ui.is_pressed(:char('[')) { app.follow_lane(-1) }
+  if ui.is_pressed(:char(']')) { app.follow_lane(1) }
+  if ui.is_pressed(:char('w')) { app.go_to_worst() }
   if ui.is_pressed(:char('u')) { app.undo() }
   if ui.is_pressed(:char('r')) { app.redo() }
   if ui.is_pressed(:enter) or ui.is_pressed(:escape) { app.lift_pen() }

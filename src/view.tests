@@ -1,5 +1,6 @@
 // A Session runs the view with no terminal.
 import ./plan { Plan }
+import ./samples { blind_bend }
 
 type Desk { app: App, session: ui.Session }
 
@@ -48,9 +49,9 @@ test "the map scrolls to follow the cursor" {
 }
 
 test "a screen of any size can be drawn" (columns: u8, rows: u8) {
-  var desk = Desk.new()
+  var desk = Desk.new(blind_bend())
   desk.session.resize((Int(columns), Int(rows)))
-  _ = desk.press("l→→↓")
+  _ = desk.press("wl→→↓")
 }
 
 test "hedges and buildings are drawn, trimmed and erased" {
@@ -100,8 +101,26 @@ test "a driveway away from the lane is refused before its name is asked" {
 test "a new turnout fits the longest vehicle that passes it, and can be changed" {
   var desk = Desk.new()
   _ = desk.press("l→→→→→→\r↓dAmes\r←←←dBell\t12\r")
-  expect desk.press("↑t→t").contains("┣═════12T5═══ ")
-  expect desk.press("t\x7f8\r").contains("A turnout for vehicles up to 8 m, 20 m from the road.")
-  expect desk.press("x").contains("┣═════12═════ ")
-  expect desk.press("↑t").contains("Put the cursor on the lane")
+  expect desk.press("↑t→t↑").contains("┣═════12T5═══ ")
+  expect desk.press("↓t\x7f8\r").contains("A turnout for vehicles up to 8 m, 20 m from the road.")
+  expect desk.press("x↑").contains("┣═════12═════ ")
+  expect desk.press("t").contains("Put the cursor on the lane")
+}
+
+test "the worst meeting is told and drawn, and a turnout changes it" {
+  var desk = Desk.new(blind_bend())
+  screen = desk.press("w")
+  expect screen.contains("Longest reverse 100 m\n") and screen.contains("><")
+  expect screen.contains("Visitor (in, 5 m) and Ames (out, 5 m) first see each other nose to nose.")
+  expect screen.contains("Worst here: Ames backs up 100 m to the driveway.")
+  expect desk.press("[[[t").contains("Longest reverse 15 m (was 100 m)")
+  expect desk.press("↑").contains("Worst of all: Visitor backs up 15 m to the turnout at 85 m.")
+  expect desk.press("u").contains("Longest reverse 100 m (was 15 m)")
+}
+
+test "following the lane goes around its bends, and stops at its ends" {
+  var desk = Desk.new(blind_bend())
+  expect desk.press("[" + "]".repeat(25)).contains("The lane, 125 m")
+  expect desk.press("→→]").contains("The lane, 125 m")
+  expect desk.press("]".repeat(25)).contains("The lane, 200 m")
 }

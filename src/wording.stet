@@ -1,0 +1,47 @@
+// Puts what the program has worked out into sentences.
+import ./grid { Point, meters }
+import ./plan { Plan }
+import ./survey { Meeting, Survey }
+
+pub fn square(plan: Plan, point: Point) -> Text {
+  if point.is_on_road() { return "The public road." }
+  if plan.turnout_at(point) is some(turnout) {
+    place = meters(plan.position(turnout))
+    return "A turnout for vehicles up to {turnout.length} m, {place} from the road. t edits it."
+  }
+
+  if plan.lane.find(point) is some(at) { return "The lane, {meters(at)} from the road." }
+  if plan.obstacles.get(point) is some(obstacle) { return "{obstacle.title}." }
+  household = plan.household_at(point) else return "Open ground."
+  place = meters(plan.home(household))
+  "{household.name}'s driveway, {place} from the road. Longest vehicle {household.vehicle} m."
+}
+
+// Says who sees whom, and where.
+pub fn sighting(plan: Plan, survey: Survey, meeting: Meeting) -> Text {
+  (inbound, outbound) = (name(plan, meeting.inbound), name(plan, meeting.outbound))
+  gap = meeting.seen.outbound - meeting.seen.inbound
+  "{inbound} (in, {survey.drivers[meeting.inbound].length} m) and "
+    + "{outbound} (out, {survey.drivers[meeting.outbound].length} m) first see each other "
+    + if gap == 0 { "nose to nose." } else { "{meters(gap)} apart." }
+}
+
+// Says who gives way, and where.
+pub fn outcome(plan: Plan, survey: Survey, meeting: Meeting) -> Text {
+  driver = if meeting.outcome.side == :inbound { meeting.inbound } else { meeting.outbound }
+  place: Text = if meeting.outcome.place == 0 {
+    "the road"
+  } else if meeting.outcome.place == survey.drivers[driver].home {
+    "the driveway"
+  } else {
+    "the turnout at {meters(meeting.outcome.place)}"
+  }
+
+  if meeting.outcome.reverse == 0 {
+    return "{name(plan, driver)} pulls aside at {place}, and nobody backs up."
+  }
+
+  "{name(plan, driver)} backs up {meters(meeting.outcome.reverse)} to {place}."
+}
+
+fn name(plan: Plan, driver: Size) -> Text { plan.households.get(driver)?.name else "Visitor" }
