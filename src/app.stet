@@ -1,4 +1,5 @@
 // The state of the interface, and what the user can do to it. It knows nothing about the screen.
+import ./bill { Bill }
 import ./form { Form }
 import ./grid { Direction, Point }
 import ./plan { Plan, Refusal, Turnout, mouth }
@@ -13,10 +14,14 @@ pub table Pen | activity: Str {
   eraser      | "Erasing"
 }
 
+// What's open over the map.
+pub type Page = map | costs
+
 pub type App {
   // The state is copied at every key, so its large parts are shared.
   pub readonly plan: Frozen<Plan>,
   pub readonly survey: Frozen<Survey>,
+  pub readonly bill: Frozen<Bill>,
   // The longest reverse before the last edit, to compare with.
   pub readonly earlier_reverse: Size? = none,
   pub readonly cursor: Point = mouth,
@@ -26,6 +31,7 @@ pub type App {
   future: List<Frozen<Plan>> = [],
   // Whether the pen has changed the plan since it went down. A whole stroke is undone at once.
   is_mid_stroke: Bool = false,
+  pub page: Page = :map,
   pub form: Form? = none,
   // Why the last key did nothing.
   pub notice: Text = "",
@@ -34,7 +40,11 @@ pub type App {
 }
 
 pub fn App.new(take plan: Plan) -> App {
-  App { survey: Frozen.of(Survey.new(plan)), plan: Frozen.of(plan) }
+  App {
+    survey: Frozen.of(Survey.new(plan)),
+    bill: Frozen.of(Bill.new(plan)),
+    plan: Frozen.of(plan),
+  }
 }
 
 // Every change to the plan goes through here. Returns false if it was refused.
@@ -56,6 +66,7 @@ fn App.change(edit self, apply: fn(edit Plan) fails Refusal) -> Bool {
 fn App.set_plan(edit self, take plan: Frozen<Plan>) {
   if not @is_mid_stroke { @earlier_reverse = @survey.longest_reverse() }
   @survey = Frozen.of(Survey.new(plan))
+  @bill = Frozen.of(Bill.new(plan))
   @plan = plan
 }
 
@@ -173,6 +184,16 @@ pub fn App.place_turnout(edit self) {
     at = plan.lane.find(square) else fail Refusal.off_lane
     plan.put_turnout(Turnout { square, length: plan.longest_vehicle(at) })
   })
+}
+
+pub fn App.open(edit self, page: Page) {
+  @lift_pen()
+  @page = page
+}
+
+pub fn App.edit_prices(edit self) {
+  @lift_pen()
+  @form = form.for_prices(@plan.prices)
 }
 
 // A form that's refused stays open, to be corrected.

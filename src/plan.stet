@@ -14,6 +14,7 @@ pub table Refusal  | message: Str {
   bad_name         | "A household needs a name, on one line."
   name_taken       | "Another household has that name."
   bad_length       | "A length is a whole number of meters, from 1 to 100."
+  bad_price        | "A price is in dollars and cents, from 0 to 1,000,000."
   off_lane         | "Put the cursor on the lane, where the turnout should be."
   strands_turnout  | "That would cut off a turnout. Erase it first."
 }
@@ -39,8 +40,17 @@ fn is_name(text: Str) -> Bool {
 // `driveway` is a square beside the lane, and `vehicle` is the longest that comes to the house.
 pub data Household { name: Name, driveway: Point, vehicle: Length }
 
-// A turnout widens one square of the lane.
-pub data Turnout { square: Point, length: Length }
+pub type Money = Decimal(2)
+pub type Price = Money where 0 <= it <= 1_000_000
+
+// The defaults are only guesses, for the user to replace.
+pub data Prices { turnout_per_meter: Price = 300, trim_per_square: Price = 60 }
+
+pub fn Prices.turnout_cents(self, length: Length) -> Size { @turnout_per_meter.units * length }
+pub fn Prices.trim_cents(self, squares: Size) -> Size { @trim_per_square.units * squares }
+
+// A turnout widens one square of the lane. A `quote` replaces the estimate of its cost.
+pub data Turnout { square: Point, length: Length, quote: Price? = none }
 
 // `lane` runs from its mouth on the public road to its far end, so a square's index is also its
 // distance from the road.
@@ -49,6 +59,7 @@ pub type Plan {
   pub readonly obstacles: Map<Point, Obstacle> = Map(),
   pub readonly households: List<Household> = [],
   pub readonly turnouts: List<Turnout> = [],
+  pub readonly prices: Prices = Prices {},
 } where lane.size > 0
 
 pub const mouth = Point { x: 0, y: 0 }
@@ -158,6 +169,8 @@ pub fn Plan.put_turnout(edit self, turnout: Turnout) {
     @turnouts.push(turnout)
   }
 }
+
+pub fn Plan.set_prices(edit self, prices: Prices) { @prices = prices }
 
 pub fn Plan.put_obstacle(edit self, point: Point, obstacle: Obstacle) {
   if @obstacles.get(point) == obstacle { return }

@@ -2,13 +2,15 @@
 import extra/term_ui as ui
 import extra/tui { Style }
 import ./app { App, Pen }
+import ./bill { dollars }
+import ./dialogs
 import ./grid { Direction, meters }
 import ./map_view
 import ./wording
 
 const key_lines = [
   "l lane  h hedge  b building  d driveway  t turnout  c trim  x erase  u undo",
-  "[ ] follow the lane  w worst spot  q quit",
+  "[ ] follow the lane  w worst spot  m money  q quit",
 ]
 
 table arrow_key(direction: Direction) -> tui.Key {
@@ -41,7 +43,7 @@ pub fn show(edit app: App) {
   status_line(app)
   for line in key_lines { ui.label(line, style: Style { dim: true }) }
   map_keys(edit app)
-  form_dialog(edit app)
+  dialogs.show(edit app)
 }
 
 fn headline(app: App) {
@@ -59,6 +61,8 @@ fn headline(app: App) {
       ..map_view.heat(longest),
       bold: true,
     })
+
+    if not app.bill.jobs.is_empty() { ui.label("Cost {dollars(app.bill.division.total)}") }
   })
 }
 
@@ -110,30 +114,10 @@ fn map_keys(edit app: App) {
   if ui.is_pressed(:char('[')) { app.follow_lane(-1) }
   if ui.is_pressed(:char(']')) { app.follow_lane(1) }
   if ui.is_pressed(:char('w')) { app.go_to_worst() }
+  if ui.is_pressed(:char('m')) { app.open(:costs) }
+  if ui.is_pressed(:char('p')) { app.edit_prices() }
   if ui.is_pressed(:char('u')) { app.undo() }
   if ui.is_pressed(:char('r')) { app.redo() }
   if ui.is_pressed(:enter) or ui.is_pressed(:escape) { app.lift_pen() }
   if ui.is_pressed(:char('q')) { ui.quit() }
-}
-
-fn form_dialog(edit app: App) {
-  edit form = app.form else return
-  var is_submitted = false, is_canceled = false
-  ui.dialog("form", form.title, width: :fixed(60), gap: 1, () => {
-    for edit field in form.fields {
-      ui.column(() => {
-        ui.label(field.label, style: Style { bold: true })
-        if ui.text_input(field.label, edit field.value, placeholder: field.hint) {
-          is_submitted = true
-        }
-      })
-    }
-
-    if not form.problem.is_empty() { ui.text(form.problem, style: Style { color: :red }) }
-    ui.label("Tab next field  Enter done  Esc cancel", style: Style { dim: true })
-    if ui.is_pressed(:escape) { is_canceled = true }
-  })
-
-  if is_submitted { app.submit_form() }
-  if is_canceled { app.form = none }
 }

@@ -124,3 +124,19 @@ test "following the lane goes around its bends, and stops at its ends" {
   expect desk.press("→→]").contains("The lane, 125 m")
   expect desk.press("]".repeat(25)).contains("The lane, 200 m")
 }
+
+// Whether a row of the screen has these words, whatever the spaces between them.
+fn has_row(screen: Str, words: Str) -> Bool {
+  screen.lines().any(line => line.words().list().join(" ").contains(words))
+}
+
+test "the bill has each household's share, and follows quotes and prices" {
+  var desk = Desk.new()
+  _ = desk.press("l→→→→→→→\r←↓dAmes\r←←←dBell\r↑t→t")
+  screen = desk.press("m")
+  expect has_row(screen, "Bell 15 m $750.00") and has_row(screen, "Ames 30 m $2,250.00")
+  expect has_row(screen, "Total $3,000.00") and has_row(screen, "5 m turnout at 15 m 2 $1,500.00")
+  expect has_row(desk.press("p\x15100.01\r"), "Bell 15 m $250.02")
+  expect desk.press("\x1bt\t0\r").contains("Cost $500.05")
+  expect has_row(desk.press("→→→tm"), "Unshared, since nobody passes it $500.05")
+}

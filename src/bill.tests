@@ -1,0 +1,76 @@
+import ./model
+import ./plan { Prices, Turnout }
+import ./samples { at, lane, random_plan, settle }
+
+expect dollars(123_456_705) == "$1,234,567.05" and dollars(0) == "$0.00"
+
+fn owed(plan: Plan) -> List<(Text, Int)> {
+  bill = Bill.new(plan)
+  List.filled_by(bill.payers.size, i => ("{bill.payers[i].name}", bill.division.shares[i]))
+}
+
+fn three_houses() -> Plan {
+  var plan = lane([(:right, 40)])
+  for (name, x) in [("Bell", 20), ("Cole", 30), ("Ames", 10)] { settle(edit plan, name, at(x, 1)) }
+  plan
+}
+
+test "a turnout costs its quote, or else its length at the going price" {
+  var plan = three_houses()
+  plan.put_turnout(Turnout { square: at(10, 0), length: 5, quote: 100 })
+  plan.put_turnout(Turnout { square: at(11, 0), length: 8 })
+  expect owed(plan) == [("Cole", 3334 + 120_000), ("Bell", 3333 + 120_000), ("Ames", 3333)]
+}
+
+test "trims are billed by the stretch between driveways" {
+  var plan = three_houses()
+  plan.set_prices(Prices { turnout_per_meter: 0, trim_per_square: 0.01 })
+  for x in 8..=12 { plan.put_obstacle(at(x, -1), :trimmed) }
+  expect owed(plan) == [("Cole", 2), ("Bell", 2), ("Ames", 1)]
+}
+
+test "a trim between two arms of the lane belongs to the farther one" {
+  var plan = lane([(:right, 5), (:down, 2), (:left, 4)])
+  settle(edit plan, "Ames", at(4, -1))
+  settle(edit plan, "Bell", at(1, 3))
+  plan.put_obstacle(at(2, 1), :trimmed)
+  expect owed(plan) == [("Bell", 6000), ("Ames", 0)]
+}
+
+test "work beyond the last driveway is nobody's to pay" {
+  var plan = three_houses()
+  plan.put_turnout(Turnout { square: at(31, 0), length: 5 })
+  expect Bill.new(plan).unshared() == 150_000 and owed(plan).all(((_, cents)) => cents == 0)
+}
+
+test "each household pays its equal part of what it passes, give or take the odd cents" (
+  seed: u32,
+) {
+  var plan = random_plan(seed)
+  plan.set_prices(Prices { turnout_per_meter: 100.01, trim_per_square: 33.31 })
+
+  var items = List<(Int, Int)>()
+  for at, square in plan.lane {
+    for turnout in plan.turnouts {
+      if turnout.square == square { items.push((at, 10_001 * turnout.length)) }
+    }
+  }
+
+  for point, obstacle in plan.obstacles {
+    distances = plan.lane.map(square => (square.x - point.x).pow(2) + (square.y - point.y).pow(2))
+    at = distances.find_last_where(distance => distance == distances.min())
+      else panic("it has a lane")
+    if obstacle == :trimmed { items.push((at, 3331)) }
+  }
+
+  homes = plan.households.map(household => model.home_of(plan, household.driveway))
+  shares = Map.of_pairs(owed(plan))
+  for index, household in plan.households {
+    passed = items.filter(((at, _)) => at <= homes[index])
+    least = passed.sum(((at, cents)) => cents / homes.count(home => home >= at))
+    expect least <= shares[household.name] <= least + passed.size
+  }
+
+  expect shares.values().sum()
+    == items.filter(((at, _)) => homes.any(home => home >= at)).sum(item => item.1)
+}
