@@ -1,4 +1,5 @@
 // The state of the interface, and what the user can do to it. It knows nothing about the screen.
+import ./advice { Advice, suggest }
 import ./bill { Bill }
 import ./form { Form }
 import ./grid { Direction, Point }
@@ -31,6 +32,8 @@ pub type App {
   future: List<Frozen<Plan>> = [],
   // Whether the pen has changed the plan since it went down. A whole stroke is undone at once.
   is_mid_stroke: Bool = false,
+  // The suggestions that are on offer. The first is on the map.
+  pub readonly suggestions: List<Advice> = [],
   pub page: Page = :map,
   pub form: Form? = none,
   // Why the last key did nothing.
@@ -71,27 +74,28 @@ fn App.set_plan(edit self, take plan: Frozen<Plan>) {
 }
 
 pub fn App.undo(edit self) {
-  @lift_pen()
+  @put_tools_away()
   earlier = @past.pop() else return @notice.add("There's nothing to undo.")
   @future.push(@plan)
   @set_plan(earlier)
 }
 
 pub fn App.redo(edit self) {
-  @lift_pen()
+  @put_tools_away()
   later = @future.pop() else return @notice.add("There's nothing to redo.")
   @past.push(@plan)
   @set_plan(later)
 }
 
-pub fn App.lift_pen(edit self) {
+pub fn App.put_tools_away(edit self) {
   @pen = none
   @is_mid_stroke = false
+  @suggestions.clear()
 }
 
 pub fn App.toggle_pen(edit self, pen: Pen) {
   was_down = @pen == pen
-  @lift_pen()
+  @put_tools_away()
   if was_down { return }
 
   @pen = pen
@@ -103,7 +107,7 @@ pub fn App.move(edit self, direction: Direction) { @draw_at(@cursor.step(directi
 // Moves the cursor this many squares away from the road, along the lane. From off the lane, it goes
 // to the nearest square of it.
 pub fn App.follow_lane(edit self, squares: Int) {
-  @lift_pen()
+  @put_tools_away()
   at = @plan.nearest_on_lane(@cursor)
   @cursor = if @plan.lane[at] != @cursor {
     @plan.lane[at]
@@ -113,7 +117,7 @@ pub fn App.follow_lane(edit self, squares: Int) {
 }
 
 pub fn App.go_to_worst(edit self) {
-  @lift_pen()
+  @put_tools_away()
   worst = @survey.worst() else return @notice.add("Nobody has to back up.")
   @cursor = @plan.lane[worst.spot()]
 }
@@ -124,7 +128,10 @@ pub fn App.meeting_here(self) -> Meeting? {
   @survey.worst_by_spot.get(try @plan.lane.find(@cursor))
 }
 
-pub fn App.shown_meeting(self) -> Meeting? { @meeting_here() else @survey.worst() }
+pub fn App.shown_meeting(self) -> Meeting? {
+  if not @suggestions.is_empty() { return none }
+  @meeting_here() else @survey.worst()
+}
 
 // Moves the cursor, and draws there if a pen is down. Every pen but the lane's skips over a square
 // that it can't draw on.
@@ -154,18 +161,18 @@ fn draw_lane(edit plan: Plan, point: Point) {
 }
 
 pub fn App.hedge_both_sides(edit self) {
-  @lift_pen()
+  @put_tools_away()
   _ = @change((edit plan) => plan.hedge_both_sides())
 }
 
 pub fn App.erase(edit self) {
-  @lift_pen()
+  @put_tools_away()
   point = @cursor
   _ = @change((edit plan) => plan.erase(point))
 }
 
 pub fn App.edit_driveway(edit self) {
-  @lift_pen()
+  @put_tools_away()
   if @plan.driveway_conflict(@cursor) is some(refusal) { return @notice.add(refusal.message) }
   @form = form.for_driveway(@plan, @cursor)
 }
@@ -173,7 +180,7 @@ pub fn App.edit_driveway(edit self) {
 // A new turnout is long enough for everyone who passes it. One that's there already is opened for
 // editing.
 pub fn App.place_turnout(edit self) {
-  @lift_pen()
+  @put_tools_away()
   square = @cursor
   if @plan.turnout_at(square) is some(turnout) {
     @form = form.for_turnout(turnout)
@@ -186,13 +193,40 @@ pub fn App.place_turnout(edit self) {
   })
 }
 
+// Shows the most helpful work. Asking again shows the best of the other kind.
+pub fn App.suggest(edit self) {
+  if @suggestions.is_empty() {
+    @put_tools_away()
+    @suggestions = suggest(@plan, @survey)
+  } else {
+    @suggestions.reverse()
+  }
+
+  if @suggestions.first() is some(shown) {
+    @cursor = shown.squares()[0]
+  } else {
+    @notice = if @survey.worst() is none {
+      "Nobody has to back up."
+    } else {
+      "No one turnout or trim would help."
+    }
+  }
+}
+
+// Takes the suggestion that's on the map, if there is one.
+pub fn App.confirm(edit self) {
+  shown: Advice? = @suggestions.first()
+  @put_tools_away()
+  if shown is some(advice) { _ = @change((edit plan) => advice.apply(edit plan)) }
+}
+
 pub fn App.open(edit self, page: Page) {
-  @lift_pen()
+  @put_tools_away()
   @page = page
 }
 
 pub fn App.edit_prices(edit self) {
-  @lift_pen()
+  @put_tools_away()
   @form = form.for_prices(@plan.prices)
 }
 

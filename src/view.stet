@@ -10,7 +10,7 @@ import ./wording
 
 const key_lines = [
   "l lane  h hedge  b building  d driveway  t turnout  c trim  x erase  u undo",
-  "[ ] follow the lane  w worst spot  m money  q quit",
+  "[ ] follow the lane  w worst spot  s suggest  m money  q quit",
 ]
 
 table arrow_key(direction: Direction) -> tui.Key {
@@ -66,9 +66,14 @@ fn headline(app: App) {
   })
 }
 
-// Tells the meeting that's on the map, or else what to do next.
+// Tells the suggestion or the meeting that's on the map, or else what to do next.
 fn story(app: App) {
-  if app.shown_meeting() is some(meeting) {
+  if app.suggestions.first() is some(advice) {
+    is_best = app.suggestions.all(other => advice.rank() <= other.rank())
+    title = if is_best { "Most helpful" } else { "Another way" }
+    ui.label("{title}: {wording.advice(app.plan, advice)}", style: Style { bold: true })
+    ui.label(wording.benefit(app.survey, advice))
+  } else if app.shown_meeting() is some(meeting) {
     ui.label(wording.sighting(app.plan, app.survey, meeting))
     title = if app.meeting_here() is none { "Worst of all" } else { "Worst here" }
     ui.label("{title}: {wording.outcome(app.plan, app.survey, meeting)}", style: Style {
@@ -88,6 +93,9 @@ fn story(app: App) {
 fn status_line(app: App) {
   if not app.notice.is_empty() {
     ui.label(app.notice, style: Style { color: :red, bold: true })
+  } else if not app.suggestions.is_empty() {
+    another = if app.suggestions.size > 1 { "s shows another way. " } else { "" }
+    ui.label("Enter adds it to the plan. {another}Esc leaves it.", style: Style { color: :cyan })
   } else if app.pen is some(pen) {
     ui.label(
       "{pen.activity} with the arrows. Enter stops. {wording.square(app.plan, app.cursor)}",
@@ -114,10 +122,12 @@ fn map_keys(edit app: App) {
   if ui.is_pressed(:char('[')) { app.follow_lane(-1) }
   if ui.is_pressed(:char(']')) { app.follow_lane(1) }
   if ui.is_pressed(:char('w')) { app.go_to_worst() }
+  if ui.is_pressed(:char('s')) { app.suggest() }
   if ui.is_pressed(:char('m')) { app.open(:costs) }
   if ui.is_pressed(:char('p')) { app.edit_prices() }
   if ui.is_pressed(:char('u')) { app.undo() }
   if ui.is_pressed(:char('r')) { app.redo() }
-  if ui.is_pressed(:enter) or ui.is_pressed(:escape) { app.lift_pen() }
+  if ui.is_pressed(:enter) { app.confirm() }
+  if ui.is_pressed(:escape) { app.put_tools_away() }
   if ui.is_pressed(:char('q')) { ui.quit() }
 }

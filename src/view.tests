@@ -140,3 +140,14 @@ test "the bill has each household's share, and follows quotes and prices" {
   expect desk.press("\x1bt\t0\r").contains("Cost $500.05")
   expect has_row(desk.press("→→→tm"), "Unshared, since nobody passes it $500.05")
 }
+
+test "a suggestion is only added at Enter" {
+  var desk = Desk.new(blind_bend())
+  screen = desk.press("s")
+  expect screen.contains("Most helpful: Add a 5 m turnout at 100 m, for $1,500.00.")
+    and screen.contains("**")
+  expect desk.press("\x1b\r").contains("Longest reverse 100 m")
+    and desk.app.plan.turnouts.is_empty()
+  expect desk.press("s\r").contains("Longest reverse 0 m (was 100 m)")
+  expect desk.press("s").contains("Nobody has to back up.")
+}

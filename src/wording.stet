@@ -1,6 +1,9 @@
 // Puts what the program has worked out into sentences.
+import ./advice { Advice }
+import ./bill { dollars }
 import ./grid { Point, meters }
 import ./plan { Plan }
+import ./score { Score }
 import ./survey { Meeting, Survey }
 
 pub fn square(plan: Plan, point: Point) -> Text {
@@ -42,6 +45,26 @@ pub fn outcome(plan: Plan, survey: Survey, meeting: Meeting) -> Text {
   }
 
   "{name(plan, driver)} backs up {meters(meeting.outcome.reverse)} to {place}."
+}
+
+pub fn advice(plan: Plan, suggested: Advice) -> Text {
+  work = match suggested.change {
+    :turnout(turnout) if plan.turnout_at(turnout.square) is none =>
+      "Add a {turnout.length} m turnout at {meters(plan.position(turnout))}"
+    :turnout(turnout) =>
+      "Lengthen the turnout at {meters(plan.position(turnout))} to {turnout.length} m"
+  }
+
+  "{work}, for {dollars(suggested.cents)}."
+}
+
+pub fn benefit(survey: Survey, suggested: Advice) -> Text {
+  (before, after) = (Score.of_survey(survey), suggested.score)
+  if after.longest == 0 { return "Nobody would have to back up." }
+  percent = 100 * (before.total - after.total) / before.total
+  overall: Text = if percent == 0 { "a little less reversing" } else { "{percent}% less reversing" }
+  longest = if after.longest < before.longest { "falls to" } else { "stays at" }
+  "The longest reverse {longest} {meters(after.longest)}, with {overall} in all."
 }
 
 fn name(plan: Plan, driver: Size) -> Text { plan.households.get(driver)?.name else "Visitor" }

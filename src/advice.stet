@@ -1,0 +1,91 @@
+// Suggests the most helpful next piece of work.
+import ./grid { Direction, Point }
+import ./passing { Bay, give_way }
+import ./plan { Length, Money, Plan, Price, Turnout }
+import ./score { Score }
+import ./survey { Meeting, Survey }
+
+pub type Change = turnout(Turnout)
+
+// `score` is the lane's after the change, and `cents` is what it adds to the cost.
+pub data Advice { change: Change, score: Score, cents: Int }
+
+// Of two changes that help equally, the cheaper is better.
+pub fn Advice.rank(self) -> (Score, Int) { (@score, @cents) }
+
+pub fn Advice.squares(self) -> List<Point> {
+  match @change {
+    :turnout(turnout) => [turnout.square]
+  }
+}
+
+pub fn Advice.apply(self, edit plan: Plan) {
+  match @change {
+    :turnout(turnout) => plan.put_turnout(turnout)
+  }
+}
+
+// Returns the best work of each kind that helps at all, the most helpful first.
+pub fn suggest(plan: Plan, survey: Survey) -> List<Advice> {
+  // No work makes a meeting worse, so those in which nobody backs up can be left out.
+  troubles = survey.meetings.filter(meeting => meeting.outcome.reverse > 0)
+  now = Score.of_survey(survey)
+  [best_turnout(plan, survey, troubles)]
+    .filter_map(advice => advice)
+    .filter(advice => advice.score < now)
+    .sorted_by(advice => advice.rank())
+}
+
+// Tries each square with the length of each vehicle that passes it. No other length would do better
+// than the next shorter of those.
+fn best_turnout(plan: Plan, survey: Survey, troubles: [Meeting]) -> Advice? {
+  worst_first = troubles.sorted_by(meeting => -meeting.outcome.reverse)
+  var best: Advice? = none
+  for at in 1..survey.worst_by_spot.size {
+    square = plan.lane[at]
+    if not has_room(plan, square) { continue }
+    passers = survey.drivers.filter(driver => driver.home >= at)
+    for length in Set.of(passers.map(driver => driver.length)) {
+      (turnout, cents) = priced_turnout(plan, square, length) else continue
+      to_beat = best?.score.longest else survey.longest_reverse()
+      score = score_with(Bay { at, length }, survey, worst_first, to_beat) else continue
+      advice = Advice { change: :turnout(turnout), score, cents }
+      if best is some(leader) and leader.rank() <= advice.rank() { continue }
+      best = advice
+    }
+  }
+
+  best
+}
+
+// A turnout needs some land beside the lane, though it may have a hedge on it.
+fn has_room(plan: Plan, square: Point) -> Bool {
+  Direction.all.any(
+    direction => square.step(direction) is some(side) and plan.conflict(side) is none
+  )
+}
+
+// Returns a turnout of this length and what it adds to the cost, or none if one as long is there. A
+// shorter one is lengthened, and the extra meters are added to its quote.
+fn priced_turnout(plan: Plan, square: Point, length: Length) -> (Turnout, Int)? {
+  existing = plan.turnout_at(square)
+    else return (Turnout { square, length }, plan.prices.turnout_cents(length))
+
+  if existing.length >= length { return none }
+  extra = plan.prices.turnout_cents(length - existing.length)
+  quoted = existing.quote else return (Turnout { square, length }, extra)
+  (Turnout { square, length, quote: try Price.of(quoted + Money.units(extra)) }, extra)
+}
+
+// Gives up as soon as a reverse is longer than `to_beat`.
+fn score_with(bay: Bay, survey: Survey, troubles: [Meeting], to_beat: Size) -> Score? {
+  var score = Score {}
+  for meeting in troubles {
+    (inbound, outbound) = (survey.drivers[meeting.inbound], survey.drivers[meeting.outbound])
+    reverse = min(meeting.outcome.reverse, give_way(inbound, outbound, meeting.seen, [bay]).reverse)
+    if reverse > to_beat { return none }
+    score.add(reverse)
+  }
+
+  score
+}

@@ -1,0 +1,64 @@
+import ./bill { Bill }
+import ./model
+import ./samples { at, blind_bend, lane, random_plan, settle }
+
+fn advice_for(plan: Plan) -> List<Advice> { suggest(plan, Survey.new(plan)) }
+fn score_of(plan: Plan) -> Score { Score.of_survey(Survey.new(plan)) }
+
+fn turnout_advice(plan: Plan) -> Advice? {
+  advice_for(plan).first_where(advice => advice.change is :turnout(_))
+}
+
+test "a suggestion does what it says, at the cost that it says, and somebody pays" (seed: u32) {
+  plan = random_plan(seed)
+  for advice in advice_for(plan) {
+    var after = copy plan
+    advice.apply(edit after)
+    expect advice.score == score_of(after) and advice.score < score_of(plan)
+    expect advice.score.longest == model.reverses_by_spot(after).max()
+    expect advice.cents == Bill.new(after).division.total - Bill.new(plan).division.total
+  }
+}
+
+test "no turnout anywhere, of any length, beats the suggested one" (seed: u32) {
+  plan = random_plan(seed)
+  best = turnout_advice(plan)?.score else score_of(plan)
+  for square in plan.lane[1..] {
+    if not has_room(plan, square) { continue }
+    for length in 4..=9 {
+      var other = copy plan
+      other.put_turnout(Turnout { square, length })
+      expect score_of(other) >= best
+    }
+  }
+}
+
+test "a blind bend gets a turnout at the bend, no longer than it has to be" {
+  var plan = blind_bend()
+  settle(edit plan, "Ames", at(20, 21), 12)
+  expect turnout_advice(plan)?.change == :turnout(Turnout { square: at(20, 0), length: 5 })
+}
+
+test "a turnout that's too short is lengthened, and its quote goes up" {
+  var plan = blind_bend()
+  plan.put_turnout(Turnout { square: at(20, 0), length: 3, quote: 0 })
+  expect turnout_advice(plan)?.change
+    == :turnout(Turnout { square: at(20, 0), length: 5, quote: 600 })
+}
+
+test "a turnout isn't suggested between buildings" {
+  var plan = blind_bend()
+  for point in [at(20, -1), at(21, 0)] { plan.put_obstacle(point, :building) }
+  expect turnout_advice(plan) is some(advice) and advice.squares() != [at(20, 0)]
+}
+
+test "of two equally bad stretches, one is mended" {
+  var plan = lane([(:right, 10), (:down, 20), (:right, 10)])
+  settle(edit plan, "Ames", at(21, 20))
+  plan.hedge_both_sides()
+  plan.put_turnout(Turnout { square: at(10, 10), length: 5 })
+  advice = turnout_advice(plan) else panic("a turnout helps")
+  expect advice.score.longest == 10 and advice.squares() == [at(10, 0)]
+}
+
+test "nothing is suggested if nobody backs up" { expect advice_for(Plan.new()).is_empty() }
