@@ -4,8 +4,9 @@ import ./passing { Bay, give_way }
 import ./plan { Length, Money, Plan, Price, Turnout }
 import ./score { Score }
 import ./survey { Meeting, Survey }
+import ./trims { helpful_trims }
 
-pub type Change = turnout(Turnout)
+pub type Change = turnout(Turnout) | trim(List<Point>)
 
 // `score` is the lane's after the change, and `cents` is what it adds to the cost.
 pub data Advice { change: Change, score: Score, cents: Int }
@@ -16,12 +17,14 @@ pub fn Advice.rank(self) -> (Score, Int) { (@score, @cents) }
 pub fn Advice.squares(self) -> List<Point> {
   match @change {
     :turnout(turnout) => [turnout.square]
+    :trim(squares) => squares
   }
 }
 
 pub fn Advice.apply(self, edit plan: Plan) {
   match @change {
     :turnout(turnout) => plan.put_turnout(turnout)
+    :trim(squares) => for square in squares { plan.trim(square) }
   }
 }
 
@@ -30,10 +33,20 @@ pub fn suggest(plan: Plan, survey: Survey) -> List<Advice> {
   // No work makes a meeting worse, so those in which nobody backs up can be left out.
   troubles = survey.meetings.filter(meeting => meeting.outcome.reverse > 0)
   now = Score.of_survey(survey)
-  [best_turnout(plan, survey, troubles)]
+  [best_turnout(plan, survey, troubles), best_trim(plan, survey, troubles)]
     .filter_map(advice => advice)
     .filter(advice => advice.score < now)
     .sorted_by(advice => advice.rank())
+}
+
+fn best_trim(plan: Plan, survey: Survey, troubles: [Meeting]) -> Advice? {
+  options = helpful_trims(plan, survey, troubles).map(trim => Advice {
+    change: :trim(trim.squares),
+    score: trim.score,
+    cents: plan.prices.trim_cents(trim.squares.size),
+  })
+
+  options.min_by(advice => advice.rank())
 }
 
 // Tries each square with the length of each vehicle that passes it. No other length would do better

@@ -62,3 +62,46 @@ test "of two equally bad stretches, one is mended" {
 }
 
 test "nothing is suggested if nobody backs up" { expect advice_for(Plan.new()).is_empty() }
+
+fn trim_advice(plan: Plan) -> Advice? {
+  advice_for(plan).first_where(advice => advice.change is :trim(_))
+}
+
+test "no patch of hedge that anyone would pay for beats the suggested trim" (seed: u32) {
+  plan = random_plan(seed)
+  best = trim_advice(plan)?.score else score_of(plan)
+  last_home = plan.households.map(household => plan.home(household)).max() else 0
+  hedges = plan.obstacles.keys()
+    .filter(point => plan.obstacles[point] == :hedge and plan.nearest_on_lane(point) <= last_home)
+  for center in hedges {
+    var other = copy plan
+    for hedge in hedges {
+      if max((hedge.x - center.x).abs(), (hedge.y - center.y).abs()) <= 4 { other.trim(hedge) }
+    }
+
+    expect score_of(other) >= best
+  }
+}
+
+test "only the inside of a bend is trimmed" {
+  advice = trim_advice(blind_bend()) else panic("a trim helps")
+  expect advice.squares().all(square => square.x < 20 and square.y > 0)
+  expect advice.score.longest < 20
+}
+
+test "a trim comes first if it's as good as a turnout, and cheaper" {
+  var plan = lane([(:right, 20), (:down, 20)])
+  settle(edit plan, "Ames", at(20, 21))
+  for step in 1..=20 { plan.put_obstacle(at(max(20 - step, 1), step), :hedge) }
+  plan.put_turnout(Turnout { square: at(17, 0), length: 5 })
+  plan.put_turnout(Turnout { square: at(20, 3), length: 5 })
+  suggestions = advice_for(plan)
+  expect suggestions.size == 2 and suggestions[0].change is :trim(_)
+  expect suggestions.all(advice => advice.score.longest == 0)
+}
+
+test "a building is never suggested for trimming" {
+  var plan = blind_bend()
+  for point in copy plan.obstacles.keys() { plan.put_obstacle(point, :building) }
+  expect advice_for(plan).is_empty()
+}

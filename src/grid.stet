@@ -36,6 +36,10 @@ pub fn Point.around(self, reach: Size) -> List<Point> {
   points
 }
 
+pub fn Point.is_within(self, reach: Size, other: Point) -> Bool {
+  (@x - other.x).abs() <= reach and (@y - other.y).abs() <= reach
+}
+
 // Whether the two squares share a side.
 pub fn Point.is_beside(self, other: Point) -> Bool {
   (@x - other.x).abs() + (@y - other.y).abs() == 1

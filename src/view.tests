@@ -151,3 +151,10 @@ test "a suggestion is only added at Enter" {
   expect desk.press("s\r").contains("Longest reverse 0 m (was 100 m)")
   expect desk.press("s").contains("Nobody has to back up.")
 }
+
+test "asking again shows the best trim" {
+  var desk = Desk.new(blind_bend())
+  expect desk.press("ss").contains("Another way: Trim")
+  expect desk.press("\r").contains("(was 100 m)") and desk.app.plan.turnouts.is_empty()
+  expect desk.press("m").contains("m of hedge, up to")
+}

@@ -53,6 +53,8 @@ pub fn advice(plan: Plan, suggested: Advice) -> Text {
       "Add a {turnout.length} m turnout at {meters(plan.position(turnout))}"
     :turnout(turnout) =>
       "Lengthen the turnout at {meters(plan.position(turnout))} to {turnout.length} m"
+    :trim(squares) =>
+      "Trim {meters(squares.size)} of hedge near {meters(plan.nearest_on_lane(squares[0]))}"
   }
 
   "{work}, for {dollars(suggested.cents)}."

@@ -1,0 +1,105 @@
+// Finds the hedges that are worth trimming. One square seldom opens a view, so a trim is a patch of
+// them, of which only the squares that are in somebody's way are cut.
+import ./grid { Point }
+import ./plan { Plan }
+import ./score { Score }
+import ./sight { Sighting, all_touched }
+import ./survey { Meeting, Survey }
+
+// A patch is the hedge within this many squares of a hedge square, across and down.
+pub const patch_reach = 4
+
+// `score` is the lane's once these squares are trimmed.
+pub data Trim { squares: List<Point>, score: Score }
+
+// Two drivers would see each other from these squares if these hedges were cut.
+data View { seen: Sighting, hedges: List<Point> }
+
+fn timing(seen: Sighting) -> Size { seen.inbound + seen.outbound }
+
+// Returns a trim for each patch that helps. `troubles` are the meetings in which somebody backs up.
+pub fn helpful_trims(plan: Plan, survey: Survey, troubles: [Meeting]) -> List<Trim> {
+  hedges = payable_hedges(plan, survey)
+  var by_timing = Map<Size, List<Size>>()
+  for index, meeting in troubles {
+    by_timing.get_or_insert(timing(meeting.seen), []).push(index)
+  }
+
+  // For each timing, the views are listed from the earliest to the latest.
+  var views = List<View>(), by_center = Map<Point, List<Size>>()
+  for sum, indexes in by_timing {
+    latest = indexes.map(index => troubles[index].seen.outbound).min() else panic("it has one")
+    for outbound in reverse latest + 1..min(sum + 1, survey.worst_by_spot.size) {
+      seen = Sighting { inbound: sum - outbound, outbound }
+      view = blocked_view(plan, survey, hedges, seen) else continue
+      for center in centers(view, hedges) { by_center.get_or_insert(center, []).push(views.size) }
+      views.push(view)
+    }
+  }
+
+  by_center.filter_map((_, opened) => trim_for(survey, troubles, by_timing, views, opened))
+}
+
+// Nobody would pay for a trim beyond the last driveway.
+fn payable_hedges(plan: Plan, survey: Survey) -> Set<Point> {
+  var hedges = Set<Point>()
+  for point, obstacle in plan.obstacles {
+    if obstacle == :hedge and plan.nearest_on_lane(point) < survey.worst_by_spot.size {
+      hedges.add(point)
+    }
+  }
+
+  hedges
+}
+
+// Returns none if the view is clear already, or if no one patch could clear it.
+fn blocked_view(plan: Plan, survey: Survey, hedges: Set<Point>, seen: Sighting) -> View? {
+  var in_the_way = List<Point>()
+  can_be_cleared = all_touched(plan.lane[seen.inbound], plan.lane[seen.outbound], point => {
+    if not survey.blockers.has(point) { return true }
+    in_the_way.push(point)
+    hedges.has(point) and point.is_within(2 * patch_reach, in_the_way[0])
+  })
+
+  if can_be_cleared and not in_the_way.is_empty() {
+    View { seen, hedges: in_the_way }
+  } else {
+    none
+  }
+}
+
+// Returns the center of each patch that has all of the view's hedges in it.
+fn centers(view: View, hedges: Set<Point>) -> List<Point> {
+  view.hedges[0].around(patch_reach).filter(center => {
+    view.hedges.all(hedge => hedge.is_within(patch_reach, center)) and hedges.has(center)
+  })
+}
+
+// Replays each troubled meeting from the earliest of the opened views that its drivers would have.
+fn trim_for(
+  survey: Survey,
+  troubles: [Meeting],
+  by_timing: Map<Size, List<Size>>,
+  views: [View],
+  opened: [Size],
+) -> Trim? {
+  var replayed: List<Size?> = List.filled(troubles.size, none)
+  var squares = Set<Point>()
+  for view_index in opened {
+    view = views[view_index]
+    for index in by_timing[timing(view.seen)] {
+      meeting = troubles[index]
+      is_earlier =
+        meeting.seen.outbound < view.seen.outbound <= survey.drivers[meeting.outbound].home
+      if not is_earlier or replayed[index] is not none { continue }
+      reverse = survey.meet(meeting.outbound, view.seen).outcome.reverse
+      replayed[index] = reverse
+      if reverse < meeting.outcome.reverse { squares.extend(view.hedges) }
+    }
+  }
+
+  if squares.is_empty() { return none }
+  var score = Score {}
+  for index, meeting in troubles { score.add(replayed[index] else meeting.outcome.reverse) }
+  Trim { squares: squares.keys(), score }
+}
