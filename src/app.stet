@@ -21,6 +21,8 @@ pub type Page = map | costs
 pub type App {
   // The state is copied at every key, so its large parts are shared.
   pub readonly plan: Frozen<Plan>,
+  // Goes up whenever the plan changes.
+  pub readonly revision: Size = 0,
   pub readonly survey: Frozen<Survey>,
   pub readonly bill: Frozen<Bill>,
   // The longest reverse before the last edit, to compare with.
@@ -38,6 +40,7 @@ pub type App {
   pub form: Form? = none,
   // Why the last key did nothing.
   pub notice: Text = "",
+  pub save_problem: Text? = none,
   // The square at the top left of the map.
   pub corner: (Int, Int)? = none,
 }
@@ -71,6 +74,7 @@ fn App.set_plan(edit self, take plan: Frozen<Plan>) {
   @survey = Frozen.of(Survey.new(plan))
   @bill = Frozen.of(Bill.new(plan))
   @plan = plan
+  @revision += 1
 }
 
 pub fn App.undo(edit self) {
@@ -215,7 +219,7 @@ pub fn App.suggest(edit self) {
 
 // Takes the suggestion that's on the map, if there is one.
 pub fn App.confirm(edit self) {
-  shown: Advice? = @suggestions.first()
+  shown: Advice? = copy @suggestions.first()
   @put_tools_away()
   if shown is some(advice) { _ = @change((edit plan) => advice.apply(edit plan)) }
 }

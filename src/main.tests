@@ -1,38 +1,102 @@
-// These tests run the real main on a fake terminal. Time is simulated, so waiting takes no time.
-import sockets { FakeSignals }
-import system { FakeEnv, FakeLog, FakeStdin, FakeStdout }
-import unix { FakeTerminal }
-
-with Env = FakeEnv.new(),
-  Log = FakeLog.new(),
-  Signals = FakeSignals.new(),
-  Stdin = FakeStdin { input: [], stays_open: true },
-  Stdout, Console = FakeStdout.new(),
-  Terminal = FakeTerminal.new()
-
-test "q quits, and the terminal is put back" {
-  // If the q were lost, the program would rightly keep running.
-  run_as_written()
-  Stdin.after(1s, "l")
-  Stdin.after(2s, "q")
-  expect main() == 0 and Terminal.mode is :normal
-  expect Stdout.out.contains("Passing Places")
+// These tests run the real main on a simulated machine.
+import extra/tui
+import server/scenarios {
+  HostProcess, becomes_true, main_host, read_file, start_command, write_file,
 }
 
-test "Ctrl-C isn't a success" {
-  run_as_written()
-  Stdin.after(1s, "\x03")
-  expect main() == 130
+const right = "\x1b[C"
+
+fn screen(program: HostProcess) -> Text {
+  var pane = tui.Pane.new(80, 24, 0)
+  _ = pane.push(program.terminal_output().bytes)
+  pane.frame(0).text()
 }
 
-test "the terminal is put back after SIGTERM" {
-  run_as_written()  // If the signal were lost, the program would rightly keep running.
-  Signals.after(1s, :term)
-  _ = main()
-  expect Terminal.mode is :normal and Signals.exit_signal == :term
+// Types the keys, and waits for the screen to show the text.
+fn press(program: HostProcess, keys: Str, expected: Str) {
+  program.type_text(keys)
+  expect becomes_true(5s, () => screen(program).contains(expected))
 }
 
-test "it says so if there's no terminal" {
-  Terminal.attached = false
-  expect main() == 1 and Log.lines.any(line => line.contains("can't use the terminal"))
+fn is_terminal_put_back(program: HostProcess) -> Bool {
+  program.terminal_output().contains("\x1b[?1049l")
+}
+
+fn start() -> HostProcess {
+  program = start_command("lane.json", has_terminal: true)
+  press(program, "", "Passing Places")
+  program
+}
+
+fn has_saved_square(x: Int) -> Bool {
+  read_file("lane.json") is some(text) and text.contains(`{"x":` + "{x},")
+}
+
+test "the plan is saved at the end, and carries on the next time" with scenarios {
+  scenarios.run(main, autostart: false, () => {
+    (key, exit_code) = each(("q", 0), ("\x03", 130))
+    first = start()
+    first.type_text("l{right}{right}{key}")
+    expect first.wait_for_exit(5s) == exit_code and is_terminal_put_back(first)
+    press(start(), "l", "The lane, 10 m")
+  })
+}
+
+test "the plan is saved as it changes, so a kill doesn't lose it" with scenarios {
+  scenarios.run(main, autostart: false, () => {
+    first = start()
+    first.type_text("l{right}")
+    expect becomes_true(2s, () => has_saved_square(1))
+    first.signal(:kill)
+    press(start(), "l", "The lane, 5 m")
+  })
+}
+
+test "the plan is saved after SIGTERM" with scenarios {
+  scenarios.run(main, autostart: false, () => {
+    program = start()
+    press(program, "l{right}", "The lane, 5 m")
+    program.signal(:term)
+    expect program.wait_for_exit(10s) == 143
+    expect has_saved_square(1) and is_terminal_put_back(program)
+  })
+}
+
+test "of two copies that draw at once, one is saved and the other is printed" with scenarios {
+  scenarios.run(main, autostart: false, () => {
+    (first, second) = (start(), start())
+    first.type_text("l{right}q")
+    second.type_text("l{right}{right}q")
+    codes = [first.wait_for_exit(5s), second.wait_for_exit(5s)]
+    expect codes == [0, 1] or codes == [1, 0]
+    expect has_saved_square(1) and has_saved_square(2) == (codes[1] == 0)
+    loser = if codes[0] == 1 { first } else { second }
+    expect loser.terminal_output().contains(`{"lane":`)
+  })
+}
+
+test "a full disk is reported, and the save is tried again" with scenarios {
+  scenarios.run(main, autostart: false, () => {
+    program = start()
+    main_host().edit_disk(disk => disk.free_bytes = 0)
+    press(program, "l{right}", "Not saved")
+    main_host().edit_disk(disk => disk.free_bytes = 1_000_000)
+    expect becomes_true(2s, () => has_saved_square(1) and not screen(program).contains("Not saved"))
+  })
+}
+
+test "a file that isn't a plan is left alone" with scenarios {
+  scenarios.run(main, autostart: false, () => {
+    write_file("lane.json", "shopping list")
+    expect start_command("lane.json", has_terminal: true).wait_for_exit(5s) == 1
+    expect read_file("lane.json") == "shopping list"
+  })
+}
+
+test "it says so if there's no terminal" with scenarios {
+  scenarios.run(main, autostart: false, () => {
+    outcome = scenarios.run_command("lane.json")
+    expect outcome.exit_code == 1 and outcome.stderr.contains("can't use the terminal")
+    expect read_file("lane.json") is none
+  })
 }

@@ -8,6 +8,8 @@ import ./grid { Direction, meters }
 import ./map_view
 import ./wording
 
+const alarm = Style { color: :red, bold: true }
+
 const key_lines = [
   "l lane  h hedge  b building  d driveway  t turnout  c trim  x erase  u undo",
   "[ ] follow the lane  w worst spot  s suggest  m money  q quit",
@@ -37,6 +39,7 @@ pub fn show(edit app: App) {
   })
 
   headline(app)
+  if app.save_problem is some(problem) { ui.label("Not saved: {problem}", style: alarm) }
   ui.canvas((edit frame) => map_view.paint(edit frame, edit app))
   ui.canvas(height: :fixed(1), (edit frame) => map_view.paint_profile(edit frame, app))
   ui.column(height: :fixed(2), () => story(app))
@@ -92,7 +95,7 @@ fn story(app: App) {
 
 fn status_line(app: App) {
   if not app.notice.is_empty() {
-    ui.label(app.notice, style: Style { color: :red, bold: true })
+    ui.label(app.notice, style: alarm)
   } else if not app.suggestions.is_empty() {
     another = if app.suggestions.size > 1 { "s shows another way. " } else { "" }
     ui.label("Enter adds it to the plan. {another}Esc leaves it.", style: Style { color: :cyan })
