@@ -29,6 +29,8 @@ pub type App {
   pub readonly earlier_reverse: Size? = none,
   pub readonly cursor: Point = mouth,
   pub readonly pen: Pen? = none,
+  // A new route for part of the lane, which is only added to the plan when it rejoins the lane.
+  pub readonly detour: List<Point> = [],
   // The plans that undo and redo go back to, the nearest last.
   past: List<Frozen<Plan>> = [],
   future: List<Frozen<Plan>> = [],
@@ -95,6 +97,7 @@ pub fn App.put_tools_away(edit self) {
   @pen = none
   @is_mid_stroke = false
   @suggestions.clear()
+  @detour.clear()
 }
 
 pub fn App.toggle_pen(edit self, pen: Pen) {
@@ -106,7 +109,32 @@ pub fn App.toggle_pen(edit self, pen: Pen) {
   if pen == :lane { @cursor = @plan.lane_end() } else { @draw_at(@cursor) }
 }
 
-pub fn App.move(edit self, direction: Direction) { @draw_at(@cursor.step(direction) else return) }
+pub fn App.move(edit self, direction: Direction) {
+  point = @cursor.step(direction) else return
+  if @detour.is_empty() { @draw_at(point) } else { @draw_detour(point) }
+}
+
+pub fn App.start_detour(edit self) {
+  @put_tools_away()
+  if not @plan.lane.has(@cursor) { return @notice.add(Refusal.off_lane.message) }
+  @detour.push(@cursor)
+}
+
+fn App.draw_detour(edit self, point: Point) {
+  if @detour.find(point) is some(index) {
+    @detour.truncate(index + 1)
+  } else if @plan.lane.has(point) {
+    path = @detour + [point]
+    if not @change((edit plan) => plan.reroute(path)) { return }
+    @detour.clear()
+  } else if @plan.conflict(point) is some(refusal) {
+    return @notice.add(refusal.message)
+  } else {
+    @detour.push(point)
+  }
+
+  @cursor = point
+}
 
 // Moves the cursor this many squares away from the road, along the lane. From off the lane, it goes
 // to the nearest square of it.
@@ -128,7 +156,7 @@ pub fn App.go_to_worst(edit self) {
 
 // The worst meeting under the cursor, if drivers can meet there.
 pub fn App.meeting_here(self) -> Meeting? {
-  if @pen is not none { return none }
+  if @pen is not none or not @detour.is_empty() { return none }
   @survey.worst_by_spot.get(try @plan.lane.find(@cursor))
 }
 

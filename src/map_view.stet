@@ -43,6 +43,10 @@ pub fn paint(edit frame: Frame, edit app: App) {
   paint_lane(edit picture, app)
   if meeting is some(shown) { paint_drivers(edit picture, app.plan.lane, shown) }
   for turnout in app.plan.turnouts { picture.put(turnout.square, turnout_tile(turnout.length)) }
+  for point in app.detour {
+    picture.put(point, Tile { glyph: "++", style: Style { color: :cyan } })
+  }
+
   if app.suggestions.first() is some(advice) {
     style = Style { color: :black, background: :yellow, bold: true }
     for point in advice.squares() { picture.put(point, Tile { glyph: "**", style }) }

@@ -15,7 +15,7 @@ pub table Refusal  | message: Str {
   name_taken       | "Another household has that name."
   bad_length       | "A length is a whole number of meters, from 1 to 100."
   bad_price        | "A price is in dollars and cents, from 0 to 1,000,000."
-  off_lane         | "Put the cursor on the lane, where the turnout should be."
+  off_lane         | "Put the cursor on the lane first."
   strands_turnout  | "That would cut off a turnout. Erase it first."
 }
 
@@ -134,6 +134,30 @@ pub fn Plan.shorten_lane(edit self) {
   if @turnout_at(@lane_end()) is not none { fail Refusal.strands_turnout }
 
   @lane.truncate(last)
+}
+
+// Replaces a part of the lane with `path`, which leaves the lane at one square and comes back to it
+// at another, in either direction.
+pub fn Plan.reroute(edit self, path: [Point]) {
+  require path.size >= 2
+
+  from = @lane.find(path[0]) else fail Refusal.off_lane
+  to = @lane.find(path[path.size - 1]) else fail Refusal.off_lane
+  if from == to { fail Refusal.on_lane }
+  outward = if from < to { copy path } else { path.reversed() }
+
+  var draft = Plan { ..self, lane: copy @lane[..min(from, to) + 1] }
+  for point in outward[1..] { draft.extend_lane(point) }
+  for point in @lane[max(from, to) + 1..] { draft.extend_lane(point) }
+  if draft.households.any(household => draft.junction(household.driveway) is none) {
+    fail Refusal.strands_driveway
+  }
+
+  if draft.turnouts.any(turnout => not draft.lane.has(turnout.square)) {
+    fail Refusal.strands_turnout
+  }
+
+  self = draft
 }
 
 pub fn Plan.driveway_conflict(self, point: Point) -> Refusal? {

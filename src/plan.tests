@@ -95,3 +95,24 @@ test "a turnout is on the lane, and the lane can't be taken from it" {
   expect plan.turnouts.size == 1 and plan.position(plan.turnouts[0]) == 3
   expect plan.shorten_lane() fails :strands_turnout
 }
+
+test "a part of the lane can be redrawn from either end, and what's beyond it moves along" {
+  var plan = straight_lane(5)
+  plan.put_household(household("Ames", at(6, 0)))
+  plan.put_obstacle(at(2, 1), :hedge)
+  var path: List<Point> = [at(1, 0), at(1, 1), at(2, 1), at(3, 1), at(3, 0)]
+  if each(true, false) { path.reverse() }
+  plan.reroute(path)
+  expect plan.lane == [mouth, at(1, 0), at(1, 1), at(2, 1), at(3, 1), at(3, 0), at(4, 0), at(5, 0)]
+  expect plan.home(plan.households[0]) == 7 and plan.obstacles.is_empty()
+}
+
+test "a redrawn lane can't leave a driveway or a turnout behind" {
+  path = [at(1, 0), at(1, 1), at(2, 1), at(3, 1), at(3, 0)]
+  var plan = straight_lane(5)
+  plan.put_turnout(Turnout { square: at(2, 0), length: 5 })
+  expect plan.reroute(path) fails :strands_turnout
+  plan.put_household(household("Ames", at(2, -1)))
+  expect plan.reroute(path) fails :strands_driveway
+  expect plan.lane == straight_lane(5).lane
+}

@@ -99,6 +99,11 @@ fn status_line(app: App) {
   } else if not app.suggestions.is_empty() {
     another = if app.suggestions.size > 1 { "s shows another way. " } else { "" }
     ui.label("Enter adds it to the plan. {another}Esc leaves it.", style: Style { color: :cyan })
+  } else if not app.detour.is_empty() {
+    ui.label(
+      "Draw the new route with the arrows, until it rejoins the lane. Esc cancels.",
+      style: Style { color: :cyan },
+    )
   } else if app.pen is some(pen) {
     ui.label(
       "{pen.activity} with the arrows. Enter stops. {wording.square(app.plan, app.cursor)}",
@@ -118,6 +123,7 @@ fn map_keys(edit app: App) {
     if ui.is_pressed(:char(pen_key(pen))) { app.toggle_pen(pen) }
   }
 
+  if ui.is_pressed(:char('L')) { app.start_detour() }
   if ui.is_pressed(:char('H')) { app.hedge_both_sides() }
   if ui.is_pressed(:char('x')) or ui.is_pressed(:delete) { app.erase() }
   if ui.is_pressed(:char('d')) { app.edit_driveway() }

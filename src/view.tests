@@ -158,3 +158,11 @@ test "asking again shows the best trim" {
   expect desk.press("\r").contains("(was 100 m)") and desk.app.plan.turnouts.is_empty()
   expect desk.press("m").contains("m of hedge, up to")
 }
+
+test "a bend is added to the middle of the lane, once the new route rejoins it" {
+  var desk = Desk.new()
+  expect desk.press("l→→→→→→\r←←L↓↓↑←←").contains("┃   ++++++") and desk.app.plan.lane.size == 7
+  expect desk.press("↑").contains("┣═══╗   ╔════")
+  expect desk.press("L↑→\x1b↓").contains("┣═══╗   ╔════") and desk.app.detour.is_empty()
+  expect desk.press("u").contains("┣════════════")
+}
