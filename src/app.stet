@@ -16,7 +16,7 @@ pub table Pen | activity: Str {
 }
 
 // What's open over the map.
-pub type Page = map | costs
+pub type Page = map | costs | help
 
 pub type App {
   // The state is copied at every key, so its large parts are shared.

@@ -5,13 +5,62 @@ import ./app { App }
 import ./bill { Bill, dollars }
 import ./grid { meters }
 
+const keys_help: List<(Text, Text)> = [
+  ("arrows", "Move, and draw if a pen is down. Enter lifts the pen."),
+  ("l  L", "Draw the lane from its end. L redraws it from the cursor."),
+  ("h  H  b", "Draw a hedge, hedges along the whole lane, or a building."),
+  ("d", "Add or edit a driveway, on a square beside the lane."),
+  ("t", "Add or edit a turnout, on the lane."),
+  ("c", "Trim hedges below eye level."),
+  ("x  e", "Erase what's here, or whatever the cursor crosses."),
+  ("u  r", "Undo and redo."),
+  ("[  ]  w", "Follow the lane, or go to its worst spot."),
+  ("s", "Suggest the most helpful turnout or trim."),
+  ("m  p", "Show who pays what, or set the prices."),
+  ("q", "Quit. The plan is saved as you go."),
+]
+
+const legend = """
+  ▒▒ hedge   ,, trimmed   ▓▓ building   Am driveway   T7 turnout for 7 m
+  >> << drivers at first sight   ·· their line of sight   • backing up
+  A square is 5 m. The bar under the map is the longest reverse at each
+  place, and the lane is red where that's 50 m or more.
+  """
+
 pub fn show(edit app: App) {
   match app.page {
     :map => {}
     :costs => costs(edit app)
+    :help => help(edit app)
   }
 
   form(edit app)
+}
+
+fn help(edit app: App) {
+  ui.dialog("help", "Help", width: :fixed(76), () => {
+    for (keys, effect) in keys_help {
+      ui.row(() => {
+        ui.label(keys, style: Style { bold: true }, width: :fixed(10))
+        ui.label(effect)
+      })
+    }
+
+    ui.label("")
+    ui.text(legend)
+    ui.label("")
+    ui.label("Esc back", style: Style { dim: true })
+    close_on('?', edit app)
+  })
+}
+
+// The key that opened a page closes it too.
+fn close_on(key: Char, edit app: App) {
+  if ui.is_pressed(:escape) or ui.is_pressed(:enter) or ui.is_pressed(:char(key)) {
+    app.page = :map
+  }
+
+  if ui.is_pressed(:char('q')) { ui.quit() }
 }
 
 fn costs(edit app: App) {
@@ -22,9 +71,7 @@ fn costs(edit app: App) {
     ui.label("")
     ui.label("p prices  PgDn more  Esc back", style: Style { dim: true })
     if ui.is_pressed(:char('p')) { app.edit_prices() }
-    if ui.is_pressed(:escape) or ui.is_pressed(:enter) or ui.is_pressed(:char('m')) {
-      app.page = :map
-    }
+    close_on('m', edit app)
   })
 }
 

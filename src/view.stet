@@ -12,7 +12,7 @@ const alarm = Style { color: :red, bold: true }
 
 const key_lines = [
   "l lane  h hedge  b building  d driveway  t turnout  c trim  x erase  u undo",
-  "[ ] follow the lane  w worst spot  s suggest  m money  q quit",
+  "[ ] follow the lane  w worst spot  s suggest  m money  ? help  q quit",
 ]
 
 table arrow_key(direction: Direction) -> tui.Key {
@@ -133,6 +133,7 @@ fn map_keys(edit app: App) {
   if ui.is_pressed(:char('w')) { app.go_to_worst() }
   if ui.is_pressed(:char('s')) { app.suggest() }
   if ui.is_pressed(:char('m')) { app.open(:costs) }
+  if ui.is_pressed(:char('?')) { app.open(:help) }
   if ui.is_pressed(:char('p')) { app.edit_prices() }
   if ui.is_pressed(:char('u')) { app.undo() }
   if ui.is_pressed(:char('r')) { app.redo() }

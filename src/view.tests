@@ -1,6 +1,9 @@
 // A Session runs the view with no terminal.
+import random
+import ./bill { Bill }
+import ./model
 import ./plan { Plan }
-import ./samples { blind_bend }
+import ./samples { blind_bend, random_plan }
 
 type Desk { app: App, session: ui.Session }
 
@@ -165,4 +168,23 @@ test "a bend is added to the middle of the lane, once the new route rejoins it" 
   expect desk.press("↑").contains("┣═══╗   ╔════")
   expect desk.press("L↑→\x1b↓").contains("┣═══╗   ╔════") and desk.app.detour.is_empty()
   expect desk.press("u").contains("┣════════════")
+}
+
+test "the help fits a small terminal" {
+  var desk = Desk.new()
+  screen = desk.press("?")
+  expect screen.contains("arrows") and screen.contains("Esc back") and not screen.contains("…")
+  expect not desk.press("?").contains("Esc back")
+}
+
+test "no keys break the figures on the screen, and undo takes all of them back" (seed: u32) {
+  keys = "→→→↓↓↓←←↑↑lLhHbdtcxeur[]]]wssmp?\r\r\r\x1b\t7".char_list()
+  start = random_plan(seed)
+  var desk = Desk.new(start), rng = random.new(seed)
+  for _ in 0..60 { _ = desk.press("{keys[rng.below(keys.size)]}") }
+  expect desk.app.survey.longest_reverse() == (model.reverses_by_spot(desk.app.plan).max() else 0)
+  expect desk.app.bill.value == Bill.new(desk.app.plan)
+
+  _ = desk.press("\x1b\x1b" + "u".repeat(60))
+  expect desk.app.plan.value == start
 }
