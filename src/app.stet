@@ -156,7 +156,7 @@ pub fn App.go_to_worst(edit self) {
 
 // The worst meeting under the cursor, if drivers can meet there.
 pub fn App.meeting_here(self) -> Meeting? {
-  if @pen is not none or not @detour.is_empty() { return none }
+  if @pen is not none or not @detour.is_empty() or @cursor.is_on_road() { return none }
   @survey.worst_by_spot.get(try @plan.lane.find(@cursor))
 }
 

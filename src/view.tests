@@ -188,3 +188,8 @@ test "no keys break the figures on the screen, and undo takes all of them back" 
   _ = desk.press("\x1b\x1b" + "u".repeat(60))
   expect desk.app.plan.value == start
 }
+
+test "a plan opens on its worst meeting" {
+  var desk = Desk.new(blind_bend())
+  expect desk.press("").contains("Worst of all: Ames backs up 100 m")
+}
