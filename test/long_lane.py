@@ -1,0 +1,65 @@
+#!/usr/bin/env python3
+"""Opens lanes of 5 km with 50 households in the built program, and takes a suggestion on each."""
+import fcntl, json, os, pty, struct, subprocess, termios, time
+
+STEPS = {"R": (1, 0), "L": (-1, 0), "U": (0, -1), "D": (0, 1)}
+
+
+def point(square):
+    return {"x": square[0], "y": square[1]}
+
+
+def plan(moves, has_hedge):
+    lane = [(0, 0)]
+    for move in moves:
+        lane.append((lane[-1][0] + STEPS[move][0], lane[-1][1] + STEPS[move][1]))
+    verge = {(x + dx, y + dy) for x, y in lane for dx in (-1, 0, 1) for dy in (-1, 0, 1) if x + dx > 0}
+    verge -= set(lane)
+
+    households = []
+    for number, (x, y) in enumerate(lane[20::20]):
+        driveway = next((x + dx, y + dy) for dx, dy in STEPS.values() if (x + dx, y + dy) in verge)
+        verge.remove(driveway)
+        households.append({"name": f"House {number}", "driveway": point(driveway), "vehicle": 4 + number % 9})
+
+    hedges = [point(square) for square in sorted(verge) if has_hedge(square)]
+    return {"lane": [point(square) for square in lane], "hedges": hedges, "households": households}
+
+
+def run(keys):
+    """Types the keys once the screen is up, and returns the seconds until then and after that."""
+    ours, theirs = pty.openpty()
+    fcntl.ioctl(theirs, termios.TIOCSWINSZ, struct.pack("HHHH", 24, 80, 0, 0))
+    start = time.monotonic()
+    program = subprocess.Popen([os.environ["PROGRAM"], "lane.json"], stdin=theirs, stdout=theirs, stderr=theirs,
+                               env={**os.environ, "TERM": "xterm"}, start_new_session=True)
+    os.close(theirs)
+    output = b""
+    while b"Longest" not in output:
+        output += os.read(ours, 65536)
+    opened = time.monotonic()
+    os.write(ours, keys)
+    try:
+        while chunk := os.read(ours, 65536):
+            output += chunk
+    except OSError:  # Linux says this when the other end closes.
+        pass
+    assert program.wait() == 0 and b"panic" not in output, output[-500:]
+    return opened - start, time.monotonic() - opened
+
+
+LANES = {
+    "winding": plan(("R" * 15 + "D" * 10 + "R" * 15 + "U" * 10) * 20, lambda square: True),
+    "one bend": plan("R" * 500 + "D" * 500, lambda square: True),
+    "hairpin": plan("R" * 490 + "D" * 20 + "L" * 480 + "D" * 10, lambda square: square[1] == 19),
+    "open fields": plan(("R" * 60 + "D" * 40) * 10, lambda square: square[0] % 7 < 3),
+}
+
+for name, drawn in LANES.items():
+    with open("lane.json", "w") as file:
+        json.dump(drawn, file)
+    opening, suggesting = run(b"s\rq")
+    with open("lane.json") as file:
+        saved = json.load(file)
+    assert saved["lane"] == drawn["lane"] and (saved.get("turnouts") or saved.get("trims")), name
+    print(f"{name}: opened in {opening:.2f} s, and took a suggestion in {suggesting:.2f} s")
