@@ -15,5 +15,43 @@
 4. A household pays nothing for work beyond its own driveway.
 5. Nobody has to back up farther than the longest reverse that's shown, and somebody has to back up
    that far.
-6. A suggestion helps as much as it says, and no other turnout or trim would help more.
+6. A suggestion helps as much as it says, and no other one turnout or trim would help more.
 7. My drawing isn't lost: an edit can be undone, and a file that can't be read is never overwritten.
+
+## Other rules
+**The map**
+- The lane doesn't branch or cross itself. Distances count its squares, so a slanting lane that's
+  drawn as steps measures longer than it is.
+- A hedge or a building fills its square, and a line of sight that grazes its corner is blocked.
+- The lane and a driveway replace a hedge. The lane can't be taken away from a driveway or a turnout.
+- A driveway that touches the lane twice joins it on the side nearer the road.
+- Households have different names. Lengths are whole meters from 1 to 100, and prices are from $0 to
+  $1,000,000.
+
+**Meetings**
+- Each household drives its longest vehicle between the road and its driveway. A visitor's car of 5 m
+  drives to the last driveway, and pays nothing.
+- Two drivers approach at the same speed, with any head start, and react at their first glimpse of
+  each other, however far off.
+- If either can pull aside anywhere between them, nobody backs up. Otherwise the one with less far to
+  go backs up to a place that their own vehicle fits, and in a tie that's the one who's driving out.
+- The public road fits every vehicle. A turnout holds one vehicle, and queues aren't considered.
+- A new turnout is as long as the longest vehicle that passes it.
+
+**Suggestions**
+- The most helpful work leaves the shortest longest reverse, then the fewest meetings that are that
+  bad, then the least backing up in all. Cost only breaks a tie.
+- A suggested trim lies within 20 m, across and down, of one hedge square.
+- A turnout is only suggested where there's open ground or a hedge beside the lane. One that's too
+  short may be lengthened, which adds the extra meters to its quote at the going price.
+
+**Costs**
+- A household passes work that's on the square where its driveway joins.
+- A trim is at the nearest square of the lane, or in a tie the one that's farthest from the road. All
+  the trims that the same households pass are one job.
+- A job's odd cents go to the households that are farthest from the road.
+
+**The file**
+- It's saved within half a second of a change, and at the end. Undo doesn't outlast the program.
+- If something else has changed the file, it isn't overwritten. A plan that can't be saved at the end
+  is printed, and the exit code is 1.

@@ -32,3 +32,7 @@ test "a file that breaks a rule of the map is refused" {
   expect problem_with(`"prices":{"trim_per_square":-1}`).contains("trim_per_square")
   expect problem_with(`"ponds":[]`).contains("isn't known")
 }
+
+const example: [u8] = embed "../examples/mill-lane.json"
+
+test "the example opens" { expect decode(example).households.size == 4 }
