@@ -52,7 +52,7 @@ NOTES.md says what it assumes about drivers, and how it ranks suggestions.
   exactly when the line between them touches none of those. Their first sighting is the earliest
   such moment as they approach, or else when they're bumper to bumper.
 - **Turnouts** (src/passing.stet). The driver who gives way goes to the road, their own driveway or a
-  turnout that their vehicle fits, and neither driver has such a place with less backing up. A
+  turnout that their vehicle fits, and neither driver could reach such a place with less backing up. A
   turnout that's too short for both vehicles doesn't change how far anyone backs up.
 - **Shares** (src/shares.stet). Given each job's place and cost, the shares add up to the cent to the
   cost of the jobs that anyone passes. A household pays an equal part of each job that it passes, to

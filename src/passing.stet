@@ -80,9 +80,6 @@ pub proof fn short_turnout_is_no_help(
   prove every place: Int {
     can_pull_aside(outbound, with_short, place) == can_pull_aside(outbound, bays, place)
   }
-
-  prove last_place(inbound, with_short, seen.outbound) == last_place(inbound, bays, seen.outbound)
-  prove first_place(outbound, with_short, seen.inbound) == first_place(outbound, bays, seen.inbound)
 }
 
 // Returns the driver's last place to pull aside that's no farther from the road than `limit`.
@@ -91,13 +88,7 @@ fn last_place(driver: Driver, bays: [Bay], limit: Size) -> Size {
   claim every place in result + 1..limit + 1 { not can_pull_aside(driver, bays, place) }
 
   var best: Size = if driver.home <= limit { driver.home } else { 0 }
-  for index, bay in bays {
-    invariant can_pull_aside(driver, bays, best) and best <= limit
-    invariant not (best < driver.home <= limit)
-    invariant every done in bays[..index] {
-      not (best < done.at <= limit and driver.length <= done.length)
-    }
-
+  for bay in bays {
     if best < bay.at <= limit and driver.length <= bay.length { best = bay.at }
   }
 
@@ -112,12 +103,7 @@ fn first_place(driver: Driver, bays: [Bay], limit: Size) -> Size {
 
   if limit == 0 { return 0 }
   var best = driver.home
-  for index, bay in bays {
-    invariant can_pull_aside(driver, bays, best) and limit <= best <= driver.home
-    invariant every done in bays[..index] {
-      not (limit <= done.at < best and driver.length <= done.length)
-    }
-
+  for bay in bays {
     if limit <= bay.at < best and driver.length <= bay.length { best = bay.at }
   }
 

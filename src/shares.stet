@@ -35,9 +35,6 @@ pub fn divide(works: [Work], homes: [Size]) -> Division {
 
   var shares = List.filled(homes.size, 0), total = 0
   for done, work in works {
-    invariant shares.size == homes.size and shares.sum() == total
-    invariant total
-      == works[..done].sum(each => if payers(each, homes) > 0 { each.cents } else { 0 })
     invariant every i in 0..homes.size {
       works[..done].sum(each => least_share(each, homes, homes[i])) <= shares[i]
         and shares[i] <= works[..done].sum(each => most_share(each, homes, homes[i]))

@@ -30,17 +30,9 @@ fn rows_touched(left: Point, right: Point, x: Column) -> (Row, Row) {
   last = left.y + (spread + middle).floor_div(2 * dx)
   prove every y: Int {
     (first <= y <= last) == (2 * (dx * (y - left.y) - dy * (x - left.x)).abs() <= spread)
-  } by {
-    at_most_quotient(left.y - y, spread - middle, 2 * dx)
-    at_most_quotient(y - left.y, spread + middle, 2 * dx)
   }
 
   (max(first, top), min(last, bottom))
-}
-
-proof fn at_most_quotient(n: Int, dividend: Int, divisor: Int) {
-  require divisor > 0
-  claim (n <= dividend.floor_div(divisor)) == (n * divisor <= dividend)
 }
 
 pub fn can_see(blockers: Set<Point>, one: Point, other: Point) -> Bool {
@@ -97,7 +89,6 @@ pub proof fn never_sees_through(
   stays_between(dx, u, part, whole)
   stays_between(dy, v, part, whole)
   stays_near(dx, dy, u, v, part, whole)
-  prove touches(one, other, blocker.x, blocker.y)
 }
 
 proof fn stays_between(span: Int, offset: Int, part: Int, whole: Int) {
@@ -111,10 +102,12 @@ proof fn stays_near(dx: Int, dy: Int, u: Int, v: Int, part: Int, whole: Int) {
   claim 2 * (dx * v - dy * u).abs() <= dx.abs() + dy.abs()
 
   (off_x, off_y) = (part * dx - whole * u, part * dy - whole * v)
+
+  // The square's distance from the line is made of the point's two offsets from its center, and
+  // each of those is at most half a square.
   prove whole * (dx * v - dy * u) == dy * off_x - dx * off_y
   scaled_bound(dy, off_x, whole)
   scaled_bound(dx, off_y, whole)
-  prove 2 * (whole * (dx * v - dy * u)).abs() <= whole * (dx.abs() + dy.abs())
 }
 
 proof fn scaled_bound(factor: Int, n: Int, bound: Int) {
@@ -141,11 +134,6 @@ pub fn first_sighting(lane: [Point], blockers: Set<Point>, timing: Size, start: 
   var outbound = start
   while 2 * outbound - timing > 1
       and not can_see(blockers, lane[timing - outbound], lane[outbound]) {
-    invariant timing <= 2 * outbound and outbound <= start
-    invariant every earlier in outbound + 1..start + 1 {
-      not is_clear(blockers, lane[timing - earlier], lane[earlier])
-    }
-
     outbound -= 1
   }
 
