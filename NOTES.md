@@ -43,7 +43,8 @@
   bad, then the least backing up in all. Cost only breaks a tie.
 - A suggested trim lies within 20 m, across and down, of one hedge square.
 - A turnout is only suggested where there's open ground or a hedge beside the lane. One that's too
-  short may be lengthened, which adds the extra meters to its quote at the going price.
+  short may be lengthened, which adds the extra meters to its quote at the going price. The quote
+  stops at $1,000,000.
 
 **Costs**
 - A household passes work that's on the square where its driveway joins.

@@ -1,7 +1,7 @@
 // Suggests the most helpful next piece of work.
 import ./grid { Direction, Point }
 import ./passing { Bay, give_way }
-import ./plan { Length, Money, Plan, Price, Turnout }
+import ./plan { Length, Money, Plan, Price, Turnout, max_price }
 import ./score { Score }
 import ./survey { Meeting, Survey }
 import ./trims { helpful_trims }
@@ -79,7 +79,7 @@ fn has_room(plan: Plan, square: Point) -> Bool {
 }
 
 // Returns a turnout of this length and what it adds to the cost, or none if one as long is there. A
-// shorter one is lengthened, and the extra meters are added to its quote.
+// shorter one is lengthened, and the extra meters are added to its quote, as far as that can go.
 fn priced_turnout(plan: Plan, square: Point, length: Length) -> (Turnout, Int)? {
   existing = plan.turnout_at(square)
     else return (Turnout { square, length }, plan.prices.turnout_cents(length))
@@ -87,7 +87,8 @@ fn priced_turnout(plan: Plan, square: Point, length: Length) -> (Turnout, Int)? 
   if existing.length >= length { return none }
   extra = plan.prices.turnout_cents(length - existing.length)
   quoted = existing.quote else return (Turnout { square, length }, extra)
-  (Turnout { square, length, quote: try Price.of(quoted + Money.units(extra)) }, extra)
+  quote = Price.of(quoted + Money.units(extra)) else max_price
+  (Turnout { square, length, quote }, quote.units - quoted.units)
 }
 
 // Gives up as soon as a reverse is longer than `to_beat`.

@@ -46,6 +46,14 @@ test "a turnout that's too short is lengthened, and its quote goes up" {
     == :turnout(Turnout { square: at(20, 0), length: 5, quote: 600 })
 }
 
+test "a turnout is lengthened even if its quote can't go up by the full price" {
+  var plan = blind_bend()
+  plan.put_turnout(Turnout { square: at(20, 0), length: 3, quote: 999_900 })
+  advice = turnout_advice(plan) else panic("a turnout helps")
+  expect advice.change == :turnout(Turnout { square: at(20, 0), length: 5, quote: 1_000_000 })
+  expect advice.cents == 100_00
+}
+
 test "a turnout isn't suggested between buildings" {
   var plan = blind_bend()
   for point in [at(20, -1), at(21, 0)] { plan.put_obstacle(point, :building) }

@@ -46,24 +46,8 @@ test "work beyond the last driveway is nobody's to pay" {
 test "each household pays its equal part of what it passes, give or take the odd cents" (
   seed: u32,
 ) {
-  var plan = random_plan(seed)
-  plan.set_prices(Prices { turnout_per_meter: 100.01, trim_per_square: 33.31 })
-
-  var items = List<(Int, Int)>()
-  for at, square in plan.lane {
-    for turnout in plan.turnouts {
-      if turnout.square == square { items.push((at, 10_001 * turnout.length)) }
-    }
-  }
-
-  for point, obstacle in plan.obstacles {
-    distances = plan.lane.map(square => (square.x - point.x).pow(2) + (square.y - point.y).pow(2))
-    at = distances.find_last_where(distance => distance == distances.min())
-      else panic("it has a lane")
-    if obstacle == :trimmed { items.push((at, 3331)) }
-  }
-
-  homes = plan.households.map(household => model.home_of(plan, household.driveway))
+  plan = random_plan(seed)
+  (items, homes) = (model.work_items(plan), model.homes(plan))
   shares = Map.of_pairs(owed(plan))
   for index, household in plan.households {
     passed = items.filter(((at, _)) => at <= homes[index])
@@ -73,4 +57,6 @@ test "each household pays its equal part of what it passes, give or take the odd
 
   expect shares.values().sum()
     == items.filter(((at, _)) => homes.any(home => home >= at)).sum(item => item.1)
+  expect Bill.new(plan).unshared()
+    == items.filter(((at, _)) => homes.all(home => home < at)).sum(item => item.1)
 }

@@ -79,3 +79,31 @@ pub fn reverses_by_spot(plan: Plan) -> List<Int> {
 
   longest
 }
+
+pub fn homes(plan: Plan) -> List<Int> {
+  plan.households.map(household => home_of(plan, household.driveway))
+}
+
+// Returns where work on this square counts as being.
+pub fn place_of(plan: Plan, point: Point) -> Int {
+  distances = plan.lane.map(square => (square.x - point.x).pow(2) + (square.y - point.y).pow(2))
+  least = distances.min()
+  distances.find_last_where(distance => distance == least) else panic("it has a lane")
+}
+
+// Returns the place and the cents of each turnout, and of each square that's trimmed.
+pub fn work_items(plan: Plan) -> List<(Int, Int)> {
+  var items = List<(Int, Int)>()
+  for turnout in plan.turnouts {
+    price = turnout.quote else plan.prices.turnout_per_meter * turnout.length
+    items.push((place_of(plan, turnout.square), price.units))
+  }
+
+  for point, obstacle in plan.obstacles {
+    if obstacle == :trimmed {
+      items.push((place_of(plan, point), plan.prices.trim_per_square.units))
+    }
+  }
+
+  items
+}

@@ -1,7 +1,7 @@
 // Plans for tests.
 import random
 import ./grid { Column, Direction, Point, Row }
-import ./plan { Household, Length, Plan, Turnout }
+import ./plan { Household, Length, Plan, Price, Prices, Turnout }
 
 pub fn at(x: Column, y: Row) -> Point { Point { x, y } }
 
@@ -28,6 +28,9 @@ pub fn blind_bend() -> Plan {
   plan.hedge_both_sides()
   plan
 }
+
+// These have odd cents, and both ends of the range.
+const amounts: List<Price> = [0, 0.01, 33.31, 60, 100.01, 300, 2500.07, 1_000_000]
 
 // A short, winding lane with some of everything.
 pub fn random_plan(seed: u32) -> Plan {
@@ -60,6 +63,17 @@ pub fn random_plan(seed: u32) -> Plan {
     square = plan.lane[1 + rng.below(plan.lane.size - 1)]
     plan.put_turnout(Turnout { square, length: 4 + rng.below(5) })
   }
+
+  for turnout in copy plan.turnouts {
+    if rng.below(3) > 0 {
+      plan.put_turnout(Turnout { ..turnout, quote: amounts[rng.below(amounts.size)] })
+    }
+  }
+
+  plan.set_prices(Prices {
+    turnout_per_meter: amounts[rng.below(amounts.size)],
+    trim_per_square: amounts[rng.below(amounts.size)],
+  })
 
   plan
 }
