@@ -9,28 +9,90 @@ fn turnout_advice(plan: Plan) -> Advice? {
   advice_for(plan).first_where(advice => advice.change is :turnout(_))
 }
 
+// Driving every pair again for each option would be too slow, so this takes the survey's meetings,
+// which survey.tests compares with the model's. Weighing them is left to the model.
+fn badness_of(plan: Plan) -> model.Badness {
+  model.badness(Survey.new(plan).meetings.map(meeting => Int(meeting.outcome.reverse)))
+}
+
+// How bad the lane is and what its work costs, once any advice is taken. Lower is better.
+fn standing(plan: Plan, advice: Advice? = none) -> (model.Badness, Int) {
+  var after = copy plan
+  if advice is some(taken) { taken.apply(edit after) }
+  (badness_of(after), model.shared_cost(after))
+}
+
 test "a suggestion does what it says, at the cost that it says, and somebody pays" (seed: u32) {
   plan = random_plan(seed)
   for advice in advice_for(plan) {
     var after = copy plan
     advice.apply(edit after)
     expect advice.score == score_of(after) and advice.score < score_of(plan)
-    expect advice.score.longest == model.reverses_by_spot(after).max()
     expect advice.cents == Bill.new(after).division.total - Bill.new(plan).division.total
+
+    driven = model.badness(model.reverses(after).values())
+    expect (advice.score.longest, advice.score.count_of_longest, advice.score.total) == driven
+    expect driven < badness_of(plan)
+    expect advice.cents == model.shared_cost(after) - model.shared_cost(plan)
   }
 }
 
-test "no turnout anywhere, of any length, beats the suggested one" (seed: u32) {
+test "the more helpful suggestion is first, or else the cheaper" (seed: u32) {
   plan = random_plan(seed)
-  best = turnout_advice(plan)?.score else score_of(plan)
-  for square in plan.lane[1..] {
-    if not has_room(plan, square) { continue }
-    for length in 4..=9 {
-      var other = copy plan
-      other.put_turnout(Turnout { square, length })
-      expect score_of(other) >= best
+  expect advice_for(plan).map(advice => standing(plan, advice)).is_sorted()
+}
+
+// Returns the plan with a turnout of this length. One that's there keeps its quote, which goes up
+// for any extra meters.
+fn with_turnout(plan: Plan, square: Point, length: Length) -> Plan {
+  var turnout = Turnout { square, length }
+  for existing in plan.turnouts {
+    if existing.square == square and existing.quote is some(quote) {
+      extra = plan.prices.turnout_per_meter * max(length - existing.length, 0)
+      turnout.quote = Price.of(quote + extra) else 1_000_000
     }
   }
+
+  var other = copy plan
+  other.put_turnout(turnout)
+  other
+}
+
+test "no turnout anywhere, of any length, beats the suggested one or matches it for less" (
+  seed: u32,
+) {
+  plan = random_plan(seed)
+  advice = turnout_advice(plan)
+  (best, cost) = standing(plan, advice)
+  if advice is some(given) { expect model.has_verge(plan, given.squares()[0]) }
+  for square in plan.lane[1..] {
+    if not model.has_verge(plan, square) { continue }
+    for length in 4..=9 {
+      other = with_turnout(plan, square, length)
+      badness = badness_of(other)
+      expect badness >= best
+      if advice is not none and badness == best { expect model.shared_cost(other) >= cost }
+    }
+  }
+}
+
+// Two blind bends that mirror each other, with a turnout between them.
+fn two_bends() -> Plan {
+  var plan = lane([(:right, 10), (:down, 20), (:right, 10)])
+  settle(edit plan, "Ames", at(21, 20))
+  plan.hedge_both_sides()
+  plan.put_turnout(Turnout { square: at(10, 10), length: 5 })
+  plan
+}
+
+test "of two turnouts that help equally, the cheaper wins, whichever is nearer the road" {
+  (cheap, dear) = each((at(10, 0), at(10, 20)), (at(10, 20), at(10, 0)))
+  var plan = two_bends()
+  plan.put_turnout(Turnout { square: cheap, length: 4 })
+  plan.put_turnout(Turnout { square: dear, length: 3 })
+  advice = turnout_advice(plan) else panic("a turnout helps")
+  expect advice.squares() == [cheap] and advice.cents == 300_00
+  expect badness_of(with_turnout(plan, cheap, 5)) == badness_of(with_turnout(plan, dear, 5))
 }
 
 test "a blind bend gets a turnout at the bend, no longer than it has to be" {
@@ -61,11 +123,7 @@ test "a turnout isn't suggested between buildings" {
 }
 
 test "of two equally bad stretches, one is mended" {
-  var plan = lane([(:right, 10), (:down, 20), (:right, 10)])
-  settle(edit plan, "Ames", at(21, 20))
-  plan.hedge_both_sides()
-  plan.put_turnout(Turnout { square: at(10, 10), length: 5 })
-  advice = turnout_advice(plan) else panic("a turnout helps")
+  advice = turnout_advice(two_bends()) else panic("a turnout helps")
   expect advice.score.longest == 10 and advice.squares() == [at(10, 0)]
 }
 
@@ -75,20 +133,48 @@ fn trim_advice(plan: Plan) -> Advice? {
   advice_for(plan).first_where(advice => advice.change is :trim(_))
 }
 
+fn is_in_patch(hedge: Point, center: Point) -> Bool {
+  max((hedge.x - center.x).abs(), (hedge.y - center.y).abs()) <= 4
+}
+
+fn hedges_with_payers(plan: Plan) -> List<Point> {
+  last_home = model.homes(plan).max() else return []
+  plan.obstacles.keys()
+    .filter(point => plan.obstacles[point] == :hedge and model.place_of(plan, point) <= last_home)
+}
+
 test "no patch of hedge that anyone would pay for beats the suggested trim" (seed: u32) {
   plan = random_plan(seed)
-  best = trim_advice(plan)?.score else score_of(plan)
-  last_home = plan.households.map(household => plan.home(household)).max() else 0
-  hedges = plan.obstacles.keys()
-    .filter(point => plan.obstacles[point] == :hedge and plan.nearest_on_lane(point) <= last_home)
+  (best, _) = standing(plan, trim_advice(plan))
+  hedges = hedges_with_payers(plan)
   for center in hedges {
     var other = copy plan
     for hedge in hedges {
-      if max((hedge.x - center.x).abs(), (hedge.y - center.y).abs()) <= 4 { other.trim(hedge) }
+      if is_in_patch(hedge, center) { other.trim(hedge) }
     }
 
-    expect score_of(other) >= best
+    expect badness_of(other) >= best
   }
+}
+
+test "a suggested trim is in one patch of hedge that somebody would pay for" (seed: u32) {
+  plan = random_plan(seed)
+  squares = trim_advice(plan)?.squares() else return
+  hedges = hedges_with_payers(plan)
+  expect squares.all(square => hedges.has(square))
+  expect hedges.any(center => squares.all(square => is_in_patch(square, center)))
+}
+
+test "of two trims that help equally, the cheaper wins, whichever is nearer the road" {
+  var plan = two_bends()
+  whole = trim_advice(plan) else panic("a trim helps")
+
+  // One square opens no view by itself, but it leaves less to cut at its bend.
+  started = each(at(8, 1), at(12, 19))
+  plan.trim(started)
+  advice = trim_advice(plan) else panic("a trim helps")
+  expect advice.score == whole.score and advice.cents == whole.cents - 60_00
+  expect advice.squares().all(square => square.is_within(8, started))
 }
 
 test "only the inside of a bend is trimmed" {

@@ -49,17 +49,17 @@ fn reverse_after_sighting(plan: Plan, inbound: Vehicle, outbound: Vehicle, a: In
   squares
 }
 
-// Returns the longest reverse for a meeting at each square, as far as the last driveway.
-pub fn reverses_by_spot(plan: Plan) -> List<Int> {
+// Returns the longest reverse for each outbound vehicle and timing, whoever is driving in.
+pub fn reverses(plan: Plan) -> Map<(Int, Int), Int> {
   var vehicles = plan.households.map(household => Vehicle {
     home: home_of(plan, household.driveway),
     length: household.vehicle,
   })
 
-  last_home = vehicles.map(vehicle => vehicle.home).max() else return []
+  last_home = vehicles.map(vehicle => vehicle.home).max() else return Map()
   vehicles.push(Vehicle { home: last_home, length: 5 })
 
-  var longest = List.filled(last_home + 1, 0)
+  var longest = Map<(Int, Int), Int>()
   for i, inbound in vehicles {
     for j, outbound in vehicles {
       if i == j { continue }
@@ -71,13 +71,43 @@ pub fn reverses_by_spot(plan: Plan) -> List<Int> {
         var (a, b) = start
         while a < inbound.home and not sees(plan, a, b) { (a, b) = (a + 1, b - 1) }
         if a == inbound.home { continue }
-        longest[(a + b) / 2] =
-          max(longest[(a + b) / 2], reverse_after_sighting(plan, inbound, outbound, a, b))
+        edit worst = longest.get_or_insert((j, a + b), 0)
+        worst = max(worst, reverse_after_sighting(plan, inbound, outbound, a, b))
       }
     }
   }
 
   longest
+}
+
+// Returns the longest reverse for a meeting at each square, as far as the last driveway.
+pub fn reverses_by_spot(plan: Plan) -> List<Int> {
+  last_home = homes(plan).max() else return []
+  var longest = List.filled(last_home + 1, 0)
+  for (_, timing), squares in reverses(plan) {
+    longest[timing / 2] = max(longest[timing / 2], squares)
+  }
+
+  longest
+}
+
+// The longest of these reverses, how many are that long, and all of them together.
+pub type Badness = (Int, Int, Int)
+
+pub fn badness(lengths: [Int]) -> Badness {
+  longest = lengths.max() else 0
+  (longest, lengths.count(squares => squares == longest and squares > 0), lengths.sum())
+}
+
+// Whether there's open ground or a hedge beside this square of the lane.
+pub fn has_verge(plan: Plan, square: Point) -> Bool {
+  [(1, 0), (-1, 0), (0, 1), (0, -1)].any(((dx, dy)) => {
+    if square.x + dx <= 0 { return false }
+    side = Point { x: square.x + dx, y: square.y + dy }
+    plan.lane.all(other => other != side)
+      and plan.households.all(household => household.driveway != side)
+      and plan.obstacles.get(side) != :building
+  })
 }
 
 pub fn homes(plan: Plan) -> List<Int> {
@@ -106,4 +136,10 @@ pub fn work_items(plan: Plan) -> List<(Int, Int)> {
   }
 
   items
+}
+
+// The cents for all the work that some household passes.
+pub fn shared_cost(plan: Plan) -> Int {
+  last_home = homes(plan).max() else return 0
+  work_items(plan).filter(((at, _)) => at <= last_home).sum(item => item.1)
 }

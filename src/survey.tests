@@ -14,6 +14,23 @@ test "every square's longest reverse is what driving each pair of vehicles finds
   })
 }
 
+test "each driver's reverse at each timing is what driving each pair of vehicles finds" (
+  seed: u32,
+) {
+  plan = random_plan(seed)
+  found = Survey.new(plan).meetings
+    .map(
+      each => (
+        (Int(each.outbound), each.seen.inbound + each.seen.outbound),
+        Int(each.outcome.reverse),
+      )
+    )
+    .filter(((_, squares)) => squares > 0)
+  expected =
+    model.reverses(plan).map((key, squares) => (key, squares)).filter(((_, squares)) => squares > 0)
+  expect found.sorted() == expected.sorted()
+}
+
 test "most of the random plans make somebody back up" {
   expect List
       .filled_by(100, seed => Survey.new(random_plan(u32(seed))))
