@@ -21,6 +21,11 @@ pub fn Advice.squares(self) -> List<Point> {
   }
 }
 
+// Whether any turnout that it suggests is on this lane.
+pub spec fn Advice.fits(self, lane: [Point]) -> Bool {
+  if @change is :turnout(turnout) { lane.has(turnout.square) } else { true }
+}
+
 pub fn Advice.apply(self, edit plan: Plan) {
   match @change {
     :turnout(turnout) => plan.put_turnout(turnout)
@@ -30,6 +35,8 @@ pub fn Advice.apply(self, edit plan: Plan) {
 
 // Returns the best work of each kind that helps at all, the most helpful first.
 pub fn suggest(plan: Plan, survey: Survey) -> List<Advice> {
+  claim every advice in result { advice.fits(plan.lane) }
+
   // No work makes a meeting worse, so those in which nobody backs up can be left out.
   troubles = survey.meetings.filter(meeting => meeting.outcome.reverse > 0)
   now = Score.of_survey(survey)
@@ -40,6 +47,8 @@ pub fn suggest(plan: Plan, survey: Survey) -> List<Advice> {
 }
 
 fn best_trim(plan: Plan, survey: Survey, troubles: [Meeting]) -> Advice? {
+  claim if result is some(advice) { advice.change is :trim(_) }
+
   options = helpful_trims(plan, survey, troubles).map(trim => Advice {
     change: :trim(trim.squares),
     score: trim.score,
@@ -52,6 +61,8 @@ fn best_trim(plan: Plan, survey: Survey, troubles: [Meeting]) -> Advice? {
 // Tries each square with the length of each vehicle that passes it. No other length would do better
 // than the next shorter of those.
 fn best_turnout(plan: Plan, survey: Survey, troubles: [Meeting]) -> Advice? {
+  claim if result is some(advice) { advice.fits(plan.lane) }
+
   worst_first = troubles.sorted_by(meeting => -meeting.outcome.reverse)
   var best: Advice? = none
   for at in 1..survey.worst_by_spot.size {

@@ -46,6 +46,7 @@ pub type App {
   // The square at the top left of the map.
   pub corner: (Int, Int)? = none,
 }
+  claim every advice in @suggestions { advice.fits(@plan.lane) }
 
 pub fn App.new(take plan: Plan) -> App {
   App {
@@ -75,6 +76,7 @@ fn App.set_plan(edit self, take plan: Frozen<Plan>) {
   if not @is_mid_stroke { @earlier_reverse = @survey.longest_reverse() }
   @survey = Frozen.of(Survey.new(plan))
   @bill = Frozen.of(Bill.new(plan))
+  @suggestions.clear()
   @plan = plan
   @revision += 1
 }

@@ -63,6 +63,26 @@ pub type Plan {
   pub readonly turnouts: List<Turnout> = [],
   pub readonly prices: Prices = Prices {},
 } where lane.size > 0
+  // The lane is one unbroken line from its mouth, which never crosses itself.
+  claim @lane[0] == mouth
+  claim every at in 1..@lane.size { @lane[at].is_beside(@lane[at - 1]) }
+  claim @lane.all_distinct(square => square)
+  // No hedge or building stands on it.
+  claim every square in @lane { not @obstacles.has(square) }
+  // Every driveway is beside it, and every turnout is on it.
+  claim every household in @households { reaches(@lane, household.driveway) }
+  claim every turnout in @turnouts { @lane.has(turnout.square) }
+
+pub spec fn reaches(lane: [Point], driveway: Point) -> Bool {
+  any square in lane { square.is_beside(driveway) }
+}
+
+// Whether `at` is the first square of the lane that's beside this driveway.
+pub spec fn joins_at(lane: [Point], driveway: Point, at: Int) -> Bool {
+  0 <= at < lane.size
+    and lane[at].is_beside(driveway)
+    and every earlier in 0..at { not lane[earlier].is_beside(driveway) }
+}
 
 pub const mouth = Point { x: 0, y: 0 }
 
@@ -91,7 +111,11 @@ pub fn Plan.junction(self, driveway: Point) -> Size? {
 }
 
 pub fn Plan.home(self, household: Household) -> Size {
-  @junction(household.driveway) else panic("every driveway is beside the lane")
+  proved require reaches(@lane, household.driveway)
+  claim never panics
+  claim joins_at(@lane, household.driveway, result)
+
+  @junction(household.driveway) else never
 }
 
 pub fn Plan.turnout_at(self, point: Point) -> Turnout? {
@@ -99,7 +123,11 @@ pub fn Plan.turnout_at(self, point: Point) -> Turnout? {
 }
 
 pub fn Plan.position(self, turnout: Turnout) -> Size {
-  @lane.find(turnout.square) else panic("every turnout is on the lane")
+  proved require @lane.has(turnout.square)
+  claim never panics
+  claim result < @lane.size and @lane[result] == turnout.square
+
+  @lane.find(turnout.square) else never
 }
 
 // Of several squares that are equally near, it returns the one that's farthest from the road.
@@ -122,6 +150,8 @@ pub fn Plan.conflict(self, point: Point) -> Refusal? {
 }
 
 pub fn Plan.extend_lane(edit self, point: Point) {
+  claim if fails { identical(self, old self) }
+
   if @conflict(point) is some(refusal) { fail refusal }
   if not point.is_beside(@lane_end()) { fail Refusal.gap_in_lane }
 
@@ -130,6 +160,8 @@ pub fn Plan.extend_lane(edit self, point: Point) {
 }
 
 pub fn Plan.shorten_lane(edit self) {
+  claim if fails { identical(self, old self) }
+
   if @lane.size == 1 { fail Refusal.on_road }
   last = @lane.size - 1
   if @households.any(household => @home(household) == last) { fail Refusal.strands_driveway }
@@ -142,24 +174,30 @@ pub fn Plan.shorten_lane(edit self) {
 // at another, in either direction.
 pub fn Plan.reroute(edit self, path: [Point]) {
   require path.size >= 2
+  claim if fails { identical(self, old self) }
 
   from = @lane.find(path[0]) else fail Refusal.off_lane
   to = @lane.find(path[path.size - 1]) else fail Refusal.off_lane
   if from == to { fail Refusal.on_lane }
   outward = if from < to { copy path } else { path.reversed() }
 
-  var draft = Plan { ..self, lane: copy @lane[..min(from, to) + 1] }
-  for point in outward[1..] { draft.extend_lane(point) }
-  for point in @lane[max(from, to) + 1..] { draft.extend_lane(point) }
-  if draft.households.any(household => draft.junction(household.driveway) is none) {
+  var lane = copy @lane[..min(from, to) + 1]
+  for point in outward[1..] + @lane[max(from, to) + 1..] {
+    // The new lane may use any square of the old one, but only once.
+    if @conflict(point) is some(refusal) and refusal != :on_lane { fail refusal }
+    if lane.has(point) { fail Refusal.on_lane }
+    if not point.is_beside(lane[lane.size - 1]) { fail Refusal.gap_in_lane }
+    lane.push(point)
+  }
+
+  if @households.any(household => not lane.any(square => square.is_beside(household.driveway))) {
     fail Refusal.strands_driveway
   }
 
-  if draft.turnouts.any(turnout => not draft.lane.has(turnout.square)) {
-    fail Refusal.strands_turnout
-  }
+  if @turnouts.any(turnout => not lane.has(turnout.square)) { fail Refusal.strands_turnout }
 
-  self = draft
+  for point in lane { _ = @obstacles.swap_remove(point) }
+  @lane = lane
 }
 
 pub fn Plan.driveway_conflict(self, point: Point) -> Refusal? {
@@ -169,6 +207,8 @@ pub fn Plan.driveway_conflict(self, point: Point) -> Refusal? {
 
 // Adds a household, or replaces the one that has the same driveway.
 pub fn Plan.put_household(edit self, take household: Household) {
+  claim if fails { identical(self, old self) }
+
   point = household.driveway
   if @driveway_conflict(point) is some(refusal) { fail refusal }
   key = unicode.name_key(household.name)
@@ -186,6 +226,8 @@ pub fn Plan.put_household(edit self, take household: Household) {
 
 // Adds a turnout, or replaces the one on the same square.
 pub fn Plan.put_turnout(edit self, turnout: Turnout) {
+  claim if fails { identical(self, old self) }
+
   if turnout.square.is_on_road() { fail Refusal.on_road }
   if not @lane.has(turnout.square) { fail Refusal.off_lane }
 
@@ -199,6 +241,8 @@ pub fn Plan.put_turnout(edit self, turnout: Turnout) {
 pub fn Plan.set_prices(edit self, prices: Prices) { @prices = prices }
 
 pub fn Plan.put_obstacle(edit self, point: Point, obstacle: Obstacle) {
+  claim if fails { identical(self, old self) }
+
   if @obstacles.get(point) == obstacle { return }
   if @conflict(point) is some(refusal) { fail refusal }
 

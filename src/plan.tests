@@ -116,3 +116,17 @@ test "a redrawn lane can't leave a driveway or a turnout behind" {
   expect plan.reroute(path) fails :strands_driveway
   expect plan.lane == straight_lane(5).lane
 }
+
+test "a redrawn lane keeps to the rules of a new one" {
+  var plan = straight_lane(5)
+  plan.put_obstacle(at(2, -1), :building)
+  plan.put_household(household("Ames", at(2, 1)))
+  around = [at(1, 0), at(1, 1), at(2, 1), at(3, 1), at(3, 0)]
+  expect plan.reroute(around) fails :on_driveway
+  expect plan.reroute(around.map(point => at(point.x, -point.y))) fails :on_building
+  expect plan.reroute([mouth, at(0, 1), at(1, 1), at(1, 0)]) fails :on_road
+  expect plan.reroute([at(1, 0), at(3, 0)]) fails :gap_in_lane
+  expect plan.reroute([at(3, 0), at(3, 1), at(3, 0)]) fails :on_lane
+  expect plan.reroute([at(3, 0), at(3, 1), at(4, 1), at(5, 1), at(5, 0), at(4, 0)]) fails :on_lane
+  expect plan.reroute(each([at(3, 0), at(3, 1)], [at(3, 1), at(3, 0)])) fails :off_lane
+}

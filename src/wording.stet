@@ -48,6 +48,8 @@ pub fn outcome(plan: Plan, survey: Survey, meeting: Meeting) -> Text {
 }
 
 pub fn advice(plan: Plan, suggested: Advice) -> Text {
+  proved require suggested.fits(plan.lane)
+
   work = match suggested.change {
     :turnout(turnout) if plan.turnout_at(turnout.square) is none =>
       "Add a {turnout.length} m turnout at {meters(plan.position(turnout))}"
