@@ -120,13 +120,11 @@ pub fn heat(reverse: Size) -> Style {
 }
 
 fn paint_sight_line(edit picture: Picture, lane: [Point], meeting: Meeting) {
-  _ = sight.all_touched(lane[meeting.seen.inbound], lane[meeting.seen.outbound], point => {
-    if not point.is_on_road() {
-      picture.put(point, Tile { glyph: "··", style: Style { color: :cyan } })
-    }
-
-    true
-  })
+  (from, to) = (lane[meeting.seen.inbound], lane[meeting.seen.outbound])
+  line = sight.all_touched(from, to, point => not point.is_on_road(), (_, _) => true) else never
+  for point in line {
+    picture.put(point, Tile { glyph: "··", style: Style { color: :cyan } })
+  }
 }
 
 fn paint_drivers(edit picture: Picture, lane: [Point], meeting: Meeting) {

@@ -4,7 +4,7 @@ import ./grid { Column, Point, Row }
 
 // Whether the straight line between the centers of two squares touches the square at (x, y). The
 // last test says that the square's corners aren't all on one side of the line.
-spec fn touches(from: Point, to: Point, x: Int, y: Int) -> Bool {
+pub spec fn touches(from: Point, to: Point, x: Int, y: Int) -> Bool {
   (dx, dy) = (to.x - from.x, to.y - from.y)
   min(from.x, to.x) <= x <= max(from.x, to.x)
     and min(from.y, to.y) <= y <= max(from.y, to.y)
@@ -55,18 +55,63 @@ pub fn can_see(blockers: Set<Point>, one: Point, other: Point) -> Bool {
   true
 }
 
-// Whether `test` is true of all the squares that the line touches. It stops at the first that
-// fails.
-pub fn all_touched(one: Point, other: Point, test: fn(Point) -> Bool) -> Bool {
-  (left, right) = if one.x <= other.x { (one, other) } else { (other, one) }
-  for x in left.x..=right.x {
-    (first, last) = rows_touched(left, right, x)
-    for y in first..=last {
-      if not test(Point { x, y }) { return false }
+// Returns the squares that the line touches and that `is_wanted` picks, from left to right. It
+// gives up as soon as one of them fails `goes_with`, which is also given the first that was picked.
+pub fn all_touched(
+  one: Point,
+  other: Point,
+  is_wanted: fn(Point) -> Bool,
+  goes_with: fn(Point, Point) -> Bool,
+) -> List<Point>? {
+  claim if result is some(squares) {
+    every point: Point {
+      squares.has(point) == (touches(one, other, point.x, point.y) and is_wanted(point))
     }
   }
 
-  true
+  claim if result is some(squares) {
+    every square in squares { goes_with(square, squares[0]) }
+  }
+
+  claim if result is none {
+    any square: Point {
+      any first: Point {
+        touches(one, other, square.x, square.y)
+          and touches(one, other, first.x, first.y)
+          and is_wanted(square)
+          and is_wanted(first)
+          and not goes_with(square, first)
+      }
+    }
+  }
+
+  (left, right) = if one.x <= other.x { (one, other) } else { (other, one) }
+  var squares = List<Point>()
+  for x in left.x..right.x + 1 {
+    invariant every square in squares { goes_with(square, squares[0]) }
+    invariant every point: Point {
+      squares.has(point)
+        == (point.x < x and touches(left, right, point.x, point.y) and is_wanted(point))
+    }
+
+    (first, last) = rows_touched(left, right, x)
+    for y in first..last + 1 {
+      invariant every square in squares { goes_with(square, squares[0]) }
+      invariant every point: Point {
+        squares.has(point)
+          == ((point.x < x or (point.x == x and point.y < y))
+            and touches(left, right, point.x, point.y)
+            and is_wanted(point))
+      }
+
+      square = Point { x, y }
+      if not is_wanted(square) { continue }
+      squares.push(square)
+      if not goes_with(square, squares[0]) { return none }
+    }
+  }
+
+  squares
 }
 
 // Drivers never see through a hedge or a building: if they can see each other, then no point on the

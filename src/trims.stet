@@ -3,7 +3,7 @@
 import ./grid { Point }
 import ./plan { Plan }
 import ./score { Score }
-import ./sight { Sighting, all_touched }
+import ./sight { Sighting, all_touched, is_clear, touches }
 import ./survey { Meeting, Survey }
 
 // A patch is the hedge within this many squares of a hedge square, across and down.
@@ -54,18 +54,35 @@ fn payable_hedges(plan: Plan, survey: Survey) -> Set<Point> {
 
 // Returns none if the view is clear already, or if no one patch could clear it.
 fn blocked_view(plan: Plan, survey: Survey, hedges: Set<Point>, seen: Sighting) -> View? {
-  var in_the_way = List<Point>()
-  can_be_cleared = all_touched(plan.lane[seen.inbound], plan.lane[seen.outbound], point => {
-    if not survey.blockers.has(point) { return true }
-    in_the_way.push(point)
-    hedges.has(point) and point.is_within(2 * patch_reach, in_the_way[0])
-  })
+  require seen.outbound < plan.lane.size
+  spec from = plan.lane[seen.inbound]
+  spec to = plan.lane[seen.outbound]
 
-  if can_be_cleared and not in_the_way.is_empty() {
-    View { seen, hedges: in_the_way }
-  } else {
-    none
+  // A view lists just what's in the way, and all of that can be cut.
+  claim if result is some(view) {
+    view.seen == seen and view.hedges.all(hedge => hedges.has(hedge)) and every point: Point {
+      view.hedges.has(point) == (survey.blockers.has(point) and touches(from, to, point.x, point.y))
+    }
   }
+
+  // No view is passed over that one patch could open.
+  claim if result is none and not is_clear(survey.blockers, from, to) {
+    every center: Point {
+      any blocker in survey.blockers {
+        touches(from, to, blocker.x, blocker.y)
+          and not (hedges.has(blocker) and blocker.is_within(patch_reach, center))
+      }
+    }
+  }
+
+  in_the_way = try all_touched(
+    plan.lane[seen.inbound],
+    plan.lane[seen.outbound],
+    point => survey.blockers.has(point),
+    (point, first) => hedges.has(point) and point.is_within(2 * patch_reach, first),
+  )
+
+  if in_the_way.is_empty() { none } else { View { seen, hedges: in_the_way } }
 }
 
 // Returns the center of each patch that has all of the view's hedges in it.

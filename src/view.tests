@@ -121,6 +121,11 @@ test "the worst meeting is told and drawn, and a turnout changes it" {
   expect desk.press("u").contains("Longest reverse 100 m (was 15 m)")
 }
 
+test "the line of sight is drawn between the drivers" {
+  screen = screen_after("l→→→→↓↓↓↓\r↓dAmes\r↑[[[[")
+  expect screen.contains("┃ ····  ║\n┃ ······║\n┃   ····║\n┃     ··^^\n")
+}
+
 test "following the lane goes around its bends, and stops at its ends" {
   var desk = Desk.new(blind_bend())
   expect desk.press("[" + "]".repeat(25)).contains("The lane, 125 m")
