@@ -1,7 +1,7 @@
 // Works out every way that two drivers can meet on a plan's lane.
 import ./grid { Point }
 import ./passing { Bay, Driver, Outcome, give_way }
-import ./plan { Plan, car_length }
+import ./plan { Plan, car_length, joins_at }
 import ./sight { Sighting, first_sighting }
 
 // `inbound` and `outbound` are positions in the survey's `drivers`.
@@ -21,28 +21,81 @@ pub type Survey {
   pub readonly worst_by_spot: List<Meeting> = [],
 }
 
+// The blockers are the plan's hedges and buildings, all of them and nothing else.
+pub spec fn are_blockers_of(plan: Plan, blockers: Set<Point>) -> Bool {
+  every point: Point {
+    blockers.has(point)
+      == (plan.obstacles.get(point) == :hedge or plan.obstacles.get(point) == :building)
+  }
+}
+
+// Each household drives its own vehicle to its own driveway, and a car of 5 m goes to the last one.
+pub spec fn are_drivers_of(plan: Plan, drivers: [Driver]) -> Bool {
+  count = plan.households.size
+  if count == 0 { return drivers.is_empty() }
+  drivers.size == count + 1
+    and every index, household in plan.households {
+      joins_at(plan.lane, household.driveway, drivers[index].home)
+        and drivers[index].length == household.vehicle
+        and drivers[index].home <= drivers[count].home
+    }
+    and drivers[count].length == 5
+    and any index in 0..count { drivers[index].home == drivers[count].home }
+}
+
+pub spec fn are_bays_of(plan: Plan, bays: [Bay]) -> Bool {
+  bays.size == plan.turnouts.size and every index, bay in bays {
+    plan.lane.get(bay.at) == plan.turnouts[index].square
+      and bay.length == plan.turnouts[index].length
+  }
+}
+
 pub fn Survey.new(plan: Plan) -> Survey {
+  claim are_blockers_of(plan, result.blockers)
+  claim are_drivers_of(plan, result.drivers)
+  claim are_bays_of(plan, result.bays)
+
+  var survey = Survey {
+    drivers: drivers_of(plan),
+    bays: bays_of(plan),
+    blockers: blockers_of(plan),
+  }
+
+  last_home = survey.drivers.last()?.home else return survey
+  indexes = List.filled_by(survey.drivers.size, index => Size(index))
+  farthest_first = indexes.sorted_by(index => -survey.drivers[index].home)
+  for timing in 0..=2 * last_home { survey.add_meetings(plan.lane, timing, farthest_first) }
+  survey
+}
+
+fn blockers_of(plan: Plan) -> Set<Point> {
+  claim are_blockers_of(plan, result)
+
   var blockers = Set<Point>()
   for point, obstacle in plan.obstacles {
     if obstacle.blocks_view { blockers.add(point) }
   }
 
-  var survey = Survey {
-    drivers: plan.households.map(household => Driver {
-      home: plan.home(household),
-      length: household.vehicle,
-    }),
-    bays: plan.turnouts.map(turnout => Bay { at: plan.position(turnout), length: turnout.length }),
-    blockers,
-  }
+  blockers
+}
 
-  last_home = survey.drivers.map(driver => driver.home).max() else return survey
-  survey.drivers.push(Driver { home: last_home, length: car_length })
+fn drivers_of(plan: Plan) -> List<Driver> {
+  claim are_drivers_of(plan, result)
 
-  indexes = List.filled_by(survey.drivers.size, index => Size(index))
-  farthest_first = indexes.sorted_by(index => -survey.drivers[index].home)
-  for timing in 0..=2 * last_home { survey.add_meetings(plan.lane, timing, farthest_first) }
-  survey
+  var drivers = plan.households.map(household => Driver {
+    home: plan.home(household),
+    length: household.vehicle,
+  })
+
+  last_home = drivers.map(driver => driver.home).max() else return drivers
+  drivers.push(Driver { home: last_home, length: car_length })
+  drivers
+}
+
+fn bays_of(plan: Plan) -> List<Bay> {
+  claim are_bays_of(plan, result)
+
+  plan.turnouts.map(turnout => Bay { at: plan.position(turnout), length: turnout.length })
 }
 
 // A driver who lives nearer the road pulls out later, and may miss a view that the others had.
