@@ -24,29 +24,38 @@ spec fn can_pull_aside(driver: Driver, bays: [Bay], place: Int) -> Bool {
 
 // Whoever has less far to back up gives way. If either can pull aside somewhere between them,
 // nobody backs up at all. Neither can reach a place that's behind the other.
+pub spec fn is_right_outcome(
+  inbound: Driver,
+  outbound: Driver,
+  seen: Sighting,
+  bays: [Bay],
+  outcome: Outcome,
+) -> Bool {
+  is_possible = match outcome.side {
+    :inbound => can_pull_aside(inbound, bays, outcome.place)
+      and outcome.place <= seen.outbound
+      and outcome.reverse == max(seen.inbound - outcome.place, 0)
+    :outbound => can_pull_aside(outbound, bays, outcome.place)
+      and outcome.place >= seen.inbound
+      and outcome.reverse == max(outcome.place - seen.outbound, 0)
+  }
+
+  is_possible
+    and every place: Int {
+      if can_pull_aside(inbound, bays, place) and place <= seen.outbound {
+        outcome.reverse <= max(seen.inbound - place, 0)
+      }
+    }
+    and every place: Int {
+      if can_pull_aside(outbound, bays, place) and place >= seen.inbound {
+        outcome.reverse <= max(place - seen.outbound, 0)
+      }
+    }
+}
+
 pub fn give_way(inbound: Driver, outbound: Driver, seen: Sighting, bays: [Bay]) -> Outcome {
   require seen.outbound <= outbound.home
-
-  claim match result.side {
-    :inbound => can_pull_aside(inbound, bays, result.place)
-      and result.place <= seen.outbound
-      and result.reverse == max(seen.inbound - result.place, 0)
-    :outbound => can_pull_aside(outbound, bays, result.place)
-      and result.place >= seen.inbound
-      and result.reverse == max(result.place - seen.outbound, 0)
-  }
-
-  claim every place: Int {
-    if can_pull_aside(inbound, bays, place) and place <= seen.outbound {
-      result.reverse <= max(seen.inbound - place, 0)
-    }
-  }
-
-  claim every place: Int {
-    if can_pull_aside(outbound, bays, place) and place >= seen.inbound {
-      result.reverse <= max(place - seen.outbound, 0)
-    }
-  }
+  claim is_right_outcome(inbound, outbound, seen, bays, result)
 
   behind_inbound = last_place(inbound, bays, seen.outbound)
   behind_outbound = first_place(outbound, bays, seen.inbound)

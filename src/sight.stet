@@ -164,13 +164,39 @@ proof fn scaled_bound(factor: Int, n: Int, bound: Int) {
 pub data Sighting { inbound: Size, outbound: Size } where inbound <= outbound
 
 // Two drivers approach at the same speed, so their distances from the road always add up to the
-// same `timing`. Returns where they first see each other, once the outbound one has reached
-// `start`.
+// same number.
+pub fn Sighting.timing(self) -> Size { @inbound + @outbound }
+
+// They can see each other here, and couldn't at any time since both were on the lane. The outbound
+// one set off from `home`.
+pub spec fn is_first_sighting(
+  lane: [Point],
+  blockers: Set<Point>,
+  home: Int,
+  seen: Sighting,
+) -> Bool {
+  timing = seen.inbound + seen.outbound
+  seen.outbound <= home < lane.size
+    and is_clear(blockers, lane[seen.inbound], lane[seen.outbound])
+    and every earlier in seen.outbound + 1..min(home, timing) + 1 {
+      not is_clear(blockers, lane[timing - earlier], lane[earlier])
+    }
+}
+
+// Nothing comes between drivers who are on the same square of the lane, or on the next.
+pub spec fn is_open(lane: [Point], blockers: Set<Point>) -> Bool {
+  every at in 0..lane.size {
+    is_clear(blockers, lane[at], lane[at])
+      and (at == 0 or is_clear(blockers, lane[at - 1], lane[at]))
+  }
+}
+
+// Returns where two drivers first see each other, once the outbound one has reached `start`.
 pub fn first_sighting(lane: [Point], blockers: Set<Point>, timing: Size, start: Size) -> Sighting {
   require start < lane.size, start <= timing <= 2 * start
+  proved require is_open(lane, blockers)
   claim result.inbound + result.outbound == timing and result.outbound <= start
   claim is_clear(blockers, lane[result.inbound], lane[result.outbound])
-    or result.outbound - result.inbound <= 1
   claim every earlier in result.outbound + 1..start + 1 {
     not is_clear(blockers, lane[timing - earlier], lane[earlier])
   }

@@ -1,8 +1,8 @@
 // Works out every way that two drivers can meet on a plan's lane.
 import ./grid { Point }
-import ./passing { Bay, Driver, Outcome, give_way }
+import ./passing { Bay, Driver, Outcome, give_way, is_right_outcome }
 import ./plan { Plan, car_length, joins_at }
-import ./sight { Sighting, first_sighting }
+import ./sight { Sighting, first_sighting, is_first_sighting, is_open }
 
 // `inbound` and `outbound` are positions in the survey's `drivers`.
 pub data Meeting { inbound: Size, outbound: Size, seen: Sighting, outcome: Outcome }
@@ -20,6 +20,11 @@ pub type Survey {
   // The worst meeting at each square, as far as the last driveway.
   pub readonly worst_by_spot: List<Meeting> = [],
 }
+  claim every spot, meeting in @worst_by_spot { meeting.spot() == spot and @meetings.has(meeting) }
+  claim every meeting in @meetings {
+    meeting.spot() < @worst_by_spot.size
+      and meeting.outcome.reverse <= @worst_by_spot[meeting.spot()].outcome.reverse
+  }
 
 // The blockers are the plan's hedges and buildings, all of them and nothing else.
 pub spec fn are_blockers_of(plan: Plan, blockers: Set<Point>) -> Bool {
@@ -50,10 +55,27 @@ pub spec fn are_bays_of(plan: Plan, bays: [Bay]) -> Bool {
   }
 }
 
+// Two different drivers both come this far, first see each other here, and give way by the rules.
+pub spec fn Survey.can_happen(self, lane: [Point], meeting: Meeting) -> Bool {
+  if meeting.inbound >= @drivers.size or meeting.outbound >= @drivers.size { return false }
+  (inbound, outbound) = (@drivers[meeting.inbound], @drivers[meeting.outbound])
+  meeting.inbound != meeting.outbound
+    and inbound.home >= meeting.seen.outbound
+    and is_first_sighting(lane, @blockers, outbound.home, meeting.seen)
+    and is_right_outcome(inbound, outbound, meeting.seen, @bays, meeting.outcome)
+}
+
+// Whoever is driving out, somebody else comes at least as far up the lane.
+spec fn has_company(drivers: [Driver], outbound: Int) -> Bool {
+  0 <= outbound < drivers.size
+    and any index, driver in drivers { index != outbound and driver.home >= drivers[outbound].home }
+}
+
 pub fn Survey.new(plan: Plan) -> Survey {
   claim are_blockers_of(plan, result.blockers)
   claim are_drivers_of(plan, result.drivers)
   claim are_bays_of(plan, result.bays)
+  claim every meeting in result.meetings { result.can_happen(plan.lane, meeting) }
 
   var survey = Survey {
     drivers: drivers_of(plan),
@@ -101,8 +123,25 @@ fn bays_of(plan: Plan) -> List<Bay> {
 // A driver who lives nearer the road pulls out later, and may miss a view that the others had.
 // Otherwise their first sighting is the same, and needn't be looked for again.
 fn Survey.add_meetings(edit self, lane: [Point], timing: Size, farthest_first: [Size]) {
+  proved require is_open(lane, @blockers)
+  proved require every driver in @drivers { driver.home < lane.size }
+  proved require every outbound in farthest_first { has_company(@drivers, outbound) }
+  proved require every i in 1..farthest_first.size {
+    @drivers[farthest_first[i]].home <= @drivers[farthest_first[i - 1]].home
+  }
+
+  proved require every meeting in @meetings { @can_happen(lane, meeting) }
+  claim every meeting in @meetings { @can_happen(lane, meeting) }
+
   var known: Sighting? = none
-  for outbound in farthest_first {
+  for done, outbound in farthest_first {
+    invariant every meeting in @meetings { @can_happen(lane, meeting) }
+    invariant if known is some(earlier) {
+      done > 0
+        and earlier.inbound + earlier.outbound == timing
+        and is_first_sighting(lane, @blockers, @drivers[farthest_first[done - 1]].home, earlier)
+    }
+
     start = min(@drivers[outbound].home, timing)
     if 2 * start < timing { break }
     seen = if known is some(earlier) and earlier.outbound <= start {
@@ -112,23 +151,55 @@ fn Survey.add_meetings(edit self, lane: [Point], timing: Size, farthest_first: [
     }
 
     known = seen
-
-    meeting = @meet(outbound, seen)
-    @meetings.push(meeting)
-    if meeting.spot() == @worst_by_spot.size {
-      @worst_by_spot.push(meeting)
-    } else if meeting.outcome.reverse > @worst_by_spot[meeting.spot()].outcome.reverse {
-      @worst_by_spot[meeting.spot()] = meeting
-    }
+    @keep(@meet(outbound, seen))
   }
+}
+
+fn Survey.keep(edit self, meeting: Meeting) {
+  claim @meetings == old @meetings + [meeting]
+
+  spot = meeting.spot()
+  if spot == @worst_by_spot.size {
+    @worst_by_spot.push(meeting)
+  } else if meeting.outcome.reverse > @worst_by_spot[spot].outcome.reverse {
+    @worst_by_spot[spot] = meeting
+  }
+
+  @meetings.push(meeting)
 }
 
 // Returns the worst that can happen to this outbound driver after this sighting. That's meeting the
 // longest vehicle that can't just turn off into its own driveway, since it fits the fewest
 // turnouts.
 pub fn Survey.meet(self, outbound: Size, seen: Sighting) -> Meeting {
+  claim result.outbound == outbound and result.seen == seen
+  claim result.inbound < @drivers.size
+    and outbound < @drivers.size
+    and is_right_outcome(@drivers[result.inbound], @drivers[outbound], seen, @bays, result.outcome)
+  claim if has_company(@drivers, outbound) {
+    result.inbound != outbound and @drivers[result.inbound].home >= seen.outbound
+  }
+
   var inbound = 0, rank = (false, false, 0)
   for index, driver in @drivers {
+    invariant rank == (false, false, 0)
+      or (0 <= inbound < index
+        and inbound != outbound
+        and rank
+          == (
+            @drivers[inbound].home > seen.outbound,
+            @drivers[inbound].home >= seen.outbound,
+            Int(@drivers[inbound].length),
+          ))
+    invariant every other in 0..index {
+      other == outbound
+        or (
+          @drivers[other].home > seen.outbound,
+          @drivers[other].home >= seen.outbound,
+          Int(@drivers[other].length),
+        ) <= rank
+    }
+
     if index == outbound { continue }
     its_rank = (driver.home > seen.outbound, driver.home >= seen.outbound, Int(driver.length))
     if its_rank > rank { (inbound, rank) = (index, its_rank) }
@@ -140,8 +211,16 @@ pub fn Survey.meet(self, outbound: Size, seen: Sighting) -> Meeting {
 
 // Returns none if nobody has to back up anywhere.
 pub fn Survey.worst(self) -> Meeting? {
+  claim if result is some(worst) { @meetings.has(worst) and worst.outcome.reverse > 0 }
+  claim every each in @meetings { each.outcome.reverse <= (result?.outcome.reverse else 0) }
+
   meeting = try @worst_by_spot.max_by(each => each.outcome.reverse)
   if meeting.outcome.reverse > 0 { meeting } else { none }
 }
 
-pub fn Survey.longest_reverse(self) -> Size { @worst()?.outcome.reverse else 0 }
+pub fn Survey.longest_reverse(self) -> Size {
+  claim every meeting in @meetings { meeting.outcome.reverse <= result }
+  claim result == 0 or any meeting in @meetings { meeting.outcome.reverse == result }
+
+  @worst()?.outcome.reverse else 0
+}

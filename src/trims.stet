@@ -15,14 +15,12 @@ pub data Trim { squares: List<Point>, score: Score }
 // Two drivers would see each other from these squares if these hedges were cut.
 data View { seen: Sighting, hedges: List<Point> }
 
-fn timing(seen: Sighting) -> Size { seen.inbound + seen.outbound }
-
 // Returns a trim for each patch that helps. `troubles` are the meetings in which somebody backs up.
 pub fn helpful_trims(plan: Plan, survey: Survey, troubles: [Meeting]) -> List<Trim> {
   hedges = payable_hedges(plan, survey)
   var by_timing = Map<Size, List<Size>>()
   for index, meeting in troubles {
-    by_timing.get_or_insert(timing(meeting.seen), []).push(index)
+    by_timing.get_or_insert(meeting.seen.timing(), []).push(index)
   }
 
   // For each timing, the views are listed from the earliest to the latest.
@@ -104,7 +102,7 @@ fn trim_for(
   var squares = Set<Point>()
   for view_index in opened {
     view = views[view_index]
-    for index in by_timing[timing(view.seen)] {
+    for index in by_timing[view.seen.timing()] {
       meeting = troubles[index]
       is_earlier =
         meeting.seen.outbound < view.seen.outbound <= survey.drivers[meeting.outbound].home
