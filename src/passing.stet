@@ -16,10 +16,24 @@ pub data Outcome { side: Side, place: Size, reverse: Size }
 
 // A driver can pull out onto the road, into their own driveway, or into a turnout that's long
 // enough.
-spec fn can_pull_aside(driver: Driver, bays: [Bay], place: Int) -> Bool {
+pub spec fn can_pull_aside(driver: Driver, bays: [Bay], place: Int) -> Bool {
   place == 0
     or place == driver.home
     or any bay in bays { bay.at == place and driver.length <= bay.length }
+}
+
+// Whether one of the two can get out of the way by backing up no more than `limit` squares.
+pub spec fn can_pass_within(
+  inbound: Driver,
+  outbound: Driver,
+  seen: Sighting,
+  bays: [Bay],
+  limit: Int,
+) -> Bool {
+  any place: Int {
+    (can_pull_aside(inbound, bays, place) and seen.inbound - limit <= place <= seen.outbound)
+      or (can_pull_aside(outbound, bays, place) and seen.inbound <= place <= seen.outbound + limit)
+  }
 }
 
 // Whoever has less far to back up gives way. If either can pull aside somewhere between them,

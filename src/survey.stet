@@ -1,6 +1,8 @@
 // Works out every way that two drivers can meet on a plan's lane.
 import ./grid { Point }
-import ./passing { Bay, Driver, Outcome, give_way, is_right_outcome }
+import ./passing {
+  Bay, Driver, Outcome, can_pass_within, can_pull_aside, give_way, is_right_outcome,
+}
 import ./plan { Plan, car_length, joins_at }
 import ./sight { Sighting, first_sighting, is_first_sighting, is_open }
 
@@ -65,17 +67,47 @@ pub spec fn Survey.can_happen(self, lane: [Point], meeting: Meeting) -> Bool {
     and is_right_outcome(inbound, outbound, meeting.seen, @bays, meeting.outcome)
 }
 
+// No other driver who's still on the lane would make this meeting worse.
+pub spec fn Survey.is_worst_case(self, meeting: Meeting) -> Bool {
+  meeting.outbound < @drivers.size and every index, inbound in @drivers {
+    if index != meeting.outbound and inbound.home >= meeting.seen.inbound {
+      can_pass_within(
+        inbound,
+        @drivers[meeting.outbound],
+        meeting.seen,
+        @bays,
+        meeting.outcome.reverse,
+      )
+    }
+  }
+}
+
+pub spec fn has_meeting(meetings: [Meeting], outbound: Int, timing: Int) -> Bool {
+  any meeting in meetings {
+    meeting.outbound == outbound and meeting.seen.inbound + meeting.seen.outbound == timing
+  }
+}
+
 // Whoever is driving out, somebody else comes at least as far up the lane.
 spec fn has_company(drivers: [Driver], outbound: Int) -> Bool {
   0 <= outbound < drivers.size
     and any index, driver in drivers { index != outbound and driver.home >= drivers[outbound].home }
 }
 
+// It has the worst case for each outbound driver and timing on this plan, and nothing that can't
+// happen.
+pub spec fn Survey.is_of(self, plan: Plan) -> Bool {
+  are_blockers_of(plan, @blockers)
+    and are_drivers_of(plan, @drivers)
+    and are_bays_of(plan, @bays)
+    and every meeting in @meetings { @can_happen(plan.lane, meeting) and @is_worst_case(meeting) }
+    and every outbound, driver in @drivers {
+      every timing in 0..2 * driver.home + 1 { has_meeting(@meetings, outbound, timing) }
+    }
+}
+
 pub fn Survey.new(plan: Plan) -> Survey {
-  claim are_blockers_of(plan, result.blockers)
-  claim are_drivers_of(plan, result.drivers)
-  claim are_bays_of(plan, result.bays)
-  claim every meeting in result.meetings { result.can_happen(plan.lane, meeting) }
+  claim result.is_of(plan)
 
   var survey = Survey {
     drivers: drivers_of(plan),
@@ -86,7 +118,16 @@ pub fn Survey.new(plan: Plan) -> Survey {
   last_home = survey.drivers.last()?.home else return survey
   indexes = List.filled_by(survey.drivers.size, index => Size(index))
   farthest_first = indexes.sorted_by(index => -survey.drivers[index].home)
-  for timing in 0..=2 * last_home { survey.add_meetings(plan.lane, timing, farthest_first) }
+  for timing in 0..2 * last_home + 1 {
+    invariant every outbound, driver in survey.drivers {
+      every done in 0..min(timing, 2 * driver.home + 1) {
+        has_meeting(survey.meetings, outbound, done)
+      }
+    }
+
+    survey.add_meetings(plan.lane, timing, farthest_first)
+  }
+
   survey
 }
 
@@ -131,11 +172,20 @@ fn Survey.add_meetings(edit self, lane: [Point], timing: Size, farthest_first: [
   }
 
   proved require every meeting in @meetings { @can_happen(lane, meeting) }
+  proved require every meeting in @meetings { @is_worst_case(meeting) }
   claim every meeting in @meetings { @can_happen(lane, meeting) }
+  claim every meeting in @meetings { @is_worst_case(meeting) }
+  claim (old @meetings).is_prefix_of(@meetings)
+  claim every outbound in farthest_first {
+    if timing <= 2 * @drivers[outbound].home { has_meeting(@meetings, outbound, timing) }
+  }
 
   var known: Sighting? = none
   for done, outbound in farthest_first {
     invariant every meeting in @meetings { @can_happen(lane, meeting) }
+    invariant every meeting in @meetings { @is_worst_case(meeting) }
+    invariant (old @meetings).is_prefix_of(@meetings)
+    invariant every each in farthest_first[..done] { has_meeting(@meetings, each, timing) }
     invariant if known is some(earlier) {
       done > 0
         and earlier.inbound + earlier.outbound == timing
@@ -176,6 +226,7 @@ pub fn Survey.meet(self, outbound: Size, seen: Sighting) -> Meeting {
   claim result.inbound < @drivers.size
     and outbound < @drivers.size
     and is_right_outcome(@drivers[result.inbound], @drivers[outbound], seen, @bays, result.outcome)
+  claim if has_company(@drivers, outbound) { @is_worst_case(result) }
   claim if has_company(@drivers, outbound) {
     result.inbound != outbound and @drivers[result.inbound].home >= seen.outbound
   }
@@ -206,6 +257,19 @@ pub fn Survey.meet(self, outbound: Size, seen: Sighting) -> Meeting {
   }
 
   outcome = give_way(@drivers[inbound], @drivers[outbound], seen, @bays)
+
+  // Any other driver can either turn off between the two, or use the same place.
+  prove every index, driver in @drivers {
+    if index != outbound and has_company(@drivers, outbound) and driver.home >= seen.inbound {
+      can_pass_within(driver, @drivers[outbound], seen, @bays, outcome.reverse)
+    }
+  } by {
+    prove can_pull_aside(driver, @bays, driver.home)
+    prove driver.home <= seen.outbound
+      or outcome.side == :outbound
+      or can_pull_aside(driver, @bays, outcome.place)
+  }
+
   Meeting { inbound, outbound, seen, outcome }
 }
 
@@ -223,4 +287,36 @@ pub fn Survey.longest_reverse(self) -> Size {
   claim result == 0 or any meeting in @meetings { meeting.outcome.reverse == result }
 
   @worst()?.outcome.reverse else 0
+}
+
+// Nobody has to back up farther than the longest reverse that's shown, whichever two drivers meet,
+// and whenever each of them set off.
+pub proof fn none_is_longer(
+  plan: Plan,
+  survey: Survey,
+  inbound: Size,
+  outbound: Size,
+  seen: Sighting,
+) {
+  require survey.is_of(plan)
+  require inbound < survey.drivers.size, outbound < survey.drivers.size, inbound != outbound
+  require survey.drivers[inbound].home >= seen.inbound
+  require is_first_sighting(plan.lane, survey.blockers, survey.drivers[outbound].home, seen)
+  claim can_pass_within(
+    survey.drivers[inbound],
+    survey.drivers[outbound],
+    seen,
+    survey.bays,
+    survey.longest_reverse(),
+  )
+
+  prove has_meeting(survey.meetings, outbound, seen.inbound + seen.outbound)
+
+  if survey.meetings.first_where(
+    each => each.outbound == outbound
+      and each.seen.inbound + each.seen.outbound == seen.inbound + seen.outbound
+  ) is some(meeting) {
+    prove survey.can_happen(plan.lane, meeting) and survey.is_worst_case(meeting)
+    prove meeting.seen == seen
+  }
 }
