@@ -46,6 +46,8 @@ pub type App {
   // The square at the top left of the map.
   pub corner: (Int, Int)? = none,
 }
+  // What's on the screen is never left over from an earlier plan.
+  claim @survey.is_of(@plan)
   claim every advice in @suggestions { advice.fits(@plan.lane) }
 
 pub fn App.new(take plan: Plan) -> App {

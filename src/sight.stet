@@ -114,8 +114,15 @@ pub fn all_touched(
   squares
 }
 
+// Whether the point that's `part / whole` of the way from one square's center to another's is in
+// this square, or on its edge.
+pub spec fn is_inside(square: Point, one: Point, other: Point, part: Int, whole: Int) -> Bool {
+  2 * (whole * (one.x - square.x) + part * (other.x - one.x)).abs() <= whole
+    and 2 * (whole * (one.y - square.y) + part * (other.y - one.y)).abs() <= whole
+}
+
 // Drivers never see through a hedge or a building: if they can see each other, then no point on the
-// line between them, `part / whole` of the way along it, is in a blocker's square or on its edge.
+// line between them is in a blocker's square.
 pub proof fn never_sees_through(
   blockers: Set<Point>,
   one: Point,
@@ -125,12 +132,18 @@ pub proof fn never_sees_through(
   whole: Int,
 ) {
   require blockers.has(blocker), 0 <= part <= whole, whole > 0
-  require 2 * (whole * (one.x - blocker.x) + part * (other.x - one.x)).abs() <= whole
-  require 2 * (whole * (one.y - blocker.y) + part * (other.y - one.y)).abs() <= whole
+  require is_inside(blocker, one, other, part, whole)
   claim not can_see(blockers, one, other)
 
+  inside_is_touched(blocker, one, other, part, whole)
+}
+
+pub proof fn inside_is_touched(square: Point, one: Point, other: Point, part: Int, whole: Int) {
+  require 0 <= part <= whole, whole > 0, is_inside(square, one, other, part, whole)
+  claim touches(one, other, square.x, square.y)
+
   (dx, dy) = (other.x - one.x, other.y - one.y)
-  (u, v) = (blocker.x - one.x, blocker.y - one.y)
+  (u, v) = (square.x - one.x, square.y - one.y)
   stays_between(dx, u, part, whole)
   stays_between(dy, v, part, whole)
   stays_near(dx, dy, u, v, part, whole)

@@ -1,4 +1,6 @@
 // Works out every way that two drivers can meet on a plan's lane.
+part proofs/survey
+
 import ./grid { Point }
 import ./passing {
   Bay, Driver, Outcome, can_pass_within, can_pull_aside, give_way, is_right_outcome,
@@ -287,36 +289,4 @@ pub fn Survey.longest_reverse(self) -> Size {
   claim result == 0 or any meeting in @meetings { meeting.outcome.reverse == result }
 
   @worst()?.outcome.reverse else 0
-}
-
-// Nobody has to back up farther than the longest reverse that's shown, whichever two drivers meet,
-// and whenever each of them set off.
-pub proof fn none_is_longer(
-  plan: Plan,
-  survey: Survey,
-  inbound: Size,
-  outbound: Size,
-  seen: Sighting,
-) {
-  require survey.is_of(plan)
-  require inbound < survey.drivers.size, outbound < survey.drivers.size, inbound != outbound
-  require survey.drivers[inbound].home >= seen.inbound
-  require is_first_sighting(plan.lane, survey.blockers, survey.drivers[outbound].home, seen)
-  claim can_pass_within(
-    survey.drivers[inbound],
-    survey.drivers[outbound],
-    seen,
-    survey.bays,
-    survey.longest_reverse(),
-  )
-
-  prove has_meeting(survey.meetings, outbound, seen.inbound + seen.outbound)
-
-  if survey.meetings.first_where(
-    each => each.outbound == outbound
-      and each.seen.inbound + each.seen.outbound == seen.inbound + seen.outbound
-  ) is some(meeting) {
-    prove survey.can_happen(plan.lane, meeting) and survey.is_worst_case(meeting)
-    prove meeting.seen == seen
-  }
 }
