@@ -1,6 +1,6 @@
 // Prices a plan's turnouts and trims, and says who pays what.
 import ./plan { Length, Money, Name, Plan }
-import ./shares { Division, Work, divide }
+import ./shares { Division, Work, divide, stands_for }
 
 pub type Kind = turnout(Length) | trimming(squares: Size)
 
@@ -17,42 +17,118 @@ pub data Bill {
   division: Division,
 }
 
-pub fn Bill.new(plan: Plan) -> Bill {
-  payers = plan.households
-    .map(household => Payer { name: household.name, home: plan.home(household) })
-    .sorted_by(payer => -payer.home)
-  homes = payers.map(payer => payer.home)
-
-  var jobs = trimming_jobs(plan, homes)
-  for turnout in plan.turnouts {
-    cents = turnout.quote?.units else plan.prices.turnout_cents(turnout.length)
-    jobs.push(Job {
-      kind: :turnout(turnout.length),
-      work: Work { at: plan.position(turnout), cents },
-    })
-  }
-
-  jobs.sort_by(job => job.work.at)
-  Bill { division: divide(jobs.map(job => job.work), homes), jobs, payers }
+// Each square that's trimmed, at the going price.
+spec fn trims_in(plan: Plan) -> [Work] {
+  plan.obstacles.entry_list().filter(entry => entry.value == :trimmed).map(entry => Work {
+    at: plan.nearest_on_lane(entry.key),
+    cents: plan.prices.trim_per_square.units,
+  })
 }
 
-// A trim is at the nearest square of the lane. All the trims that the same households pass are one
-// job, so that its odd cents are only handed out once.
-fn trimming_jobs(plan: Plan, homes: [Size]) -> List<Job> {
-  var by_payers = Map<Int, List<Size>>()
-  for point, obstacle in plan.obstacles {
-    if obstacle != :trimmed { continue }
-    at = plan.nearest_on_lane(point)
-    by_payers.get_or_insert(homes.count(home => home >= at), []).push(at)
-  }
-
-  by_payers.map((_, places) => Job {
-    kind: :trimming(places.size),
-    work: Work {
-      at: places.max() else panic("a job has a trim"),
-      cents: plan.prices.trim_cents(places.size),
+spec fn turnouts_in(plan: Plan) -> [Work] {
+  plan.turnouts.map(turnout => Work {
+    at: plan.lane.find(turnout.square) else 0,
+    cents: if turnout.quote is some(quote) {
+      quote.units
+    } else {
+      plan.prices.turnout_per_meter.units * turnout.length
     },
   })
+}
+
+// All the work that's drawn, before any of it is grouped into jobs.
+pub spec fn work_in(plan: Plan) -> [Work] { trims_in(plan) + turnouts_in(plan) }
+
+spec fn payers_in(plan: Plan) -> [Payer] {
+  plan.households.map(household => Payer {
+    name: household.name,
+    home: plan.lane.find_where(square => square.is_beside(household.driveway)) else 0,
+  })
+}
+
+// Every household is on the bill once, with a fair share of the work that's drawn.
+pub spec fn Bill.is_of(self, plan: Plan) -> Bool {
+  is_permutation(@payers, payers_in(plan))
+    and @division.is_fair(work_in(plan), @payers.map(payer => payer.home))
+    and @jobs.sum(job => job.work.cents) == work_in(plan).sum(work => work.cents)
+}
+
+pub fn Bill.new(plan: Plan) -> Bill {
+  claim result.is_of(plan)
+
+  payers = payers_of(plan).sorted_by(payer => -payer.home)
+  homes = payers.map(payer => payer.home)
+  trimming = trimming_jobs(trims_of(plan), homes)
+  spec grouped = trimming.map(job => job.work)
+  var jobs = trimming + turnout_jobs(plan)
+  spec unsorted = jobs
+  prove unsorted.map(job => job.work) == grouped + turnouts_in(plan)
+
+  jobs.sort_by(job => job.work.at)
+  works = jobs.map(job => job.work)
+  division = divide(works, homes)
+  proof permutation_map(jobs, unsorted, job => job.work)
+  proof shares.stays_fair(division, works, grouped, trims_in(plan), turnouts_in(plan), homes)
+  prove is_permutation(payers, payers_in(plan))
+  prove jobs.sum(job => job.work.cents) == works.sum(work => work.cents)
+  Bill { division, jobs, payers }
+}
+
+fn payers_of(plan: Plan) -> List<Payer> {
+  claim result == payers_in(plan)
+
+  plan.households.map(household => Payer { name: household.name, home: plan.home(household) })
+}
+
+fn turnout_jobs(plan: Plan) -> List<Job> {
+  claim result.map(job => job.work) == turnouts_in(plan)
+
+  plan.turnouts.map(turnout => Job {
+    kind: :turnout(turnout.length),
+    work: Work {
+      at: plan.position(turnout),
+      cents: turnout.quote?.units else plan.prices.turnout_cents(turnout.length),
+    },
+  })
+}
+
+// A trim is at the nearest square of the lane.
+fn trims_of(plan: Plan) -> List<Work> {
+  claim result == trims_in(plan)
+
+  var trims = List<Work>()
+  for point, obstacle in plan.obstacles {
+    if obstacle != :trimmed { continue }
+    trims.push(Work { at: plan.nearest_on_lane(point), cents: plan.prices.trim_cents(1) })
+  }
+
+  trims
+}
+
+// All the trims that the same households pass are one job, so that its odd cents are only handed
+// out once.
+fn trimming_jobs(trims: [Work], homes: [Size]) -> List<Job> {
+  claim stands_for(result.map(job => job.work), trims, homes)
+
+  groups = trims.group_by(trim => homes.count(home => home >= trim.at))
+  jobs = groups.map((_, group) => Job {
+    kind: :trimming(group.size),
+    work: Work {
+      at: group.map(trim => trim.at).max() else panic("a job has a trim"),
+      cents: group.sum(trim => trim.cents),
+    },
+  })
+
+  spec counts = groups.keys()
+  prove every i, job in jobs {
+    stands_for([job.work], shares.group_of(trims, homes, counts[i]), homes)
+  } by {
+    prove groups.entry_list()[i].value == shares.group_of(trims, homes, counts[i])
+    shares.merging_is_fair(job.work, shares.group_of(trims, homes, counts[i]), homes)
+  }
+
+  proof shares.grouping_is_fair(jobs.map(job => job.work), counts, trims, homes)
+  jobs
 }
 
 pub fn Bill.payer_count(self, job: Job) -> Size {

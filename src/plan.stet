@@ -130,8 +130,19 @@ pub fn Plan.position(self, turnout: Turnout) -> Size {
   @lane.find(turnout.square) else never
 }
 
+spec fn squared_gap(one: Point, other: Point) -> Int {
+  (one.x - other.x) * (one.x - other.x) + (one.y - other.y) * (one.y - other.y)
+}
+
 // Of several squares that are equally near, it returns the one that's farthest from the road.
 pub fn Plan.nearest_on_lane(self, point: Point) -> Size {
+  claim never panics
+  claim result < @lane.size
+  claim every at, square in @lane {
+    gap = squared_gap(square, point) - squared_gap(@lane[result], point)
+    gap > 0 or (gap == 0 and at <= result)
+  }
+
   var nearest: Size = 0
   for at, square in @lane {
     if square.distance_squared(point) <= @lane[nearest].distance_squared(point) { nearest = at }
