@@ -47,7 +47,7 @@ pub type App {
   pub corner: (Int, Int)? = none,
 }
   // What's on the screen is never left over from an earlier plan.
-  claim @survey.is_of(@plan)
+  claim @survey.is_of(@plan) and @bill.is_of(@plan)
   claim every advice in @suggestions { advice.fits(@plan.lane) }
 
 pub fn App.new(take plan: Plan) -> App {

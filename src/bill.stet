@@ -1,5 +1,7 @@
 // Prices a plan's turnouts and trims, and says who pays what.
-import ./plan { Length, Money, Name, Plan }
+part proofs/bill
+
+import ./plan { Household, Length, Money, Name, Plan, joins_at }
 import ./shares { Division, Work, divide, stands_for }
 
 pub type Kind = turnout(Length) | trimming(squares: Size)

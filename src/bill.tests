@@ -1,5 +1,5 @@
 import ./model
-import ./plan { Prices, Turnout }
+import ./plan { Price, Prices, Turnout }
 import ./samples { at, lane, random_plan, settle }
 
 expect dollars(123_456_705) == "$1,234,567.05" and dollars(0) == "$0.00"
@@ -59,4 +59,19 @@ test "each household pays its equal part of what it passes, give or take the odd
     == items.filter(((at, _)) => homes.any(home => home >= at)).sum(item => item.1)
   expect Bill.new(plan).unshared()
     == items.filter(((at, _)) => homes.all(home => home < at)).sum(item => item.1)
+}
+
+test "more work beyond my driveway doesn't move my share by a cent" (seed: u32, quote: Price) {
+  plan = random_plan(seed)
+  before = Map.of_pairs(owed(plan))
+  for household in plan.households {
+    home = model.home_of(plan, household.driveway)
+    var busier = copy plan
+    for square in plan.lane[home + 1..] { busier.put_turnout(Turnout { square, length: 5, quote }) }
+    for point in plan.obstacles.keys() {
+      if model.place_of(plan, point) > home { busier.trim(point) }
+    }
+
+    expect Map.of_pairs(owed(busier))[household.name] == before[household.name]
+  }
 }

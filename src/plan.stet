@@ -72,6 +72,9 @@ pub type Plan {
   // Every driveway is beside it, and every turnout is on it.
   claim every household in @households { reaches(@lane, household.driveway) }
   claim every turnout in @turnouts { @lane.has(turnout.square) }
+  // A name on the bill means one household.
+  claim @households.all_distinct(household => household.name)
+  claim @households.all_distinct(household => household.driveway)
 
 pub spec fn reaches(lane: [Point], driveway: Point) -> Bool {
   any square in lane { square.is_beside(driveway) }

@@ -37,6 +37,10 @@ pub spec fn cost_up_to(works: [Work], home: Size) -> Int {
   works.sum(work => passed_part(work, home))
 }
 
+pub spec fn cost_beyond(works: [Work], homes: [Size]) -> Int {
+  works.sum(work => if homes.all(home => home < work.at) { work.cents } else { 0 })
+}
+
 // Each household pays an equal part of the work that it passes, give or take a cent for each piece.
 // Nobody is billed for more than the whole cost of that work.
 pub spec fn Division.is_fair(self, works: [Work], homes: [Size]) -> Bool {

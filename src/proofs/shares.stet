@@ -134,3 +134,12 @@ pub proof fn stays_fair(
     permutation_sum(sorted, jobs + others, work => passed_part(work, home))
   }
 }
+
+pub proof fn all_is_shared_or_beyond(works: [Work], homes: [Size]) {
+  claim shared_cost(works, homes) + cost_beyond(works, homes) == works.sum(work => work.cents)
+
+  if works.last() is some(last) {
+    all_is_shared_or_beyond(works[..works.size - 1], homes)
+    count_range(homes, home => home >= last.at)
+  }
+}
