@@ -18,6 +18,9 @@ data Options { file: cli.File }
 
 Options is cli.Cli { file as "FILE" }
 
+// Only these touch a file, so nothing can write the plan without the checks in `save`.
+claim never uses files except [io.read, PlanFile.save]
+
 // How long the program has to finish after a signal such as SIGTERM.
 const time_to_stop = 5s
 const save_interval = 500ms

@@ -1,4 +1,6 @@
-import ./samples { random_plan }
+import sim
+import system { FakeDisk }
+import ./samples { lane, random_plan }
 
 test "a plan reads back as it was" (seed: u32, prices: Prices, name: plan.Name) {
   var drawn = random_plan(seed)
@@ -36,3 +38,50 @@ test "a file that breaks a rule of the map is refused" {
 const example: [u8] = embed "../examples/mill-lane.json"
 
 test "the example opens" { expect decode(example).households.size == 4 }
+
+fn disk_with(bytes: [u8]) -> FakeDisk {
+  var disk = FakeDisk.new()
+  disk.files["lane.json"] = copy bytes
+  disk
+}
+
+fn straight(squares: Int) -> Plan {
+  lane([(:right, squares)]) catch _ { panic("it's a lane") }
+}
+
+test "whatever the disk does, the file is a whole plan, and a later save gets through"
+    with Fs, Disk, FileInfo, FileControl = disk_with(encode(straight(1))) {
+  var (file, _) = open("lane.json")
+  var last_saved = 1
+  simulate(
+    () => for squares in 2..=4 {
+      file.save(straight(squares)) catch _ { continue }
+      last_saved = squares
+    }
+  )
+
+  Disk.restart(Sim.below(9))
+  found = decode(Fs.files["lane.json"])
+  expect found == straight(found.lane.size - 1) and found.lane.size - 1 >= last_saved
+
+  file.save(straight(5))
+  expect decode(Fs.files["lane.json"]) == straight(5)
+}
+
+test "whatever the disk does, a file that isn't a plan is never taken for a new one"
+    with Fs, Disk, FileInfo, FileControl = disk_with("shopping list") {
+  simulate(() => { expect open("lane.json") fails FileError { .. } })
+}
+
+test "whatever the disk does, somebody else's change is never overwritten"
+    with Fs, Disk, FileInfo, FileControl = disk_with(encode(straight(1))) {
+  var (file, _) = open("lane.json")
+  file.save(straight(2))
+
+  // Putting back the version that this program opened is a change too.
+  theirs = encode(straight(each(1, 9)))
+  io.save("lane.json", theirs)
+  simulate(() => { expect file.save(straight(3)) fails FileError { .. } })
+
+  expect Fs.files["lane.json"] == theirs
+}
