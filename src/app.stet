@@ -60,6 +60,13 @@ pub fn App.new(take plan: Plan) -> App {
 
 // Every change to the plan goes through here. Returns false if it was refused.
 fn App.change(edit self, apply: fn(edit Plan) fails Refusal) -> Bool {
+  // The plan as it was before this edit, or before the stroke that it's part of, is kept for undo.
+  claim if @revision == old @revision {
+    identical(@plan, old @plan) and identical(@past, old @past)
+  } else {
+    identical(@past, if old @is_mid_stroke { old @past } else { old @past + [old @plan] })
+  }
+
   var draft: Plan = copy @plan
   apply(edit draft) catch refusal {
     @notice = refusal.message
@@ -84,6 +91,12 @@ fn App.set_plan(edit self, take plan: Frozen<Plan>) {
 }
 
 pub fn App.undo(edit self) {
+  claim if (old @past).last() is some(earlier) {
+    identical(@plan, earlier)
+      and identical(@past + [earlier], old @past)
+      and identical(@future, old @future + [old @plan])
+  }
+
   @put_tools_away()
   earlier = @past.pop() else return @notice.add("There's nothing to undo.")
   @future.push(@plan)
@@ -91,6 +104,12 @@ pub fn App.undo(edit self) {
 }
 
 pub fn App.redo(edit self) {
+  claim if (old @future).last() is some(later) {
+    identical(@plan, later)
+      and identical(@future + [later], old @future)
+      and identical(@past, old @past + [old @plan])
+  }
+
   @put_tools_away()
   later = @future.pop() else return @notice.add("There's nothing to redo.")
   @past.push(@plan)

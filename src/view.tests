@@ -2,8 +2,8 @@
 import random
 import ./bill { Bill }
 import ./model
-import ./plan { Plan }
-import ./samples { blind_bend, random_plan }
+import ./plan { Plan, Turnout }
+import ./samples { at, blind_bend, random_plan }
 
 type Desk { app: App, session: ui.Session }
 
@@ -192,6 +192,54 @@ test "no keys break the figures on the screen, and undo takes all of them back" 
 
   _ = desk.press("\x1b\x1b" + "u".repeat(60))
   expect desk.app.plan.value == start
+}
+
+test "undo and redo go back and forth through each stroke or edit in turn" (seed: u32) {
+  edits = [
+    "l→↓\r", "l←↑\r", "h→↓\r", "b↓←\r", "c↑→\r", "e←↓\r", "H", "x", "]]t\x1b", "s\r", "p1\r\x1b",
+    "]↓dAmes\r\x1b",
+  ]
+  var desk = Desk.new(random_plan(seed)), rng = random.new(seed)
+  var history: List<Plan> = [desk.app.plan.value], now = 0
+  for _ in 0..12 {
+    match rng.below(4) {
+      0 => {
+        _ = desk.press("u")
+        now = max(now - 1, 0)
+      }
+      1 => {
+        _ = desk.press("r")
+        now = min(now + 1, history.size - 1)
+      }
+      else => {
+        revision = desk.app.revision
+        for key in edits[rng.below(edits.size)].chars { _ = desk.press("{key}") }
+        if desk.app.revision != revision {
+          now += 1
+          history.truncate(now)
+          history.push(desk.app.plan.value)
+        }
+      }
+    }
+
+    expect desk.app.plan.value == history[now]
+  }
+}
+
+test "a turnout's quote is kept when it's lengthened, by a suggestion or by hand" {
+  var plan = blind_bend()
+  plan.put_turnout(Turnout { square: at(20, 0), length: 3, quote: 100.01 })
+  var desk = Desk.new(plan)
+  expect desk.press("s").contains("Lengthen the turnout at 100 m to 5 m, for $600.00.")
+  expect desk.press("\r").contains("Cost $700.01")
+  _ = desk.press("t\x7f8\r")
+  expect desk.app.plan.turnouts == [Turnout { square: at(20, 0), length: 8, quote: 700.01 }]
+}
+
+test "a new route that would cut off a driveway is refused, and can be drawn further" {
+  var desk = Desk.new()
+  expect desk.press("l→→→→\r←←↑dAmes\r↓←L↓→→↑").contains("That would cut off a driveway.")
+  expect desk.app.plan.lane.size == 5 and desk.app.detour.size == 4
 }
 
 test "a plan opens on its worst meeting" {
