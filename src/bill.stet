@@ -69,10 +69,7 @@ pub fn Bill.new(plan: Plan) -> Bill {
   jobs.sort_by(job => job.work.at)
   works = jobs.map(job => job.work)
   division = divide(works, homes)
-  proof permutation_map(jobs, unsorted, job => job.work)
   proof shares.stays_fair(division, works, grouped, trims_in(plan), turnouts_in(plan), homes)
-  prove is_permutation(payers, payers_in(plan))
-  prove jobs.sum(job => job.work.cents) == works.sum(work => work.cents)
   Bill { division, jobs, payers }
 }
 

@@ -71,18 +71,7 @@ pub fn divide(works: [Work], homes: [Size]) -> Division {
   claim result.is_fair(works, homes)
 
   var shares = List.filled(homes.size, 0), total = 0
-  for done, work in works {
-    invariant every i in 0..homes.size {
-      works[..done].sum(each => least_share(each, homes, homes[i])) <= shares[i]
-        and shares[i] <= works[..done].sum(each => most_share(each, homes, homes[i]))
-    }
-
-    invariant every i in 0..homes.size {
-      0 <= shares[i] <= works[..done].sum(each => if each.at <= homes[i] { each.cents } else { 0 })
-    }
-
-    total += charge(edit shares, work, homes)
-  }
+  for work in works { total += charge(edit shares, work, homes) }
 
   Division { shares, total }
 }

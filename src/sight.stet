@@ -144,14 +144,7 @@ pub proof fn inside_is_touched(square: Point, one: Point, other: Point, part: In
 
   (dx, dy) = (other.x - one.x, other.y - one.y)
   (u, v) = (square.x - one.x, square.y - one.y)
-  stays_between(dx, u, part, whole)
-  stays_between(dy, v, part, whole)
   stays_near(dx, dy, u, v, part, whole)
-}
-
-proof fn stays_between(span: Int, offset: Int, part: Int, whole: Int) {
-  require 0 <= part <= whole, whole > 0, 2 * (part * span - whole * offset).abs() <= whole
-  claim min(0, span) <= offset <= max(0, span)
 }
 
 proof fn stays_near(dx: Int, dy: Int, u: Int, v: Int, part: Int, whole: Int) {

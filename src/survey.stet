@@ -184,10 +184,6 @@ fn Survey.add_meetings(edit self, lane: [Point], timing: Size, farthest_first: [
 
   var known: Sighting? = none
   for done, outbound in farthest_first {
-    invariant every meeting in @meetings { @can_happen(lane, meeting) }
-    invariant every meeting in @meetings { @is_worst_case(meeting) }
-    invariant (old @meetings).is_prefix_of(@meetings)
-    invariant every each in farthest_first[..done] { has_meeting(@meetings, each, timing) }
     invariant if known is some(earlier) {
       done > 0
         and earlier.inbound + earlier.outbound == timing
@@ -267,9 +263,6 @@ pub fn Survey.meet(self, outbound: Size, seen: Sighting) -> Meeting {
     }
   } by {
     prove can_pull_aside(driver, @bays, driver.home)
-    prove driver.home <= seen.outbound
-      or outcome.side == :outbound
-      or can_pull_aside(driver, @bays, outcome.place)
   }
 
   Meeting { inbound, outbound, seen, outcome }

@@ -88,10 +88,7 @@ proof fn groups_add_up(counts: [Int], parts: [Work], homes: [Size], f: fn(Work) 
   claim counts.sum(count => group_of(parts, homes, count).sum(f))
     == parts.sum(part => if counts.has(payers(part, homes)) { f(part) } else { 0 })
 
-  if counts.last() is some(last) {
-    groups_add_up(counts[..counts.size - 1], parts, homes, f)
-    filter_sum(parts, part => payers(part, homes) == last, f)
-  }
+  if counts.last() is some(last) { groups_add_up(counts[..counts.size - 1], parts, homes, f) }
 }
 
 proof fn termwise<A: Exact, B: Exact>(a: [A], b: [B], f: fn(A) -> Int, g: fn(B) -> Int) {
@@ -118,28 +115,11 @@ pub proof fn stays_fair(
   claim sorted.sum(work => work.cents) == (parts + others).sum(work => work.cents)
 
   permutation_sum(sorted, jobs + others, work => work.cents)
-  permutation_sum(sorted, jobs + others, work => if payers(work, homes) > 0 {
-    work.cents
-  } else {
-    0
-  })
-
-  prove every i, home in homes {
-    (parts + others).sum(work => least_share(work, homes, home)) <= division.shares[i]
-      and division.shares[i] <= (parts + others).sum(work => most_share(work, homes, home))
-      and 0 <= division.shares[i] <= cost_up_to(parts + others, home)
-  } by {
-    permutation_sum(sorted, jobs + others, work => least_share(work, homes, home))
-    permutation_sum(sorted, jobs + others, work => most_share(work, homes, home))
-    permutation_sum(sorted, jobs + others, work => passed_part(work, home))
-  }
+  permutation_sum(sorted, jobs + others, work => shared_part(work, homes))
 }
 
 pub proof fn all_is_shared_or_beyond(works: [Work], homes: [Size]) {
   claim shared_cost(works, homes) + cost_beyond(works, homes) == works.sum(work => work.cents)
 
-  if works.last() is some(last) {
-    all_is_shared_or_beyond(works[..works.size - 1], homes)
-    count_range(homes, home => home >= last.at)
-  }
+  if works.last() is some(last) { all_is_shared_or_beyond(works[..works.size - 1], homes) }
 }

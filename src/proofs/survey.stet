@@ -73,6 +73,8 @@ pub proof fn none_is_longer(
       and each.seen.inbound + each.seen.outbound == seen.inbound + seen.outbound
   ) is some(meeting) {
     prove survey.can_happen(plan.lane, meeting) and survey.is_worst_case(meeting)
+
+    // A driver has only one first sighting for each timing.
     prove meeting.seen == seen
   }
 }
