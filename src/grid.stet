@@ -37,11 +37,18 @@ pub fn Point.around(self, reach: Size) -> List<Point> {
 }
 
 pub fn Point.is_within(self, reach: Size, other: Point) -> Bool {
+  claim result
+    == (other.x - reach <= @x <= other.x + reach and other.y - reach <= @y <= other.y + reach)
+
   (@x - other.x).abs() <= reach and (@y - other.y).abs() <= reach
 }
 
 // Whether the two squares share a side.
 pub fn Point.is_beside(self, other: Point) -> Bool {
+  claim result
+    == ((@x == other.x and (@y == other.y + 1 or @y == other.y - 1))
+      or (@y == other.y and (@x == other.x + 1 or @x == other.x - 1)))
+
   (@x - other.x).abs() + (@y - other.y).abs() == 1
 }
 

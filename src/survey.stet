@@ -234,23 +234,13 @@ pub fn Survey.meet(self, outbound: Size, seen: Sighting) -> Meeting {
     invariant rank == (false, false, 0)
       or (0 <= inbound < index
         and inbound != outbound
-        and rank
-          == (
-            @drivers[inbound].home > seen.outbound,
-            @drivers[inbound].home >= seen.outbound,
-            Int(@drivers[inbound].length),
-          ))
+        and rank == awkwardness(@drivers[inbound], seen))
     invariant every other in 0..index {
-      other == outbound
-        or (
-          @drivers[other].home > seen.outbound,
-          @drivers[other].home >= seen.outbound,
-          Int(@drivers[other].length),
-        ) <= rank
+      other == outbound or awkwardness(@drivers[other], seen) <= rank
     }
 
     if index == outbound { continue }
-    its_rank = (driver.home > seen.outbound, driver.home >= seen.outbound, Int(driver.length))
+    its_rank = awkwardness(driver, seen)
     if its_rank > rank { (inbound, rank) = (index, its_rank) }
   }
 
@@ -266,6 +256,10 @@ pub fn Survey.meet(self, outbound: Size, seen: Sighting) -> Meeting {
   }
 
   Meeting { inbound, outbound, seen, outcome }
+}
+
+fn awkwardness(inbound: Driver, seen: Sighting) -> (Bool, Bool, Int) {
+  (inbound.home > seen.outbound, inbound.home >= seen.outbound, inbound.length)
 }
 
 // Returns none if nobody has to back up anywhere.
