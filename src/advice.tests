@@ -122,6 +122,13 @@ test "a turnout isn't suggested between buildings" {
   expect turnout_advice(plan) is some(advice) and advice.squares() != [at(20, 0)]
 }
 
+test "a turnout isn't suggested between a driveway and a building" {
+  var plan = blind_bend()
+  settle(edit plan, "Bell", at(20, -1))
+  plan.put_obstacle(at(21, 0), :building)
+  expect turnout_advice(plan) is some(advice) and advice.squares() != [at(20, 0)]
+}
+
 test "of two equally bad stretches, one is mended" {
   advice = turnout_advice(two_bends()) else panic("a turnout helps")
   expect advice.score.longest == 10 and advice.squares() == [at(10, 0)]
@@ -163,6 +170,24 @@ test "a suggested trim is in one patch of hedge that somebody would pay for" (se
   hedges = hedges_with_payers(plan)
   expect squares.all(square => hedges.has(square))
   expect hedges.any(center => squares.all(square => is_in_patch(square, center)))
+}
+
+test "each square of a suggested trim is in the way of a view that spares somebody" (seed: u32) {
+  plan = random_plan(seed)
+  advice = trim_advice(plan) else return
+  var after = copy plan
+  advice.apply(edit after)
+  before = Survey.new(plan).meetings
+  var views = List<(Point, Point)>()
+  for index, meeting in Survey.new(after).meetings {
+    if meeting.outcome.reverse < before[index].outcome.reverse {
+      views.push((plan.lane[meeting.seen.inbound], plan.lane[meeting.seen.outbound]))
+    }
+  }
+
+  for square in advice.squares() {
+    expect views.any(((from, to)) => model.crosses(from, to, square))
+  }
 }
 
 test "of two trims that help equally, the cheaper wins, whichever is nearer the road" {

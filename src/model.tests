@@ -6,7 +6,7 @@ import ./plan { Plan }
 data Vehicle { home: Int, length: Int }
 
 // Doubles every coordinate, so that a square's corners are whole numbers.
-fn crosses(from: Point, to: Point, square: Point) -> Bool {
+pub fn crosses(from: Point, to: Point, square: Point) -> Bool {
   if square.x < min(from.x, to.x) or square.x > max(from.x, to.x) { return false }
   if square.y < min(from.y, to.y) or square.y > max(from.y, to.y) { return false }
   sides = [(-1, -1), (-1, 1), (1, -1), (1, 1)].map(((dx, dy)) => {
