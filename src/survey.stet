@@ -175,6 +175,8 @@ fn Survey.add_meetings(edit self, lane: [Point], timing: Size, farthest_first: [
 
   proved require every meeting in @meetings { @can_happen(lane, meeting) }
   proved require every meeting in @meetings { @is_worst_case(meeting) }
+  proved require timing / 2 <= @worst_by_spot.size
+  claim never panics
   claim every meeting in @meetings { @can_happen(lane, meeting) }
   claim every meeting in @meetings { @is_worst_case(meeting) }
   claim (old @meetings).is_prefix_of(@meetings)
