@@ -40,8 +40,10 @@
 
 **Suggestions**
 - The most helpful work leaves the shortest longest reverse, then the fewest meetings that are that
-  bad, then the least backing up in all. Cost only breaks a tie.
-- A suggested trim lies within 20 m, across and down, of one hedge square.
+  bad, then the least backing up in all. Cost only breaks a tie. A meeting counts once for each
+  driver going out and each head start, with whoever makes it worst coming in.
+- A suggested trim lies within 20 m, across and down, of one hedge square that a household passes. It
+  only cuts squares that block a view which would spare somebody some backing up.
 - A turnout is only suggested where there's open ground or a hedge beside the lane. One that's too
   short may be lengthened, which adds the extra meters to its quote at the going price. The quote
   stops at $1,000,000.

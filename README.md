@@ -48,24 +48,49 @@ and each square is 5 m. It's made for a terminal of 80 by 24 or larger.
 NOTES.md says what it assumes about drivers, and how it ranks suggestions.
 
 ## What's proved
-- **Sight** (src/sight.stet). Given the squares that block the view, two drivers can see each other
-  exactly when the line between them touches none of those. Their first sighting is the earliest
-  such moment as they approach, or else when they're bumper to bumper.
-- **Turnouts** (src/passing.stet). The driver who gives way goes to the road, their own driveway or a
-  turnout that their vehicle fits, and neither driver could reach such a place with less backing up. A
-  turnout that's too short for both vehicles doesn't change how far anyone backs up.
-- **Shares** (src/shares.stet). Given each job's place and cost, the shares add up to the cent to the
-  cost of the jobs that anyone passes. A household pays an equal part of each job that it passes, to
-  within a cent a job, and never more than those jobs cost. So if it passes none, it pays nothing.
+These hold for every plan, with drivers who behave as NOTES.md says.
+- **The drawing** (src/plan.stet). Whatever is edited, the lane is one unbroken line from the road
+  that never crosses itself, and no hedge or building stands on it. Every driveway is beside it, and
+  every turnout is on it. An edit that's refused changes nothing.
+- **Sight** (src/sight.stet, src/proofs/survey.stet). Where two drivers first see each other, the
+  line between them touches no hedge or building in the plan, apart from hedges that are to be
+  trimmed. At every earlier moment since both were on the lane, it touched one.
+- **Turnouts** (src/passing.stet, src/proofs/survey.stet). The driver who gives way goes to the road,
+  their own driveway or a turnout of the plan that their vehicle fits, and neither driver could reach
+  such a place with less backing up. A turnout that's too short for both vehicles doesn't change how
+  far anyone backs up.
+- **The longest reverse** (src/survey.stet). Whichever two drivers meet, with any head start, one can
+  give way without backing up farther than that. Unless it's 0, there's a meeting in which somebody
+  has to back up just that far. The meeting that's kept for each square can happen, and is the worst
+  there.
+- **Shares** (src/bill.stet, src/proofs/bill.stet). The shares and the unshared amount add up, to the
+  cent, to the cost of all the plan's turnouts and trims, at their quotes or the going prices. Only
+  work beyond every driveway is unshared. Each household has one line on the bill. It pays an equal
+  part of each turnout and trimmed square up to its own driveway, to within a cent for each, and
+  never more than those cost. So if it passes none, it pays nothing.
+- **What's in the way** (src/trims.stet). For any two squares of the lane, the hedges that are listed
+  for cutting are just those that block the view between them. That view is only passed over if it's
+  clear, or if no one patch of the hedges on offer could open it.
+- **The app's state** (src/app.stet). The meetings and the bill that it holds are always those of the
+  current plan. Undo and redo step through the plans that were kept, and lose none of them.
+
+The proofs are about calls that return. Some indexes and sums are checked at run time, and would
+panic rather than give a wrong figure. The compiler checks that only `PlanFile.save` writes a file.
 
 ## What's only tested
-- Turning the drawing into those inputs: the blocking squares, the distances, and each job's place
-  and price.
-- That the longest reverse covers every pair of vehicles and every timing. It's compared with a plain
-  model that drives each pair at each other on random lanes.
-- That a suggestion does what it says and is the best, by trying all the others on random lanes.
-- That work beyond a driveway doesn't even move an odd cent of that household's share.
-- The screen, the keys, undo and saving.
+- That a suggestion helps and costs what it says, is allowed, and is the best, with the cheaper one
+  winning a tie. All the other turnouts and patches are tried on random lanes, with quotes and
+  prices, and weighed by a plain model. Which hedges are on offer, and which views are tried, is part
+  of that. A tie between two trims is only tested by an example.
+- That each meeting counts once when suggestions are ranked, against a model that drives each pair
+  of vehicles at each other. Who gives way in a tie is tested by an example.
+- Who gets the odd cents, and that work beyond a driveway doesn't move even one of that household's.
+- Each line in the list of work, though their total is proved.
+- That an edit which is allowed is accepted and does what it should, and where a stroke of undo
+  starts and ends.
+- Putting the figures on the screen, the keys and the forms.
+- Saving and opening, on a simulated disk that fails too: the file is always a whole plan, and one
+  that can't be read, or that somebody else has changed, isn't overwritten.
 
 A file's numbers and layout are checked whenever it's opened. On a lane of 5 km with 50 households,
 an edit takes up to a quarter of a second, and a suggestion about a second.
