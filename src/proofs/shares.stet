@@ -114,7 +114,6 @@ pub proof fn stays_fair(
   claim division.is_fair(parts + others, homes)
   claim sorted.sum(work => work.cents) == (parts + others).sum(work => work.cents)
 
-  permutation_sum(sorted, jobs + others, work => work.cents)
   permutation_sum(sorted, jobs + others, work => shared_part(work, homes))
 }
 
