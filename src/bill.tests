@@ -43,6 +43,13 @@ test "work beyond the last driveway is nobody's to pay" {
   expect Bill.new(plan).unshared() == 150_000 and owed(plan).all(((_, cents)) => cents == 0)
 }
 
+test "a trim that's past the end of the lane is beyond the last driveway" {
+  var plan = lane([(:right, 10)])
+  settle(edit plan, "Ames", at(10, 1))
+  plan.put_obstacle(at(30, 0), :trimmed)
+  expect owed(plan) == [("Ames", 0)] and Bill.new(plan).unshared() == 60_00
+}
+
 test "each household pays its equal part of what it passes, give or take the odd cents" (
   seed: u32,
 ) {
