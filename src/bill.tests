@@ -1,3 +1,4 @@
+import ./grid { Direction, Point }
 import ./model
 import ./plan { Price, Prices, Turnout }
 import ./samples { at, lane, random_plan, settle }
@@ -80,5 +81,52 @@ test "more work beyond my driveway doesn't move my share by a cent" (seed: u32, 
     }
 
     expect Map.of_pairs(owed(busier))[household.name] == before[household.name]
+  }
+}
+
+// A random plan at the usual prices. Every other one has a house where the lane ends.
+fn priced_plan(seed: u32) -> Plan {
+  var plan = random_plan(seed)
+  plan.set_prices(Prices {})
+  for direction in Direction.all {
+    driveway = plan.lane_end().step(direction) else continue
+    if seed % 2 == 0 and plan.conflict(driveway) is none {
+      settle(edit plan, "End House", driveway)
+      break
+    }
+  }
+
+  plan
+}
+
+// Returns the plan with one more trim, for each square near the lane that could have one.
+fn with_each_trim(plan: Plan) -> List<(Point, Plan)> {
+  var plans = List<(Point, Plan)>()
+  for point in Set.of(plan.lane.flat_map(square => square.around(3))) {
+    if plan.conflict(point) is not none or plan.obstacles.get(point) == :trimmed { continue }
+    var after = copy plan
+    after.put_obstacle(point, :trimmed)
+    plans.push((point, after))
+  }
+
+  plans
+}
+
+fn drives_past(plan: Plan, household: Household, point: Point) -> Bool {
+  for place in 0..=model.home_of(plan, household.driveway) {
+    if model.is_passing(plan, place, point) { return true }
+  }
+
+  false
+}
+
+test "a trim anywhere costs nothing to a household that doesn't drive past it" (seed: u32) {
+  plan = priced_plan(seed)
+  before = Map.of_pairs(owed(plan))
+  for (point, after) in with_each_trim(plan) {
+    shares = Map.of_pairs(owed(after))
+    for household in plan.households {
+      expect shares[household.name] == before[household.name] or drives_past(plan, household, point)
+    }
   }
 }

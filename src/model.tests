@@ -114,6 +114,25 @@ pub fn homes(plan: Plan) -> List<Int> {
   plan.households.map(household => home_of(plan, household.driveway))
 }
 
+// Whether a driver on this square of the lane is passing the point: no part of the lane is nearer to
+// it, and they wouldn't get any nearer by driving on, even where the lane has ended.
+pub fn is_passing(plan: Plan, at: Int, point: Point) -> Bool {
+  here = plan.lane[at]
+  (x, y) = if plan.lane.get(at + 1) is some(next) {
+    (next.x, next.y)
+  } else {
+    (2 * here.x - plan.lane[at - 1].x, 2 * here.y - plan.lane[at - 1].y)
+  }
+
+  distance = squared_distance(here.x, here.y, point)
+  distance <= squared_distance(x, y, point)
+    and plan.lane.all(square => distance <= squared_distance(square.x, square.y, point))
+}
+
+fn squared_distance(x: Int, y: Int, point: Point) -> Int {
+  (x - point.x).pow(2) + (y - point.y).pow(2)
+}
+
 // Returns where work on this square counts as being.
 pub fn place_of(plan: Plan, point: Point) -> Int {
   distances = plan.lane.map(square => (square.x - point.x).pow(2) + (square.y - point.y).pow(2))
