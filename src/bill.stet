@@ -21,10 +21,9 @@ pub data Bill {
 
 // Each square that's trimmed, at the going price.
 spec fn trims_in(plan: Plan) -> [Work] {
-  plan.obstacles.entry_list().filter(entry => entry.value == :trimmed).map(entry => Work {
-    at: plan.nearest_on_lane(entry.key),
-    cents: plan.prices.trim_per_square.units,
-  })
+  plan.obstacles.entry_list()
+    .filter(entry => entry.value == :trimmed)
+    .map(entry => Work { at: plan.trim_place(entry.key), cents: plan.prices.trim_per_square.units })
 }
 
 spec fn turnouts_in(plan: Plan) -> [Work] {
@@ -91,14 +90,13 @@ fn turnout_jobs(plan: Plan) -> List<Job> {
   })
 }
 
-// A trim is at the nearest square of the lane.
 fn trims_of(plan: Plan) -> List<Work> {
   claim result == trims_in(plan)
 
   var trims = List<Work>()
   for point, obstacle in plan.obstacles {
     if obstacle != :trimmed { continue }
-    trims.push(Work { at: plan.nearest_on_lane(point), cents: plan.prices.trim_cents(1) })
+    trims.push(Work { at: plan.trim_place(point), cents: plan.prices.trim_cents(1) })
   }
 
   trims

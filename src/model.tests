@@ -114,8 +114,8 @@ pub fn homes(plan: Plan) -> List<Int> {
   plan.households.map(household => home_of(plan, household.driveway))
 }
 
-// Whether a driver on this square of the lane is passing the point: no part of the lane is nearer to
-// it, and they wouldn't get any nearer by driving on, even where the lane has ended.
+// Whether a driver on this square of the lane is passing the point: no part of the lane is nearer
+// to it, and they wouldn't get any nearer by driving on, even where the lane has ended.
 pub fn is_passing(plan: Plan, at: Int, point: Point) -> Bool {
   here = plan.lane[at]
   (x, y) = if plan.lane.get(at + 1) is some(next) {
@@ -135,9 +135,10 @@ fn squared_distance(x: Int, y: Int, point: Point) -> Int {
 
 // Returns where work on this square counts as being.
 pub fn place_of(plan: Plan, point: Point) -> Int {
-  distances = plan.lane.map(square => (square.x - point.x).pow(2) + (square.y - point.y).pow(2))
+  distances = plan.lane.map(square => squared_distance(square.x, square.y, point))
   least = distances.min()
-  distances.find_last_where(distance => distance == least) else panic("it has a lane")
+  nearest = distances.find_last_where(distance => distance == least) else panic("it has a lane")
+  if is_passing(plan, nearest, point) { nearest } else { plan.lane.size }
 }
 
 // Returns the place and the cents of each turnout, and of each square that's trimmed.

@@ -154,6 +154,29 @@ pub fn Plan.nearest_on_lane(self, point: Point) -> Size {
   nearest
 }
 
+// Whether a driver who has come to this square still has the point ahead, with no lane left to
+// drive on.
+pub fn Plan.stops_short(self, at: Size, point: Point) -> Bool {
+  if at != @lane.size - 1 { return false }
+  if at == 0 { return true }
+  (before, end) = (@lane[at - 1], @lane[at])
+  (point.x - end.x) * (end.x - before.x) + (point.y - end.y) * (end.y - before.y) > 0
+}
+
+// Returns how far up the lane a trim on this square counts as being. One that's past the lane's end
+// is beyond every square of it.
+pub fn Plan.trim_place(self, point: Point) -> Size {
+  claim result == @lane.size or (@is_nearest(result, point) and not @stops_short(result, point))
+
+  nearest = @nearest_on_lane(point)
+  if @stops_short(nearest, point) { @lane.size } else { nearest }
+}
+
+spec fn Plan.is_nearest(self, at: Size, point: Point) -> Bool {
+  at < @lane.size
+    and every square in @lane { squared_gap(@lane[at], point) <= squared_gap(square, point) }
+}
+
 // Says why nothing new can go on this square. A hedge is no reason, since it gives way.
 pub fn Plan.conflict(self, point: Point) -> Refusal? {
   if point.is_on_road() { return :on_road }

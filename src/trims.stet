@@ -42,7 +42,7 @@ pub fn helpful_trims(plan: Plan, survey: Survey, troubles: [Meeting]) -> List<Tr
 fn payable_hedges(plan: Plan, survey: Survey) -> Set<Point> {
   var hedges = Set<Point>()
   for point, obstacle in plan.obstacles {
-    if obstacle == :hedge and plan.nearest_on_lane(point) < survey.worst_by_spot.size {
+    if obstacle == :hedge and plan.trim_place(point) < survey.worst_by_spot.size {
       hedges.add(point)
     }
   }
