@@ -38,6 +38,13 @@ test "a trim between two arms of the lane belongs to the farther one" {
   expect owed(plan) == [("Bell", 6000), ("Ames", 0)]
 }
 
+test "a trim between two arms belongs to the nearer one, if nobody drives up the farther" {
+  var plan = lane([(:right, 10), (:down, 2), (:left, 8)])
+  settle(edit plan, "Ames", at(11, 0))
+  plan.put_obstacle(at(4, 1), :trimmed)
+  expect owed(plan) == [("Ames", 6000)] and Bill.new(plan).unshared() == 0
+}
+
 test "work beyond the last driveway is nobody's to pay" {
   var plan = three_houses()
   plan.put_turnout(Turnout { square: at(31, 0), length: 5 })
