@@ -137,3 +137,12 @@ test "a trim anywhere costs nothing to a household that doesn't drive past it" (
     }
   }
 }
+
+test "a trim anywhere is paid for in full if some household drives past it" (seed: u32) {
+  plan = priced_plan(seed)
+  before = owed(plan).sum(line => line.1)
+  for (point, after) in with_each_trim(plan) {
+    is_passed = plan.households.any(household => drives_past(plan, household, point))
+    expect owed(after).sum(line => line.1) == before + if is_passed { 60_00 } else { 0 }
+  }
+}
