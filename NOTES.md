@@ -50,8 +50,9 @@
 
 **Costs**
 - A household passes work that's on the square where its driveway joins.
-- A trim is at the nearest square of the lane, or in a tie the one that's farthest from the road. One
-  that lies ahead of the lane's last square is beyond every driveway.
+- A trim is at the nearest square of the lane, or in a tie the farthest from the road that some
+  household drives on. One that's nearest to the lane's last square, and ahead of it, is beyond every
+  driveway.
 - All the trims that the same households pass are one job.
 - A job's odd cents go to the households that are farthest from the road.
 

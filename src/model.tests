@@ -135,10 +135,9 @@ fn squared_distance(x: Int, y: Int, point: Point) -> Int {
 
 // Returns where work on this square counts as being.
 pub fn place_of(plan: Plan, point: Point) -> Int {
-  distances = plan.lane.map(square => squared_distance(square.x, square.y, point))
-  least = distances.min()
-  nearest = distances.find_last_where(distance => distance == least) else panic("it has a lane")
-  if is_passing(plan, nearest, point) { nearest } else { plan.lane.size }
+  passings = List.filled_by(plan.lane.size, at => Int(at)).filter(at => is_passing(plan, at, point))
+  driven = passings.filter(at => homes(plan).any(home => home >= at))
+  driven.max() else passings.min() else plan.lane.size
 }
 
 // Returns the place and the cents of each turnout, and of each square that's trimmed.

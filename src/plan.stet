@@ -163,18 +163,41 @@ pub fn Plan.stops_short(self, at: Size, point: Point) -> Bool {
   (point.x - end.x) * (end.x - before.x) + (point.y - end.y) * (end.y - before.y) > 0
 }
 
-// Returns how far up the lane a trim on this square counts as being. One that's past the lane's end
-// is beyond every square of it.
-pub fn Plan.trim_place(self, point: Point) -> Size {
-  claim result == @lane.size or (@is_nearest(result, point) and not @stops_short(result, point))
+// Whether some household comes this far up the lane.
+fn Plan.is_driven(self, at: Size) -> Bool { @households.any(household => @home(household) >= at) }
 
-  nearest = @nearest_on_lane(point)
-  if @stops_short(nearest, point) { @lane.size } else { nearest }
-}
-
-spec fn Plan.is_nearest(self, at: Size, point: Point) -> Bool {
+// No part of the lane is nearer to the point than this square, and the lane doesn't end short of
+// it.
+spec fn Plan.passes(self, at: Size, point: Point) -> Bool {
   at < @lane.size
     and every square in @lane { squared_gap(@lane[at], point) <= squared_gap(square, point) }
+    and not @stops_short(at, point)
+}
+
+// Returns how far up the lane a trim on this square counts as being. Where the lane passes it more
+// than once, that's the last time that anybody drives by. One that's past the lane's end is beyond
+// every square of it.
+pub fn Plan.trim_place(self, point: Point) -> Size {
+  claim result == @lane.size or @passes(result, point)
+  claim every at in 0..@lane.size {
+    if @passes(at, point) and @is_driven(at) { at <= result and @is_driven(result) }
+  }
+
+  least = @lane[@nearest_on_lane(point)].distance_squared(point)
+  var place: Size? = none
+  for at, square in @lane {
+    invariant if place is some(found) { found < at and @passes(found, point) }
+    invariant every earlier in 0..at {
+      if @passes(earlier, point) and @is_driven(earlier) {
+        place is some(found) and earlier <= found and @is_driven(found)
+      }
+    }
+
+    if square.distance_squared(point) > least or @stops_short(at, point) { continue }
+    if place is none or @is_driven(at) { place = at }
+  }
+
+  place else @lane.size
 }
 
 // Says why nothing new can go on this square. A hedge is no reason, since it gives way.
