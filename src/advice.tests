@@ -202,6 +202,14 @@ test "of two trims that help equally, the cheaper wins, whichever is nearer the 
   expect advice.squares().all(square => square.is_within(8, started))
 }
 
+test "with a turnout on each side of a bend, only the corner between them is trimmed" {
+  var plan = blind_bend()
+  for square in [at(18, 0), at(20, 2)] { plan.put_turnout(Turnout { square, length: 5 }) }
+  advice = trim_advice(plan) else panic("a trim helps")
+  expect advice.score.longest == 0 and advice.cents == 180_00
+  expect Set.of(advice.squares()) == Set.of([at(18, 1), at(19, 1), at(19, 2)])
+}
+
 test "only the inside of a bend is trimmed" {
   advice = trim_advice(blind_bend()) else panic("a trim helps")
   expect advice.squares().all(square => square.x < 20 and square.y > 0)
