@@ -190,6 +190,20 @@ test "each square of a suggested trim is in the way of a view that spares somebo
   }
 }
 
+test "a suggested trim would help less if any one of its squares were left standing" (seed: u32) {
+  plan = random_plan(seed)
+  advice = trim_advice(plan) else return
+  (best, _) = standing(plan, advice)
+  for spared in advice.squares() {
+    var other = copy plan
+    for square in advice.squares() {
+      if square != spared { other.trim(square) }
+    }
+
+    expect badness_of(other) > best
+  }
+}
+
 test "of two trims that help equally, the cheaper wins, whichever is nearer the road" {
   var plan = two_bends()
   whole = trim_advice(plan) else panic("a trim helps")
