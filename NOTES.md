@@ -43,7 +43,8 @@
   bad, then the least backing up in all. Cost only breaks a tie. A meeting counts once for each
   driver going out and each head start, with whoever makes it worst coming in.
 - A suggested trim lies within 20 m, across and down, of one hedge square that a household passes. It
-  only cuts squares that block a view which would spare somebody some backing up.
+  would help less if any one of its squares were left standing. Squares are spared one at a time, so
+  a different set of them could, rarely, do as well for less.
 - A turnout is only suggested where there's open ground or a hedge beside the lane. One that's too
   short may be lengthened, which adds the extra meters to its quote at the going price. The quote
   stops at $1,000,000.

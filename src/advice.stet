@@ -4,7 +4,7 @@ import ./passing { Bay, give_way }
 import ./plan { Length, Money, Plan, Price, Turnout, max_price }
 import ./score { Score }
 import ./survey { Meeting, Survey }
-import ./trims { helpful_trims }
+import ./trims { most_helpful_trims }
 
 pub type Change = turnout(Turnout) | trim(List<Point>)
 
@@ -49,7 +49,7 @@ pub fn suggest(plan: Plan, survey: Survey) -> List<Advice> {
 fn best_trim(plan: Plan, survey: Survey, troubles: [Meeting]) -> Advice? {
   claim if result is some(advice) { advice.change is :trim(_) }
 
-  options = helpful_trims(plan, survey, troubles).map(trim => Advice {
+  options = most_helpful_trims(plan, survey, troubles).map(trim => Advice {
     change: :trim(trim.squares),
     score: trim.score,
     cents: plan.prices.trim_cents(trim.squares.size),

@@ -15,8 +15,9 @@ pub data Trim { squares: List<Point>, score: Score }
 // Two drivers would see each other from these squares if these hedges were cut.
 data View { seen: Sighting, hedges: List<Point> }
 
-// Returns a trim for each patch that helps. `troubles` are the meetings in which somebody backs up.
-pub fn helpful_trims(plan: Plan, survey: Survey, troubles: [Meeting]) -> List<Trim> {
+// Returns a trim for each of the patches that help most, if any helps. `troubles` are the meetings
+// in which somebody backs up.
+pub fn most_helpful_trims(plan: Plan, survey: Survey, troubles: [Meeting]) -> List<Trim> {
   hedges = payable_hedges(plan, survey)
   var by_timing = Map<Size, List<Size>>()
   for index, meeting in troubles {
@@ -35,7 +36,35 @@ pub fn helpful_trims(plan: Plan, survey: Survey, troubles: [Meeting]) -> List<Tr
     }
   }
 
-  by_center.filter_map((_, opened) => trim_for(survey, troubles, by_timing, views, opened))
+  patches = by_center.map(
+    (_, opened) => (copy opened, score_with(survey, troubles, by_timing, views, opened))
+  )
+
+  best = patches.map(((_, score)) => score).min() else return []
+  if best == Score.of_survey(survey) { return [] }
+  patches.filter(((_, score)) => score == best).map(((opened, score)) => Trim {
+    squares: needed_hedges(
+      views,
+      opened,
+      fewer => score_with(survey, troubles, by_timing, views, fewer) == score,
+    ),
+    score,
+  })
+}
+
+// Leaves each hedge of the opened views standing in turn, if the views that remain help as much.
+fn needed_hedges(views: [View], opened: [Size], helps_as_much: fn([Size]) -> Bool) -> List<Point> {
+  var needed = copy opened
+  for hedge in hedges_in(views, opened) {
+    fewer = needed.filter(index => not views[index].hedges.has(hedge))
+    if helps_as_much(fewer) { needed = fewer }
+  }
+
+  hedges_in(views, needed)
+}
+
+fn hedges_in(views: [View], opened: [Size]) -> List<Point> {
+  Set.of(opened.flat_map(index => views[index].hedges)).keys()
 }
 
 // Nobody would pay for a trim beyond the last driveway.
@@ -91,15 +120,14 @@ fn centers(view: View, hedges: Set<Point>) -> List<Point> {
 }
 
 // Replays each troubled meeting from the earliest of the opened views that its drivers would have.
-fn trim_for(
+fn score_with(
   survey: Survey,
   troubles: [Meeting],
   by_timing: Map<Size, List<Size>>,
   views: [View],
   opened: [Size],
-) -> Trim? {
+) -> Score {
   var replayed: List<Size?> = List.filled(troubles.size, none)
-  var squares = Set<Point>()
   for view_index in opened {
     view = views[view_index]
     for index in by_timing[view.seen.timing()] {
@@ -107,14 +135,11 @@ fn trim_for(
       is_earlier =
         meeting.seen.outbound < view.seen.outbound <= survey.drivers[meeting.outbound].home
       if not is_earlier or replayed[index] is not none { continue }
-      reverse = survey.meet(meeting.outbound, view.seen).outcome.reverse
-      replayed[index] = reverse
-      if reverse < meeting.outcome.reverse { squares.extend(view.hedges) }
+      replayed[index] = survey.meet(meeting.outbound, view.seen).outcome.reverse
     }
   }
 
-  if squares.is_empty() { return none }
   var score = Score {}
   for index, meeting in troubles { score.add(replayed[index] else meeting.outcome.reverse) }
-  Trim { squares: squares.keys(), score }
+  score
 }
