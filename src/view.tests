@@ -3,7 +3,7 @@ import random
 import ./bill { Bill }
 import ./model
 import ./plan { Plan, Turnout }
-import ./samples { at, blind_bend, random_plan }
+import ./samples { at, blind_bend, random_plan, settle }
 
 type Desk { app: App, session: ui.Session }
 
@@ -119,6 +119,17 @@ test "the worst meeting is told and drawn, and a turnout changes it" {
   expect desk.press("[[[t").contains("Longest reverse 15 m (was 100 m)")
   expect desk.press("↑").contains("Worst of all: Visitor backs up 15 m to the turnout at 85 m.")
   expect desk.press("u").contains("Longest reverse 100 m (was 15 m)")
+}
+
+// Whether the screen has these words, even if they run over two rows.
+fn says(screen: Str, words: Str) -> Bool { screen.words().list().join(" ").contains(words) }
+
+test "a meeting is told in full, even if the households have long names" {
+  var plan = blind_bend()
+  settle(edit plan, "The Hendersons", at(20, 21), 12)
+  settle(edit plan, "The Robinsons", at(21, 20), 10)
+  var desk = Desk.new(plan)
+  expect says(desk.press("w["), "(out, 12 m) first see each other 10 m apart.")
 }
 
 test "the line of sight is drawn between the drivers" {
