@@ -205,6 +205,24 @@ test "no keys break the figures on the screen, and undo takes all of them back" 
   expect desk.app.plan.value == start
 }
 
+test "no words are cut off at 80 by 24, whatever the names and the keys" (seed: u32) {
+  keys = "→→↓↓←←↑↑lLhbtcxeuu[]]]wssmp\r\r\x1b\x1b".char_list()
+  var plan = random_plan(seed), rng = random.new(seed)
+  for household in copy plan.households {
+    name = "{household.name}{" and family".repeat(rng.below(5))}"
+    settle(edit plan, name, household.driveway, household.vehicle)
+  }
+
+  var desk = Desk.new(plan)
+  if rng.below(4) == 0 {
+    desk.app.save_problem = "{"folder/".repeat(rng.below(20))}: it's full"
+  }
+
+  for _ in 0..40 {
+    expect not desk.press("{keys[rng.below(keys.size)]}").contains("…")
+  }
+}
+
 test "undo and redo go back and forth through each stroke or edit in turn" (seed: u32) {
   edits = [
     "l→↓\r", "l←↑\r", "h→↓\r", "b↓←\r", "c↑→\r", "e←↓\r", "H", "x", "]]t\x1b", "s\r", "p1\r\x1b",
