@@ -104,7 +104,7 @@ fn jobs(bill: Bill) {
 
 fn bill_row(title: Str, detail: Str, amount: Str, style: Style = Style {}) {
   ui.row(gap: 1, () => {
-    ui.label(title, style: style, width: :fill)
+    ui.text(title, style: style, width: :fill)
     ui.label(detail, style: style, align: :right, width: :fixed(11))
     ui.label(amount, style: style, align: :right, width: :fixed(18))
   })

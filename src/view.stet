@@ -39,10 +39,10 @@ pub fn show(edit app: App) {
   })
 
   headline(app)
-  if app.save_problem is some(problem) { ui.label("Not saved: {problem}", style: alarm) }
+  if app.save_problem is some(problem) { ui.text("Not saved: {problem}", style: alarm) }
   ui.canvas((edit frame) => map_view.paint(edit frame, edit app))
   ui.canvas(height: :fixed(1), (edit frame) => map_view.paint_profile(edit frame, app))
-  ui.column(height: :fixed(2), () => story(app))
+  story(app)
   status_line(app)
   for line in key_lines { ui.label(line, style: Style { dim: true }) }
   map_keys(edit app)
@@ -74,43 +74,46 @@ fn story(app: App) {
   if app.suggestions.first() is some(advice) {
     is_best = app.suggestions.all(other => advice.rank() <= other.rank())
     title = if is_best { "Most helpful" } else { "Another way" }
-    ui.label("{title}: {wording.advice(app.plan, advice)}", style: Style { bold: true })
-    ui.label(wording.benefit(app.survey, advice))
+    ui.text("{title}: {wording.advice(app.plan, advice)}", style: Style { bold: true })
+    ui.text(wording.benefit(app.survey, advice))
   } else if app.shown_meeting() is some(meeting) {
-    ui.label(wording.sighting(app.plan, app.survey, meeting))
+    ui.text(wording.sighting(app.plan, app.survey, meeting))
     title = if app.meeting_here() is none { "Worst of all" } else { "Worst here" }
-    ui.label("{title}: {wording.outcome(app.plan, app.survey, meeting)}", style: Style {
+    ui.text("{title}: {wording.outcome(app.plan, app.survey, meeting)}", style: Style {
       bold: true,
     })
   } else if app.plan.lane.size == 1 {
-    ui.text("Press l, and draw the lane with the arrow keys. Each square is 5 m.")
+    hint("Press l, and draw the lane with the arrow keys. Each square is 5 m.")
   } else if app.plan.households.is_empty() {
-    ui.text("Move beside the lane, and press d for each household's driveway.")
+    hint("Move beside the lane, and press d for each household's driveway.")
   } else {
-    ui.text(
+    hint(
       "Nobody has to back up. Draw whatever blocks the view: h for a hedge, H for hedges along the whole lane, and b for a building."
     )
   }
 }
 
+// It takes two rows, as a meeting does, so that the map keeps its size.
+fn hint(words: Str) { ui.column(height: :fixed(2), () => ui.text(words)) }
+
 fn status_line(app: App) {
   if not app.notice.is_empty() {
-    ui.label(app.notice, style: alarm)
+    ui.text(app.notice, style: alarm)
   } else if not app.suggestions.is_empty() {
     another = if app.suggestions.size > 1 { "s shows another way. " } else { "" }
-    ui.label("Enter adds it to the plan. {another}Esc leaves it.", style: Style { color: :cyan })
+    ui.text("Enter adds it to the plan. {another}Esc leaves it.", style: Style { color: :cyan })
   } else if not app.detour.is_empty() {
-    ui.label(
+    ui.text(
       "Draw the new route with the arrows, until it rejoins the lane. Esc cancels.",
       style: Style { color: :cyan },
     )
   } else if app.pen is some(pen) {
-    ui.label(
+    ui.text(
       "{pen.activity} with the arrows. Enter stops. {wording.square(app.plan, app.cursor)}",
       style: Style { color: :cyan },
     )
   } else {
-    ui.label(wording.square(app.plan, app.cursor))
+    ui.text(wording.square(app.plan, app.cursor))
   }
 }
 

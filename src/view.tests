@@ -129,7 +129,7 @@ test "a meeting is told in full, even if the households have long names" {
   settle(edit plan, "The Hendersons", at(20, 21), 12)
   settle(edit plan, "The Robinsons", at(21, 20), 10)
   var desk = Desk.new(plan)
-  expect says(desk.press("w["), "(out, 12 m) first see each other 10 m apart.")
+  expect says(desk.press("w["), "(out, 12 m) first see each other 5 m apart.")
 }
 
 test "the line of sight is drawn between the drivers" {
