@@ -85,3 +85,15 @@ test "whatever the disk does, somebody else's change is never overwritten"
 
   expect Fs.files["lane.json"] == theirs
 }
+
+test "a save that was refused doesn't make somebody else's later save ours"
+    with Fs, Disk, FileInfo, FileControl = disk_with(encode(straight(1))) {
+  var (first, _) = open("lane.json")
+  var (second, _) = open("lane.json")
+  first.save(straight(2))
+  expect second.save(straight(3)) fails FileError { .. }
+
+  first.save(straight(3))
+  expect second.save(straight(2)) fails FileError { .. }
+  expect decode(Fs.files["lane.json"]) == straight(3)
+}
