@@ -97,3 +97,20 @@ test "a save that was refused doesn't make somebody else's later save ours"
   expect second.save(straight(2)) fails FileError { .. }
   expect decode(Fs.files["lane.json"]) == straight(3)
 }
+
+test "of two copies that take turns, each only replaces what it last opened or saved" (
+  turns: List<(Bool, u8)>,
+) with Fs, Disk, FileInfo, FileControl = disk_with(encode(straight(1))) {
+  var files = [open("lane.json").0, open("lane.json").0], last_seen = [1, 1], on_disk = 1
+  for (is_first, pick) in turns {
+    (who, squares) = (if is_first { 0 } else { 1 }, 1 + Int(pick) % 3)
+    if on_disk == last_seen[who] or on_disk == squares {
+      files[who].save(straight(squares))
+      (last_seen[who], on_disk) = (squares, squares)
+    } else {
+      expect files[who].save(straight(squares)) fails FileError { .. }
+    }
+
+    expect decode(Fs.files["lane.json"]) == straight(on_disk)
+  }
+}
