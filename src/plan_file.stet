@@ -72,7 +72,7 @@ fn at_square(point: Point, draw: fn() fails Refusal) {
 }
 
 // `ours` is what the file may hold without anyone else having changed it. That's what was last read
-// or saved, or any save since then that seemed to fail.
+// or saved, or any write since then that was begun and seemed to fail.
 pub type PlanFile { path: Path, ours: List<List<u8>> }
 
 // A file that's missing is a new plan.
@@ -89,12 +89,12 @@ pub fn open(take path: Path) -> (PlanFile, Plan) {
 // It won't overwrite what another program, or another copy of this one, has put in the file.
 pub fn PlanFile.save(edit self, plan: Plan) {
   bytes = encode(plan)
-  @ours.push_unique(bytes)
   io.update(@path, contents => {
-    if contents is some(found) and not @ours.any(known => known == found) {
+    if contents is some(found) and found != bytes and not @ours.any(known => known == found) {
       fail FileError { message: "something else has changed the file" }
     }
 
+    @ours.push_unique(bytes)
     copy bytes
   }) catch io.Error(e) {
     fail FileError { message: "{e}" }
