@@ -49,6 +49,10 @@ pub type App {
   // What's on the screen is never left over from an earlier plan.
   claim @survey.is_of(@plan) and @bill.is_of(@plan)
   claim every advice in @suggestions { advice.fits(@plan.lane) }
+  // A plan is saved when its revision has changed, so no edit may go uncounted.
+  claim every method {
+    @revision > old @revision or (@revision == old @revision and identical(@plan, old @plan))
+  }
 
 pub fn App.new(take plan: Plan) -> App {
   App {
@@ -95,6 +99,8 @@ pub fn App.undo(edit self) {
     identical(@plan, earlier)
       and identical(@past + [earlier], old @past)
       and identical(@future, old @future + [old @plan])
+  } else {
+    identical(@plan, old @plan) and @past.is_empty() and identical(@future, old @future)
   }
 
   @put_tools_away()
@@ -108,6 +114,8 @@ pub fn App.redo(edit self) {
     identical(@plan, later)
       and identical(@future + [later], old @future)
       and identical(@past, old @past + [old @plan])
+  } else {
+    identical(@plan, old @plan) and @future.is_empty() and identical(@past, old @past)
   }
 
   @put_tools_away()
