@@ -7,6 +7,12 @@
   beyond their own driveway, so both can't hold there. Such work is listed as unshared, left out of
   the total, and never suggested.
 - **Is a cost divided equally, or by use?** Here it's equally, among the households that pass it.
+- **Who pays for a hedge between two arms of the lane?** A household whose driveway is on the first
+  arm drives past it, but it's also beside the lane beyond that driveway. Here that household pays
+  nothing, as long as somebody else drives past it on the second arm. It could pay an equal part.
+- **May a turnout's quote go over $1,000,000?** Here it stops there when a suggestion lengthens the
+  turnout, so the extra meters can be shown and billed at less than the going price, or at $0. The
+  limit could go, or such a turnout could be left out of the suggestions.
 
 ## Rules that must always hold
 1. A turnout counts only for vehicles short enough to fit in it.
@@ -58,6 +64,7 @@
 - A job's odd cents go to the households that are farthest from the road.
 
 **The file**
-- It's saved within half a second of a change, and at the end. Undo doesn't outlast the program.
+- It's saved half a second after a change, once the program has caught up with the keys, and at the
+  end. Undo doesn't outlast the program.
 - If something else has changed the file, it isn't overwritten. A plan that can't be saved at the end
   is printed, and the exit code is 1.

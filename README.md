@@ -67,12 +67,16 @@ These hold for every plan, with drivers who behave as NOTES.md says.
   cent, to the cost of all the plan's turnouts and trims, at their quotes or the going prices. Only
   work beyond every driveway is unshared. Each household has one line on the bill. It pays an equal
   part of each turnout and trimmed square up to its own driveway, to within a cent for each, and
-  never more than those cost. So if it passes none, it pays nothing.
+  never more than those cost. So if it passes none, it pays nothing. A trim that anybody pays for
+  is at a square of the lane that's nearest to it, and if any household drives on such a square, it's
+  paid for. The exception is a trim that lies ahead of the lane's end, and telling which those are is
+  only tested.
 - **What's in the way** (src/trims.stet). For any two squares of the lane, the hedges that are listed
   for cutting are just those that block the view between them. That view is only passed over if it's
   clear, or if no one patch of the hedges on offer could open it.
 - **The app's state** (src/app.stet). The meetings and the bill that it holds are always those of the
-  current plan. Undo and redo step through the plans that were kept, and lose none of them.
+  current plan. Undo and redo step through the plans that were kept, and lose none of them. Every change
+  to the plan moves the counter that says when to save.
 
 The proofs are about calls that return. Some indexes and sums are checked at run time, and would
 panic rather than give a wrong figure. The compiler checks that only `PlanFile.save` writes a file.
@@ -81,16 +85,18 @@ panic rather than give a wrong figure. The compiler checks that only `PlanFile.s
 - That a suggestion helps and costs what it says, is allowed, and is the best, with the cheaper one
   winning a tie. All the other turnouts and patches are tried on random lanes, with quotes and
   prices, and weighed by a plain model. Which hedges are on offer, and which views are tried, is part
-  of that. A tie between two trims is only tested by an example.
+  of that. A tie between two trims is only tested by an example. Each square of a suggested trim is
+  left standing in turn, to see that it's needed.
 - That each meeting counts once when suggestions are ranked, against a model that drives each pair
   of vehicles at each other. Who gives way in a tie is tested by an example.
 - Who gets the odd cents, and that work beyond a driveway doesn't move even one of that household's.
 - Each line in the list of work, though their total is proved.
 - That an edit which is allowed is accepted and does what it should, and where a stroke of undo
   starts and ends.
-- Putting the figures on the screen, the keys and the forms.
+- Putting the figures on the screen, with no words cut off at 80 by 24, and the keys and the forms.
 - Saving and opening, on a simulated disk that fails too: the file is always a whole plan, and one
   that can't be read, or that somebody else has changed, isn't overwritten.
 
 A file's numbers and layout are checked whenever it's opened. On a lane of 5 km with 50 households,
-an edit takes up to a quarter of a second, and a suggestion about a second.
+an edit usually takes under a quarter of a second, and a suggestion about a second. The slowest that
+was found, with one bend between two straights of 2.5 km, takes 0.7 s and 1.5 s.
