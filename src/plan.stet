@@ -186,7 +186,6 @@ pub fn Plan.trim_place(self, point: Point) -> Size {
   least = @lane[@nearest_on_lane(point)].distance_squared(point)
   var place: Size? = none
   for at, square in @lane {
-    invariant if place is some(found) { found < at and @passes(found, point) }
     invariant every earlier in 0..at {
       if @passes(earlier, point) and @is_driven(earlier) {
         place is some(found) and earlier <= found and @is_driven(found)
