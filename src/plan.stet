@@ -156,7 +156,7 @@ pub fn Plan.nearest_on_lane(self, point: Point) -> Size {
 
 // Whether a driver who has come to this square still has the point ahead, with no lane left to
 // drive on.
-pub fn Plan.stops_short(self, at: Size, point: Point) -> Bool {
+fn Plan.stops_short(self, at: Size, point: Point) -> Bool {
   if at != @lane.size - 1 { return false }
   if at == 0 { return true }
   (before, end) = (@lane[at - 1], @lane[at])
@@ -164,7 +164,13 @@ pub fn Plan.stops_short(self, at: Size, point: Point) -> Bool {
 }
 
 // Whether some household comes this far up the lane.
-fn Plan.is_driven(self, at: Size) -> Bool { @households.any(household => @home(household) >= at) }
+fn Plan.is_driven(self, at: Size) -> Bool {
+  claim result == any household in @households {
+    every earlier in 0..min(at, @lane.size) { not @lane[earlier].is_beside(household.driveway) }
+  }
+
+  @households.any(household => @home(household) >= at)
+}
 
 // No part of the lane is nearer to the point than this square, and the lane doesn't end short of
 // it.
