@@ -1,15 +1,6 @@
 # Notes
 
 ## Open questions
-- **Is a neighbor's driveway a passing place?** The spec doesn't say. Here it isn't: a driver may use
-  only their own. If its owner agrees, put a turnout with a quote of 0 on that square.
-- **Who pays for work beyond the last driveway?** Shares must add up, and nobody may pay for work
-  beyond their own driveway, so both can't hold there. Such work is listed as unshared, left out of
-  the total, and never suggested.
-- **Is a cost divided equally, or by use?** Here it's equally, among the households that pass it.
-- **Who pays for a hedge between two arms of the lane?** A household whose driveway is on the first
-  arm drives past it, but it's also beside the lane beyond that driveway. Here that household pays
-  nothing, as long as somebody else drives past it on the second arm. It could pay an equal part.
 - **May a turnout's quote go over $1,000,000?** Here it stops there when a suggestion lengthens the
   turnout, so the extra meters can be shown and billed at less than the going price, or at $0. The
   limit could go, or such a turnout could be left out of the suggestions.
@@ -41,6 +32,8 @@
   each other, however far off.
 - If either can pull aside anywhere between them, nobody backs up. Otherwise the one with less far to
   go backs up to a place that their own vehicle fits, and in a tie that's the one who's driving out.
+- A driver may pull into their own driveway, but a neighbor's isn't a passing place. If its owner
+  agrees, put a turnout with a quote of 0 on that square.
 - The public road fits every vehicle. A turnout holds one vehicle, and queues aren't considered.
 - A new turnout is as long as the longest vehicle that passes it.
 
@@ -56,10 +49,14 @@
   stops at $1,000,000.
 
 **Costs**
-- A household passes work that's on the square where its driveway joins.
+- A job is divided equally among the households that pass it. A household passes work that's on the
+  square where its driveway joins.
+- Work beyond the last driveway is listed as unshared, left out of the total, and never suggested.
 - A trim is at the nearest square of the lane, or in a tie the farthest from the road that some
   household drives on. One that's nearest to the lane's last square, and ahead of it, is beyond every
   driveway.
+- So a household on a hairpin's first arm doesn't share a hedge between the arms, if somebody passes
+  it on the second.
 - All the trims that the same households pass are one job.
 - A job's odd cents go to the households that are farthest from the road.
 
