@@ -3,7 +3,11 @@ import extra/tui
 import server/scenarios {
   HostProcess, becomes_true, main_host, read_file, start_command, write_file,
 }
+import ./plan { Plan, Turnout }
+import ./samples { at, bent_lane }
 
+const up = "\x1b[A"
+const down = "\x1b[B"
 const right = "\x1b[C"
 
 fn screen(program: HostProcess) -> Text {
@@ -39,6 +43,27 @@ test "the plan is saved at the end, and carries on the next time" with scenarios
     first.type_text("l{right}{right}{key}")
     expect first.wait_for_exit(5s) == exit_code and is_terminal_put_back(first)
     press(start(), "l", "The lane, 10 m")
+  })
+}
+
+// Returns the text that this plan is saved as. The test's own disk isn't the program's.
+fn file_of(plan: Plan) -> Text {
+  var (file, _) = plan_file.open("scratch.json")
+  file.save(plan)
+  io.read_text("scratch.json")
+}
+
+test "quitting saves the plan without a half-drawn route" with scenarios {
+  scenarios.run(main, autostart: false, () => {
+    write_file("lane.json", file_of(bent_lane()))
+    program = start()
+    press(program, "]]L{up}{down}tL{up}", "++")
+    program.type_text(each("q", "?q"))
+    expect program.wait_for_exit(5s) == 0
+
+    var expected = bent_lane()
+    expected.put_turnout(Turnout { square: at(2, 0), length: 5 })
+    expect read_file("lane.json") == file_of(expected)
   })
 }
 

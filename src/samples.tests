@@ -29,6 +29,15 @@ pub fn blind_bend() -> Plan {
   plan
 }
 
+// A hedged lane of 80 m with two bends. Ames lives between them, and Bell at its end.
+pub fn bent_lane() -> Plan {
+  var plan = lane([(:right, 6), (:down, 4), (:right, 6)])
+  settle(edit plan, "Bell", at(13, 4))
+  settle(edit plan, "Ames", at(7, 2))
+  plan.hedge_both_sides()
+  plan
+}
+
 // These have odd cents, and both ends of the range.
 const amounts: List<Price> = [0, 0.01, 33.31, 60, 100.01, 300, 2500.07, 1_000_000]
 

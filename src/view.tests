@@ -3,7 +3,7 @@ import random
 import ./bill { Bill }
 import ./model
 import ./plan { Plan, Turnout }
-import ./samples { at, blind_bend, random_plan, settle }
+import ./samples { at, bent_lane, blind_bend, random_plan, settle }
 
 type Desk { app: App, session: ui.Session }
 
@@ -274,4 +274,42 @@ test "a new route that would cut off a driveway is refused, and can be drawn fur
 test "a plan opens on its worst meeting" {
   var desk = Desk.new(blind_bend())
   expect desk.press("").contains("Worst of all: Ames backs up 100 m")
+}
+
+const finish_the_route = "Finish the route by rejoining the lane, or press Esc to cancel."
+
+test "a half-drawn route outlasts Enter and the help, and can then be finished" {
+  var desk = Desk.new(bent_lane())
+  expect desk.press("").contains("Longest reverse 30 m")
+  screen = desk.press("]]L↑↑→→\r")
+  expect screen.contains("++++++") and screen.contains(finish_the_route)
+  expect desk.press("?").contains("Esc back")
+  expect desk.press(each("\x1b", "\r", "?")).contains("++++++")
+  expect desk.press("↓↓").contains("Longest reverse 50 m")
+  expect model.home_of(desk.app.plan, at(13, 4)) == 20
+  _ = desk.press("u")
+  expect desk.app.plan.value == bent_lane()
+}
+
+test "other keys wait until a half-drawn route is finished or canceled" {
+  var desk = Desk.new(bent_lane())
+  _ = desk.press("]".repeat(12) + "t" + "[".repeat(10) + "L↑↑")
+  with_turnout: Plan = copy desk.app.plan
+  expect with_turnout.turnouts == [Turnout { square: at(8, 4), length: 5 }]
+  for key in "urtxhsmpw]L".chars {
+    expect desk.press("{key}").contains(finish_the_route)
+    expect desk.app.detour == [at(2, 0), at(2, -1), at(2, -2)] and desk.app.cursor == at(2, -2)
+    expect desk.app.plan.value == with_turnout and desk.app.page == :map and desk.app.form is none
+  }
+
+  expect not desk.press("\x1b").contains("++") and desk.app.plan.value == with_turnout
+  _ = desk.press("u")
+  expect desk.app.plan.value == bent_lane()
+}
+
+test "a route with no new square gives way to any other key" {
+  var desk = Desk.new(bent_lane())
+  _ = desk.press(each("]]L", "]]L↑↓"))
+  expect not desk.press(each("t", "?\x1bt", "\rt")).contains("++")
+  expect desk.app.plan.turnouts == [Turnout { square: at(2, 0), length: 5 }]
 }
