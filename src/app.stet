@@ -53,6 +53,15 @@ pub type App {
   claim every method {
     @revision > old @revision or (@revision == old @revision and identical(@plan, old @plan))
   }
+  // Only the arrows and Esc touch a half-drawn route, or the plan and the history under it. No form
+  // is open then, to be submitted.
+  claim every pub method except [move, put_tools_away, submit_form] {
+    if (old @detour).size > 1 {
+      @detour == old @detour
+        and @cursor == old @cursor
+        and identical((@plan, @past, @future), old (@plan, @past, @future))
+    }
+  }
 
 pub fn App.new(take plan: Plan) -> App {
   App {
@@ -141,6 +150,11 @@ pub fn App.toggle_pen(edit self, pen: Pen) {
 }
 
 pub fn App.move(edit self, direction: Direction) {
+  // A route is kept or drawn further, rubbed out back to the cursor, or made part of the lane.
+  claim (old @detour).is_prefix_of(@detour)
+    or (@detour.is_prefix_of(old @detour) and @detour.last() == @cursor)
+    or every square in old @detour { @plan.lane.has(square) }
+
   point = @cursor.step(direction) else return
   if @detour.is_empty() { @draw_at(point) } else { @draw_detour(point) }
 }
@@ -295,6 +309,8 @@ pub fn App.edit_prices(edit self) {
 
 // A form that's refused stays open, to be corrected.
 pub fn App.submit_form(edit self) {
+  claim @detour == old @detour
+
   var filled = @form.take() else return
   if @change((edit plan) => filled.apply(edit plan)) { return }
   filled.problem = replace(edit @notice, "")

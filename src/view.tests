@@ -313,3 +313,31 @@ test "a route with no new square gives way to any other key" {
   expect not desk.press(each("t", "?\x1bt", "\rt")).contains("++")
   expect desk.app.plan.turnouts == [Turnout { square: at(2, 0), length: 5 }]
 }
+
+test "no key but the arrows and Esc changes a half-drawn route, or anything under it" (seed: u32) {
+  var desk = Desk.new(random_plan(seed)), rng = random.new(seed)
+
+  // There's an edit to undo and one to redo, and the route starts anywhere.
+  _ = desk.press("p\x151\rp\x152\ru" + "]".repeat(1 + rng.below(desk.app.plan.lane.size)) + "L")
+  expect desk.app.revision == 3 and desk.app.detour.size == 1
+  for _ in 0..=rng.below(8) { _ = desk.press(["↑", "↓", "→", "←"][rng.below(4)]) }
+  if desk.app.detour.size <= 1 { return }
+
+  before = copy desk.app
+  (delete, backspace, page_down) = ("\x1b[3~", "\x7f", "\x1b[6~")
+  printable = List.filled_by(95, index => "{Char(u8(32 + index))}")
+  for key in printable + ["\r", "\t", delete, backspace, page_down] {
+    if key == "q" { continue }
+    screen = desk.press(key)
+    if key == "?" {
+      expect screen.contains("Esc back")
+      _ = desk.press(["\x1b", "\r", "?"][rng.below(3)])
+    }
+
+    is_for_map = key == delete or "lLhHbdtcxeur[]wsmp\r".contains(key)
+    expect screen.contains(finish_the_route) == is_for_map
+    expect desk.app.detour == before.detour and desk.app.cursor == before.cursor
+    expect desk.app.revision == before.revision and desk.app.pen is none
+    expect desk.app.page == :map and desk.app.form is none and desk.app.suggestions.is_empty()
+  }
+}
