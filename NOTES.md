@@ -14,6 +14,7 @@
    that far.
 6. A suggestion helps as much as it says, and no other one turnout or trim would help more.
 7. My drawing isn't lost: an edit can be undone, and a file that can't be read is never overwritten.
+8. A route that I'm drawing is only lost if I cancel it, rub it out or quit.
 
 ## Other rules
 **The map**
@@ -21,6 +22,9 @@
   drawn as steps measures longer than it is.
 - A hedge or a building fills its square, and a line of sight that grazes its corner is blocked.
 - The lane and a driveway replace a hedge. The lane can't be taken away from a driveway or a turnout.
+- Once a new route has a square of its own, and until it rejoins the lane, only the arrows, Esc, `?`
+  and `q` work. Any other key for the map changes nothing, and says to finish or cancel the route. An
+  unfinished route isn't saved.
 - A driveway that touches the lane twice joins it on the side nearer the road.
 - Households have different names. Lengths are whole meters from 1 to 100, and prices are from $0 to
   $1,000,000.

@@ -33,7 +33,7 @@ and each square is 5 m. It's made for a terminal of 80 by 24 or larger.
 |-|-|
 | arrows | Move, and draw if a pen is down. Enter or Esc lifts the pen. |
 | `l` | Draw the lane from its end. Going back rubs it out. |
-| `L` | Redraw the lane from the cursor, until the new route rejoins it. |
+| `L` | Redraw the lane from the cursor, until the new route rejoins it. Esc cancels it. |
 | `h` `b` | Draw a hedge, or a building. `H` hedges both sides of the whole lane. |
 | `d` | Add or edit a driveway beside the lane: the household's name and its longest vehicle. |
 | `t` | Add a turnout on the lane. Press it again to set its length, or a quoted cost. |

@@ -49,6 +49,7 @@ pub type App {
   // What's on the screen is never left over from an earlier plan.
   claim @survey.is_of(@plan) and @bill.is_of(@plan)
   claim every advice in @suggestions { advice.fits(@plan.lane) }
+  claim @suggestions.is_empty() or @detour.is_empty()
   // A plan is saved when its revision has changed, so no edit may go uncounted.
   claim every method {
     @revision > old @revision or (@revision == old @revision and identical(@plan, old @plan))
@@ -104,35 +105,51 @@ fn App.set_plan(edit self, take plan: Frozen<Plan>) {
 }
 
 pub fn App.undo(edit self) {
-  claim if (old @past).last() is some(earlier) {
+  claim if (old @detour).size <= 1 and (old @past).last() is some(earlier) {
     identical(@plan, earlier)
       and identical(@past + [earlier], old @past)
       and identical(@future, old @future + [old @plan])
   } else {
-    identical(@plan, old @plan) and @past.is_empty() and identical(@future, old @future)
+    identical(@plan, old @plan) and identical(@past, old @past) and identical(@future, old @future)
   }
 
-  @put_tools_away()
+  if not @begin_command() { return }
   earlier = @past.pop() else return @notice.add("There's nothing to undo.")
   @future.push(@plan)
   @set_plan(earlier)
 }
 
 pub fn App.redo(edit self) {
-  claim if (old @future).last() is some(later) {
+  claim if (old @detour).size <= 1 and (old @future).last() is some(later) {
     identical(@plan, later)
       and identical(@future + [later], old @future)
       and identical(@past, old @past + [old @plan])
   } else {
-    identical(@plan, old @plan) and @future.is_empty() and identical(@past, old @past)
+    identical(@plan, old @plan) and identical(@past, old @past) and identical(@future, old @future)
   }
 
-  @put_tools_away()
+  if not @begin_command() { return }
   later = @future.pop() else return @notice.add("There's nothing to redo.")
   @past.push(@plan)
   @set_plan(later)
 }
 
+// Whether a new route has left the lane, and hasn't rejoined it yet.
+fn App.is_mid_route(self) -> Bool { @detour.size > 1 }
+
+// Every command starts with the tools put away. Returns false, and says why, if that would lose a
+// half-drawn route.
+fn App.begin_command(edit self) -> Bool {
+  if @is_mid_route() {
+    @notice = "Finish the route by rejoining the lane, or press Esc to cancel."
+    return false
+  }
+
+  @put_tools_away()
+  true
+}
+
+// This is what Esc does, so it cancels a route too.
 pub fn App.put_tools_away(edit self) {
   @pen = none
   @is_mid_stroke = false
@@ -142,7 +159,7 @@ pub fn App.put_tools_away(edit self) {
 
 pub fn App.toggle_pen(edit self, pen: Pen) {
   was_down = @pen == pen
-  @put_tools_away()
+  if not @begin_command() { return }
   if was_down { return }
 
   @pen = pen
@@ -160,12 +177,14 @@ pub fn App.move(edit self, direction: Direction) {
 }
 
 pub fn App.start_detour(edit self) {
-  @put_tools_away()
+  if not @begin_command() { return }
   if not @plan.lane.has(@cursor) { return @notice.add(Refusal.off_lane.message) }
   @detour.push(@cursor)
 }
 
 fn App.draw_detour(edit self, point: Point) {
+  proved require not @detour.is_empty()
+
   if @detour.find(point) is some(index) {
     @detour.truncate(index + 1)
   } else if @plan.lane.has(point) {
@@ -184,7 +203,7 @@ fn App.draw_detour(edit self, point: Point) {
 // Moves the cursor this many squares away from the road, along the lane. From off the lane, it goes
 // to the nearest square of it.
 pub fn App.follow_lane(edit self, squares: Int) {
-  @put_tools_away()
+  if not @begin_command() { return }
   at = @plan.nearest_on_lane(@cursor)
   @cursor = if @plan.lane[at] != @cursor {
     @plan.lane[at]
@@ -194,7 +213,7 @@ pub fn App.follow_lane(edit self, squares: Int) {
 }
 
 pub fn App.go_to_worst(edit self) {
-  @put_tools_away()
+  if not @begin_command() { return }
   worst = @survey.worst() else return @notice.add("Nobody has to back up.")
   @cursor = @plan.lane[worst.spot()]
 }
@@ -238,18 +257,18 @@ fn draw_lane(edit plan: Plan, point: Point) {
 }
 
 pub fn App.hedge_both_sides(edit self) {
-  @put_tools_away()
+  if not @begin_command() { return }
   _ = @change((edit plan) => plan.hedge_both_sides())
 }
 
 pub fn App.erase(edit self) {
-  @put_tools_away()
+  if not @begin_command() { return }
   point = @cursor
   _ = @change((edit plan) => plan.erase(point))
 }
 
 pub fn App.edit_driveway(edit self) {
-  @put_tools_away()
+  if not @begin_command() { return }
   if @plan.driveway_conflict(@cursor) is some(refusal) { return @notice.add(refusal.message) }
   @form = form.for_driveway(@plan, @cursor)
 }
@@ -257,7 +276,7 @@ pub fn App.edit_driveway(edit self) {
 // A new turnout is long enough for everyone who passes it. One that's there already is opened for
 // editing.
 pub fn App.place_turnout(edit self) {
-  @put_tools_away()
+  if not @begin_command() { return }
   square = @cursor
   if @plan.turnout_at(square) is some(turnout) {
     @form = form.for_turnout(turnout)
@@ -273,7 +292,7 @@ pub fn App.place_turnout(edit self) {
 // Shows the most helpful work. Asking again shows the best of the other kind.
 pub fn App.suggest(edit self) {
   if @suggestions.is_empty() {
-    @put_tools_away()
+    if not @begin_command() { return }
     @suggestions = suggest(@plan, @survey)
   } else {
     @suggestions.reverse()
@@ -293,17 +312,17 @@ pub fn App.suggest(edit self) {
 // Takes the suggestion that's on the map, if there is one.
 pub fn App.confirm(edit self) {
   shown: Advice? = copy @suggestions.first()
-  @put_tools_away()
+  if not @begin_command() { return }
   if shown is some(advice) { _ = @change((edit plan) => advice.apply(edit plan)) }
 }
 
+// The help can be read in the middle of a route.
 pub fn App.open(edit self, page: Page) {
-  @put_tools_away()
-  @page = page
+  if (page == :help and @is_mid_route()) or @begin_command() { @page = page }
 }
 
 pub fn App.edit_prices(edit self) {
-  @put_tools_away()
+  if not @begin_command() { return }
   @form = form.for_prices(@plan.prices)
 }
 

@@ -239,7 +239,11 @@ pub fn Plan.shorten_lane(edit self) {
 // at another, in either direction.
 pub fn Plan.reroute(edit self, path: [Point]) {
   require path.size >= 2
-  claim if fails { identical(self, old self) }
+  claim if fails {
+    identical(self, old self)
+  } else {
+    every point in path { @lane.has(point) }
+  }
 
   from = @lane.find(path[0]) else fail Refusal.off_lane
   to = @lane.find(path[path.size - 1]) else fail Refusal.off_lane
