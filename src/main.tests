@@ -67,6 +67,18 @@ test "quitting saves the plan without a half-drawn route" with scenarios {
   })
 }
 
+const mill_lane: [u8] = embed "../examples/mill-lane.json"
+
+test "on the example, a turnout shows the heading of the driver who's on it" with scenarios {
+  scenarios.run(main, autostart: false, () => {
+    turnouts = `"turnouts":[{"square":{"x":17,"y":3},"length":3}]`
+    write_file("lane.json", mill_lane.replace(`"turnouts":[]`, turnouts))
+    program = start()
+    press(program, "", "Cole (in, 10 m) and Dunn (out, 12 m) first see each other 10 m apart.")
+    expect screen(program).contains("▒▒Tv▒▒") and screen(program).contains("▒▒^^══")
+  })
+}
+
 test "the plan is saved as it changes, so a kill doesn't lose it" with scenarios {
   scenarios.run(main, autostart: false, () => {
     first = start()

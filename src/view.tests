@@ -341,3 +341,13 @@ test "no key but the arrows and Esc changes a half-drawn route, or anything unde
     expect desk.app.page == :map and desk.app.form is none and desk.app.suggestions.is_empty()
   }
 }
+
+test "a turnout shows both drivers, if they meet on it" {
+  var plan = bent_lane()
+  plan.put_turnout(Turnout { square: at(6, 0), length: 3 })
+  plan.put_turnout(Turnout { square: at(3, 0), length: 4 })
+  var desk = Desk.new(plan)
+  screen = desk.press("")
+  expect screen.contains("Ames (in, 5 m) and Bell (out, 5 m) first see each other nose to nose.")
+  expect screen.contains("• • • T4• • TX▒▒")
+}
