@@ -351,3 +351,52 @@ test "a turnout shows both drivers, if they meet on it" {
   expect screen.contains("Ames (in, 5 m) and Bell (out, 5 m) first see each other nose to nose.")
   expect screen.contains("• • • T4• • TX▒▒")
 }
+
+// Returns the two characters that the map shows for this square, or none if it's out of view.
+fn Desk.glyph_at(self, screen: Str, point: grid.Point) -> Text? {
+  (left, top) = try @app.corner
+  rows = screen.lines()
+  map_end = try rows.find_where(row => row.starts_with("road "))
+  (column, row) = (2 * (point.x - left), 1 + point.y - top)
+  if not (0 <= column < 80 and 1 <= row < map_end) { return none }
+  chars = "{rows[row]}{" ".repeat(80)}".char_list()
+  "{chars[column]}{chars[column + 1]}"
+}
+
+table arrow_for(dx: Int, dy: Int) -> Str {
+  1  | _  => ">"
+  -1 | _  => "<"
+  _  | -1 => "^"
+  _  | _  => "v"
+}
+
+test "the map shows every turnout, and both drivers of any meeting, with their headings" (
+  seed: u32,
+) {
+  var plan = random_plan(seed), rng = random.new(seed)
+  for square in copy plan.lane[1..] {
+    if rng.below(3) == 0 {
+      plan.put_turnout(Turnout { square, length: 1 + rng.below(9) })
+    }
+  }
+
+  var desk = Desk.new(plan)
+  for _ in plan.lane {
+    screen = desk.press("]")
+    seen = desk.app.shown_meeting()?.seen
+    for place, square in plan.lane {
+      glyph = desk.glyph_at(screen, square) else continue
+      turnout = plan.turnout_at(square)
+      (is_inbound, is_outbound) = (seen?.inbound == place, seen?.outbound == place)
+      if is_inbound and is_outbound {
+        expect glyph == if turnout is none { "><" } else { "TX" }
+      } else if is_inbound or is_outbound {
+        ahead = plan.lane[if is_inbound { place + 1 } else { place - 1 }]
+        arrow = arrow_for(ahead.x - square.x, ahead.y - square.y)
+        expect glyph == if turnout is none { arrow.repeat(2) } else { "T{arrow}" }
+      } else if turnout is some(empty) {
+        expect glyph == "T{empty.length}"
+      }
+    }
+  }
+}
