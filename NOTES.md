@@ -20,6 +20,8 @@
 **The map**
 - The lane doesn't branch or cross itself. Distances count its squares, so a slanting lane that's
   drawn as steps measures longer than it is.
+- A turnout shows its length, unless a driver of the meeting that's shown is on it. Then it shows `T`
+  and their heading (`T>`, `T<`, `T^` or `Tv`), or `TX` if both are.
 - A hedge or a building fills its square, and a line of sight that grazes its corner is blocked.
 - The lane and a driveway replace a hedge. The lane can't be taken away from a driveway or a turnout.
 - Once a new route has a square of its own, and until it rejoins the lane, only the arrows, Esc, `?`

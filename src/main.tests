@@ -75,7 +75,7 @@ test "on the example, a turnout shows the heading of the driver who's on it" wit
     write_file("lane.json", mill_lane.replace(`"turnouts":[]`, turnouts))
     program = start()
     press(program, "", "Cole (in, 10 m) and Dunn (out, 12 m) first see each other 10 m apart.")
-    expect screen(program).contains("▒▒Tv▒▒") and screen(program).contains("▒▒^^══")
+    expect screen(program).contains("▒▒Tv▒▒") and screen(program).contains("▒▒^^• ")
   })
 }
 

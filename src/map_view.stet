@@ -2,7 +2,7 @@
 import extra/tui { Frame, Style }
 import ./app { App }
 import ./grid { Point }
-import ./plan { Obstacle }
+import ./plan { Obstacle, Plan }
 import ./sight
 import ./survey { Meeting }
 
@@ -41,8 +41,9 @@ pub fn paint(edit frame: Frame, edit app: App) {
   }
 
   paint_lane(edit picture, app)
-  if meeting is some(shown) { paint_drivers(edit picture, app.plan.lane, shown) }
+  if meeting is some(shown) { paint_trail(edit picture, app.plan.lane, shown) }
   for turnout in app.plan.turnouts { picture.put(turnout.square, turnout_tile(turnout.length)) }
+  if meeting is some(shown) { paint_drivers(edit picture, app.plan, shown) }
   for point in app.detour {
     picture.put(point, Tile { glyph: "++", style: Style { color: :cyan } })
   }
@@ -127,33 +128,33 @@ fn paint_sight_line(edit picture: Picture, lane: [Point], meeting: Meeting) {
   }
 }
 
-fn paint_drivers(edit picture: Picture, lane: [Point], meeting: Meeting) {
+fn paint_trail(edit picture: Picture, lane: [Point], meeting: Meeting) {
   (inbound, outbound) = (meeting.seen.inbound, meeting.seen.outbound)
   place = meeting.outcome.place
   trail = Style { color: :magenta, bold: true }
   for at in place..inbound { picture.put(lane[at], Tile { glyph: "• ", style: trail }) }
   for at in outbound + 1..=place { picture.put(lane[at], Tile { glyph: "• ", style: trail }) }
+}
 
-  car = Style { color: :white, background: :magenta, bold: true }
-  facing_in = heading(lane[inbound], lane.get(inbound + 1) else lane[inbound])
-  facing_out = heading(lane[outbound], lane[max(outbound - 1, 0)])
-  picture.put(lane[inbound], Tile { glyph: facing_in, style: car })
-  picture.put(lane[outbound], Tile {
-    glyph: if inbound == outbound { "><" } else { facing_out },
-    style: car,
+fn paint_drivers(edit picture: Picture, plan: Plan, meeting: Meeting) {
+  (inbound, outbound) = (meeting.seen.inbound, meeting.seen.outbound)
+  if inbound == outbound { return paint_car(edit picture, plan, inbound, "><", "TX") }
+  for (at, ahead) in [(inbound, inbound + 1), (outbound, outbound - 1)] {
+    arrow = heading(plan.lane[at], plan.lane[ahead])
+    paint_car(edit picture, plan, at, arrow.repeat(2), "T{arrow}")
+  }
+}
+
+// A car that's on a turnout shares the square with its T.
+fn paint_car(edit picture: Picture, plan: Plan, at: Int, on_lane: Str, on_turnout: Str) {
+  picture.put(plan.lane[at], Tile {
+    glyph: if plan.turnout_at(plan.lane[at]) is none { on_lane } else { on_turnout },
+    style: Style { color: :white, background: :magenta, bold: true },
   })
 }
 
 fn heading(from: Point, to: Point) -> Str {
-  if to.y < from.y {
-    "^^"
-  } else if to.y > from.y {
-    "vv"
-  } else if to.x < from.x {
-    "<<"
-  } else {
-    ">>"
-  }
+  if to.y < from.y { "^" } else if to.y > from.y { "v" } else if to.x < from.x { "<" } else { ">" }
 }
 
 // A bar chart in one row of the longest reverse at each place, from the road to the last driveway.
