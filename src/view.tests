@@ -400,3 +400,23 @@ test "the map shows every turnout, and both drivers of any meeting, with their h
     }
   }
 }
+
+fn bent_lane_quoted_at(quote: plan.Price) -> Plan {
+  var plan = bent_lane()
+  plan.put_turnout(Turnout { square: at(6, 2), length: 3, quote })
+  plan
+}
+
+test "a lengthening may take a quote exactly to the limit" {
+  var desk = Desk.new(bent_lane_quoted_at(999_400))
+  expect desk.press("ss").contains("Lengthen the turnout at 40 m to 5 m, for $600.00.")
+  _ = desk.press("\r")
+  expect desk.app.plan.turnouts == [Turnout { square: at(6, 2), length: 5, quote: 1_000_000 }]
+}
+
+test "if a lengthening would take a quote over the limit, the next best turnout is offered" {
+  var desk = Desk.new(bent_lane_quoted_at(each(999_400.01, 1_000_000)))
+  screen = desk.press("ss")
+  expect [35, 45].any(place => screen.contains("Add a 5 m turnout at {place} m, for $1,500.00."))
+  expect screen.contains("The longest reverse falls to 15 m")
+}
