@@ -26,6 +26,25 @@ pub spec fn Advice.fits(self, lane: [Point]) -> Bool {
   if @change is :turnout(turnout) { lane.has(turnout.square) } else { true }
 }
 
+// Each square that it trims or meter that it adds costs the going price, and a turnout's quote goes
+// up by just that much.
+pub spec fn Advice.is_at_going_price(self, plan: Plan) -> Bool {
+  match @change {
+    :trim(squares) => @cents == plan.prices.trim_per_square.units * squares.size
+    :turnout(turnout) => {
+      existing = plan.turnouts.first_where(other => other.square == turnout.square)
+      added = turnout.length - (existing?.length else 0)
+      is_quote_raised = if existing?.quote is some(quoted) {
+        turnout.quote is some(quote) and quote.units == quoted.units + @cents
+      } else {
+        turnout.quote is none
+      }
+
+      added > 0 and @cents == plan.prices.turnout_per_meter.units * added and is_quote_raised
+    }
+  }
+}
+
 pub fn Advice.apply(self, edit plan: Plan) {
   match @change {
     :turnout(turnout) => plan.put_turnout(turnout)
@@ -35,7 +54,7 @@ pub fn Advice.apply(self, edit plan: Plan) {
 
 // Returns the best work of each kind that helps at all, the most helpful first.
 pub fn suggest(plan: Plan, survey: Survey) -> List<Advice> {
-  claim every advice in result { advice.fits(plan.lane) }
+  claim every advice in result { advice.fits(plan.lane) and advice.is_at_going_price(plan) }
 
   // No work makes a meeting worse, so those in which nobody backs up can be left out.
   troubles = survey.meetings.filter(meeting => meeting.outcome.reverse > 0)
@@ -47,7 +66,7 @@ pub fn suggest(plan: Plan, survey: Survey) -> List<Advice> {
 }
 
 fn best_trim(plan: Plan, survey: Survey, troubles: [Meeting]) -> Advice? {
-  claim if result is some(advice) { advice.change is :trim(_) }
+  claim if result is some(advice) { advice.change is :trim(_) and advice.is_at_going_price(plan) }
 
   options = most_helpful_trims(plan, survey, troubles).map(trim => Advice {
     change: :trim(trim.squares),
@@ -61,7 +80,7 @@ fn best_trim(plan: Plan, survey: Survey, troubles: [Meeting]) -> Advice? {
 // Tries each square with the length of each vehicle that passes it. No other length would do better
 // than the next shorter of those.
 fn best_turnout(plan: Plan, survey: Survey, troubles: [Meeting]) -> Advice? {
-  claim if result is some(advice) { advice.fits(plan.lane) }
+  claim if result is some(advice) { advice.fits(plan.lane) and advice.is_at_going_price(plan) }
 
   worst_first = troubles.sorted_by(meeting => -meeting.outcome.reverse)
   var best: Advice? = none
