@@ -1,10 +1,5 @@
 # Notes
 
-## Open questions
-- **May a turnout's quote go over $1,000,000?** Here it stops there when a suggestion lengthens the
-  turnout, so the extra meters can be shown and billed at less than the going price, or at $0. The
-  limit could go, or such a turnout could be left out of the suggestions.
-
 ## Rules that must always hold
 1. A turnout counts only for vehicles short enough to fit in it.
 2. Drivers never see through a hedge or a building.
@@ -12,9 +7,11 @@
 4. A household pays nothing for work beyond its own driveway.
 5. Nobody has to back up farther than the longest reverse that's shown, and somebody has to back up
    that far.
-6. A suggestion helps as much as it says, and no other one turnout or trim would help more.
+6. A suggestion helps as much as it says, and no other one turnout or trim that may be suggested
+   would help more.
 7. My drawing isn't lost: an edit can be undone, and a file that can't be read is never overwritten.
 8. A route that I'm drawing is only lost if I cancel it, rub it out or quit.
+9. Suggested work is never priced below the going price.
 
 ## Other rules
 **The map**
@@ -51,8 +48,8 @@
   would help less if any one of its squares were left standing. Squares are spared one at a time, so
   a different set of them could, rarely, do as well for less.
 - A turnout is only suggested where there's open ground or a hedge beside the lane. One that's too
-  short may be lengthened, which adds the extra meters to its quote at the going price. The quote
-  stops at $1,000,000.
+  short may be lengthened, which adds the extra meters to its quote at the going price. That isn't
+  suggested if it would take the quote over $1,000,000.
 
 **Costs**
 - A job is divided equally among the households that pass it. A household passes work that's on the

@@ -1,7 +1,7 @@
 // Suggests the most helpful next piece of work.
 import ./grid { Direction, Point }
 import ./passing { Bay, give_way }
-import ./plan { Length, Money, Plan, Price, Turnout, max_price }
+import ./plan { Length, Money, Plan, Price, Turnout }
 import ./score { Score }
 import ./survey { Meeting, Survey }
 import ./trims { most_helpful_trims }
@@ -108,8 +108,9 @@ fn has_room(plan: Plan, square: Point) -> Bool {
   )
 }
 
-// Returns a turnout of this length and what it adds to the cost, or none if one as long is there. A
-// shorter one is lengthened, and the extra meters are added to its quote, as far as that can go.
+// Returns a turnout of this length and what it adds to the cost. A shorter one is lengthened, and
+// the extra meters are added to its quote. Returns none if that would take the quote over the
+// limit, or if one as long is there.
 fn priced_turnout(plan: Plan, square: Point, length: Length) -> (Turnout, Int)? {
   existing = plan.turnout_at(square)
     else return (Turnout { square, length }, plan.prices.turnout_cents(length))
@@ -117,8 +118,8 @@ fn priced_turnout(plan: Plan, square: Point, length: Length) -> (Turnout, Int)? 
   if existing.length >= length { return none }
   extra = plan.prices.turnout_cents(length - existing.length)
   quoted = existing.quote else return (Turnout { square, length }, extra)
-  quote = Price.of(quoted + Money.units(extra)) else max_price
-  (Turnout { square, length, quote }, quote.units - quoted.units)
+  quote = try Price.of(quoted + Money.units(extra))
+  (Turnout { square, length, quote }, extra)
 }
 
 // Gives up as soon as a reverse is longer than `to_beat`.

@@ -43,13 +43,14 @@ test "the more helpful suggestion is first, or else the cheaper" (seed: u32) {
 }
 
 // Returns the plan with a turnout of this length. One that's there keeps its quote, which goes up
-// for any extra meters.
-fn with_turnout(plan: Plan, square: Point, length: Length) -> Plan {
+// for any extra meters. Returns none if that would take it over $1,000,000.
+fn with_turnout(plan: Plan, square: Point, length: Length) -> Plan? {
   var turnout = Turnout { square, length }
   for existing in plan.turnouts {
     if existing.square == square and existing.quote is some(quote) {
       extra = plan.prices.turnout_per_meter * max(length - existing.length, 0)
-      turnout.quote = Price.of(quote + extra) else 1_000_000
+      if quote + extra > 1_000_000 { return none }
+      turnout.quote = quote + extra
     }
   }
 
@@ -68,7 +69,7 @@ test "no turnout anywhere, of any length, beats the suggested one or matches it 
   for square in plan.lane[1..] {
     if not model.has_verge(plan, square) { continue }
     for length in 4..=9 {
-      other = with_turnout(plan, square, length)
+      other = with_turnout(plan, square, length) else continue
       badness = badness_of(other)
       expect badness >= best
       if advice is not none and badness == best { expect model.shared_cost(other) >= cost }
@@ -92,7 +93,9 @@ test "of two turnouts that help equally, the cheaper wins, whichever is nearer t
   plan.put_turnout(Turnout { square: dear, length: 3 })
   advice = turnout_advice(plan) else panic("a turnout helps")
   expect advice.squares() == [cheap] and advice.cents == 300_00
-  expect badness_of(with_turnout(plan, cheap, 5)) == badness_of(with_turnout(plan, dear, 5))
+  [one, other] = [cheap, dear].filter_map(square => with_turnout(plan, square, 5))
+    else panic("neither has a quote")
+  expect badness_of(one) == badness_of(other)
 }
 
 test "a blind bend gets a turnout at the bend, no longer than it has to be" {
@@ -108,12 +111,11 @@ test "a turnout that's too short is lengthened, and its quote goes up" {
     == :turnout(Turnout { square: at(20, 0), length: 5, quote: 600 })
 }
 
-test "a turnout is lengthened even if its quote can't go up by the full price" {
+test "a turnout isn't lengthened if its quote can't go up by the full price" {
   var plan = blind_bend()
   plan.put_turnout(Turnout { square: at(20, 0), length: 3, quote: 999_900 })
   advice = turnout_advice(plan) else panic("a turnout helps")
-  expect advice.change == :turnout(Turnout { square: at(20, 0), length: 5, quote: 1_000_000 })
-  expect advice.cents == 100_00
+  expect advice.squares()[0].is_beside(at(20, 0)) and advice.cents == 1500_00
 }
 
 test "a turnout isn't suggested between buildings" {

@@ -43,8 +43,6 @@ pub data Household { name: Name, driveway: Point, vehicle: Length }
 pub type Money = Decimal(2)
 pub type Price = Money where 0 <= it <= 1_000_000
 
-pub const max_price: Price = 1_000_000
-
 // The defaults are only guesses, for the user to replace.
 pub data Prices { turnout_per_meter: Price = 300, trim_per_square: Price = 60 }
 
