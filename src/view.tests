@@ -420,3 +420,16 @@ test "if a lengthening would take a quote over the limit, the next best turnout 
   expect [35, 45].any(place => screen.contains("Add a 5 m turnout at {place} m, for $1,500.00."))
   expect screen.contains("The longest reverse falls to 15 m")
 }
+
+test "a household named Visitor is told from a visitor" {
+  var plan = bent_lane()
+  plan.erase(at(7, 2))
+  settle(edit plan, "Visitor", at(13, 4))
+  var desk = Desk.new(plan)
+  screen = desk.press("")
+  expect says(
+    screen,
+    "A visitor (in, 5 m) and Visitor (out, 5 m) first see each other nose to nose.",
+  )
+  expect screen.contains("Worst of all: A visitor backs up 30 m to the road.")
+}
