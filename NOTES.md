@@ -1,5 +1,10 @@
 # Notes
 
+## Open questions
+- **Should a household that's named "A visitor" or "a visitor" be marked somehow?** The name has to be
+  accepted, and it's shown as it's written, so it can read the same as the outsider. It could be put
+  in quotes.
+
 ## Rules that must always hold
 1. A turnout counts only for vehicles short enough to fit in it.
 2. Drivers never see through a hedge or a building.
@@ -30,7 +35,8 @@
 
 **Meetings**
 - Each household drives its longest vehicle between the road and its driveway. A visitor's car of 5 m
-  drives to the last driveway, and pays nothing.
+  drives to the last driveway, and pays nothing. Its driver is called "a visitor", or "A visitor" at
+  the start of a sentence or after a colon.
 - Two drivers approach at the same speed, with any head start, and react at their first glimpse of
   each other, however far off.
 - If either can pull aside anywhere between them, nobody backs up. Otherwise the one with less far to

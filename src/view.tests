@@ -114,10 +114,12 @@ test "the worst meeting is told and drawn, and a turnout changes it" {
   var desk = Desk.new(blind_bend())
   screen = desk.press("w")
   expect screen.contains("Longest reverse 100 m\n") and screen.contains("><")
-  expect screen.contains("Visitor (in, 5 m) and Ames (out, 5 m) first see each other nose to nose.")
+  expect screen.contains(
+    "A visitor (in, 5 m) and Ames (out, 5 m) first see each other nose to nose."
+  )
   expect screen.contains("Worst here: Ames backs up 100 m to the driveway.")
   expect desk.press("[[[t").contains("Longest reverse 15 m (was 100 m)")
-  expect desk.press("↑").contains("Worst of all: Visitor backs up 15 m to the turnout at 85 m.")
+  expect desk.press("↑").contains("Worst of all: A visitor backs up 15 m to the turnout at 85 m.")
   expect desk.press("u").contains("Longest reverse 100 m (was 15 m)")
 }
 

@@ -22,7 +22,7 @@ pub fn square(plan: Plan, point: Point) -> Text {
 
 // Says who sees whom, and where.
 pub fn sighting(plan: Plan, survey: Survey, meeting: Meeting) -> Text {
-  (inbound, outbound) = (name(plan, meeting.inbound), name(plan, meeting.outbound))
+  (inbound, outbound) = (opening_name(plan, meeting.inbound), name(plan, meeting.outbound))
   gap = meeting.seen.outbound - meeting.seen.inbound
   "{inbound} (in, {survey.drivers[meeting.inbound].length} m) and "
     + "{outbound} (out, {survey.drivers[meeting.outbound].length} m) first see each other "
@@ -41,10 +41,10 @@ pub fn outcome(plan: Plan, survey: Survey, meeting: Meeting) -> Text {
   }
 
   if meeting.outcome.reverse == 0 {
-    return "{name(plan, driver)} pulls aside at {place}, and nobody backs up."
+    return "{opening_name(plan, driver)} pulls aside at {place}, and nobody backs up."
   }
 
-  "{name(plan, driver)} backs up {meters(meeting.outcome.reverse)} to {place}."
+  "{opening_name(plan, driver)} backs up {meters(meeting.outcome.reverse)} to {place}."
 }
 
 pub fn advice(plan: Plan, suggested: Advice) -> Text {
@@ -71,4 +71,9 @@ pub fn benefit(survey: Survey, suggested: Advice) -> Text {
   "The longest reverse {longest} {meters(after.longest)}, with {overall} in all."
 }
 
-fn name(plan: Plan, driver: Size) -> Text { plan.households.get(driver)?.name else "Visitor" }
+fn name(plan: Plan, driver: Size) -> Text { plan.households.get(driver)?.name else "a visitor" }
+
+// For the start of a sentence, or after a colon. A household's name stays as it's written.
+fn opening_name(plan: Plan, driver: Size) -> Text {
+  plan.households.get(driver)?.name else "A visitor"
+}
