@@ -130,6 +130,18 @@ test "a file that isn't a plan is left alone" with scenarios {
   })
 }
 
+test "a file with a turnout off the lane is refused, and says where" with scenarios {
+  scenarios.run(main, autostart: false, () => {
+    turnouts = `"turnouts":[{"square":{"x":9,"y":9},"length":5}]`
+    text = file_of(bent_lane()).replace(`"turnouts":[]`, turnouts)
+    write_file("lane.json", text)
+    outcome = scenarios.run_command("lane.json")
+    expect outcome.exit_code == 1 and read_file("lane.json") == text
+    expect outcome.stderr.contains("at x 9, y 9: A turnout has to be on the lane")
+    expect not outcome.stderr.contains("cursor")
+  })
+}
+
 test "it says so if there's no terminal" with scenarios {
   scenarios.run(main, autostart: false, () => {
     outcome = scenarios.run_command("lane.json")
