@@ -35,6 +35,23 @@ test "a file that breaks a rule of the map is refused" {
   expect problem_with(`"ponds":[]`).contains("isn't known")
 }
 
+test "whatever is out of place in a file, the refusal gives its square and never the cursor" {
+  (x, y) = (each(0..4), each(-1..3))
+  square = `{"x":` + "{x}" + `,"y":` + "{y}" + "}"
+  problem = problem_with(
+    each(
+      `"hedges":[` + square + "]",
+      `"trims":[` + square + "]",
+      `"buildings":[` + square + "]",
+      `"households":[{"name":"A","vehicle":5,"driveway":` + square + "}]",
+      `"turnouts":[{"length":5,"square":` + square + "}]",
+    )
+  )
+
+  expect problem == "none" or problem.starts_with("at x {x}, y {y}: ")
+  expect not problem.contains("cursor")
+}
+
 const example: [u8] = embed "../examples/mill-lane.json"
 
 test "the example opens" { expect decode(example).households.size == 4 }
