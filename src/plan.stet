@@ -16,6 +16,7 @@ pub table Refusal  | message: Str {
   bad_length       | "A length is a whole number of meters, from 1 to 100."
   bad_price        | "A price is in dollars and cents, from 0 to 1,000,000."
   off_lane         | "Put the cursor on the lane first."
+  stray_turnout    | "A turnout has to be on the lane."
   strands_turnout  | "That would cut off a turnout. Erase it first."
 }
 
@@ -296,7 +297,7 @@ pub fn Plan.put_turnout(edit self, turnout: Turnout) {
   claim if fails { identical(self, old self) }
 
   if turnout.square.is_on_road() { fail Refusal.on_road }
-  if not @lane.has(turnout.square) { fail Refusal.off_lane }
+  if not @lane.has(turnout.square) { fail Refusal.stray_turnout }
 
   if @turnouts.find_where(other => other.square == turnout.square) is some(index) {
     @turnouts[index] = turnout

@@ -89,7 +89,7 @@ expect not is_name(" ") and not is_name("a\nb") and not is_name("\x1b[2J") and i
 test "a turnout is on the lane, and the lane can't be taken from it" {
   var plan = straight_lane(3)
   expect plan.put_turnout(Turnout { square: mouth, length: 5 }) fails :on_road
-  expect plan.put_turnout(Turnout { square: at(3, 1), length: 5 }) fails :off_lane
+  expect plan.put_turnout(Turnout { square: at(3, 1), length: 5 }) fails :stray_turnout
   plan.put_turnout(Turnout { square: at(3, 0), length: 5 })
   plan.put_turnout(Turnout { square: at(3, 0), length: 9 })
   expect plan.turnouts.size == 1 and plan.position(plan.turnouts[0]) == 3
