@@ -195,6 +195,12 @@ test "the help fits a small terminal" {
   expect not desk.press("?").contains("Esc back")
 }
 
+test "the help explains the marks of suggestions, routes and drivers on turnouts" {
+  screen = screen_after("?")
+  expect screen.contains("** suggested work") and screen.contains("++ an unfinished route")
+  expect screen.contains("T> T< T^ Tv a driver on a turnout") and screen.contains("TX both drivers")
+}
+
 test "no keys break the figures on the screen, and undo takes all of them back" (seed: u32) {
   keys = "→→→↓↓↓←←↑↑lLhHbdtcxeur[]]]wssmp?\r\r\r\x1b\t7".char_list()
   start = random_plan(seed)
