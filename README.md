@@ -74,26 +74,33 @@ These hold for every plan, with drivers who behave as NOTES.md says.
 - **What's in the way** (src/trims.stet). For any two squares of the lane, the hedges that are listed
   for cutting are just those that block the view between them. That view is only passed over if it's
   clear, or if no one patch of the hedges on offer could open it.
+- **A suggestion's price** (src/advice.stet). Each meter of turnout that it adds, and each square that
+  it trims, is priced at the going price. A turnout's quote goes up by just that much.
 - **The app's state** (src/app.stet). The meetings and the bill that it holds are always those of the
   current plan. Undo and redo step through the plans that were kept, and lose none of them. Every change
   to the plan moves the counter that says when to save.
+- **A half-drawn route** (src/app.stet). Only moving and canceling change it. A move keeps it, draws it
+  further, rubs it out back to the cursor, or makes all of it part of the lane. Meanwhile no other
+  command moves the cursor, edits the plan, undoes or redoes. The exception is submitting a form. That
+  no form can be open then, and that only Esc cancels, is only tested.
 
 The proofs are about calls that return. Some indexes and sums are checked at run time, and would
 panic rather than give a wrong figure. The compiler checks that only `PlanFile.save` writes a file.
 
 ## What's only tested
-- That a suggestion helps and costs what it says, is allowed, and is the best, with the cheaper one
-  winning a tie. All the other turnouts and patches are tried on random lanes, with quotes and
-  prices, and weighed by a plain model. Which hedges are on offer, and which views are tried, is part
-  of that. A tie between two trims is only tested by an example. Each square of a suggested trim is
-  left standing in turn, to see that it's needed.
+- That a suggestion helps as it says, adds its price to the bill, is allowed, and is the best, with the
+  cheaper one winning a tie. All the other turnouts and patches are tried on random lanes, with quotes
+  and prices, and weighed by a plain model. Which hedges are on offer, and which views are tried, is
+  part of that. A tie between two trims is only tested by an example. Each square of a suggested trim
+  is left standing in turn, to see that it's needed.
 - That each meeting counts once when suggestions are ranked, against a model that drives each pair
   of vehicles at each other. Who gives way in a tie is tested by an example.
 - Who gets the odd cents, and that work beyond a driveway doesn't move even one of that household's.
 - Each line in the list of work, though their total is proved.
 - That an edit which is allowed is accepted and does what it should, and where a stroke of undo
   starts and ends.
-- Putting the figures on the screen, with no words cut off at 80 by 24, and the keys and the forms.
+- Putting the figures, the drivers and their names on the screen, with no words cut off at 80 by 24,
+  and the keys and the forms.
 - Saving and opening, on a simulated disk that fails too: the file is always a whole plan, and one
   that can't be read, or that somebody else has changed, isn't overwritten.
 
