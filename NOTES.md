@@ -1,9 +1,10 @@
 # Notes
 
 ## Open questions
-- **Should a household that's named "A visitor" or "a visitor" be marked somehow?** The name has to be
-  accepted, and it's shown as it's written, so it can read the same as the outsider. It could be put
-  in quotes.
+- **Should `n` move the cursor when it reworks a scheme?** It stays on the square, so that a second `n`
+  allows it again. It could go to the new scheme's first turnout, as it does after `g`.
+- **Should a budget be allowed over $1,000,000?** It's written as a price is, so it has a price's
+  limit. A scheme with no budget may cost more.
 
 ## Rules that must always hold
 1. A turnout counts only for vehicles short enough to fit in it.
@@ -17,6 +18,10 @@
 7. My drawing isn't lost: an edit can be undone, and a file that can't be read is never overwritten.
 8. A route that I'm drawing is only lost if I cancel it, rub it out or quit.
 9. Suggested work is never priced below the going price.
+10. A scheme stays within my budget, and its price, longest reverse and shares are just what I get by
+    taking it.
+11. No other scheme within the budget meets my goal for less, or comes closer to one that's missed.
+12. Nothing suggests building or lengthening a turnout on a square that's ruled out.
 
 ## Other rules
 **The map**
@@ -29,6 +34,9 @@
 - Once a new route has a square of its own, and until it rejoins the lane, only the arrows, Esc, `?`
   and `q` work. Any other key for the map changes nothing, and says to finish or cancel the route. An
   unfinished route isn't saved.
+- A square that's ruled out shows `//`, unless a turnout or a driver is on it. The line under the map
+  says so either way. `t` won't add a turnout there, but one that's there counts, and can be edited or
+  erased. Erasing leaves the mark, and a square that leaves the lane loses it.
 - A driveway that touches the lane twice joins it on the side nearer the road.
 - Households have different names. Lengths are whole meters from 1 to 100, and prices are from $0 to
   $1,000,000.
@@ -36,7 +44,8 @@
 **Meetings**
 - Each household drives its longest vehicle between the road and its driveway. A visitor's car of 5 m
   drives to the last driveway, and pays nothing. Its driver is called "a visitor", or "A visitor" at
-  the start of a sentence or after a colon.
+  the start of a sentence or after a colon. A household's name is shown as it's written, even if it's
+  "A visitor".
 - Two drivers approach at the same speed, with any head start, and react at their first glimpse of
   each other, however far off.
 - If either can pull aside anywhere between them, nobody backs up. Otherwise the one with less far to
@@ -56,6 +65,22 @@
 - A turnout is only suggested where there's open ground or a hedge beside the lane. One that's too
   short may be lengthened, which adds the extra meters to its quote at the going price. That isn't
   suggested if it would take the quote over $1,000,000.
+
+**Schemes**
+- A goal is whole meters from 0 to 10,000, and a budget is written as a price is. A blank goal is 0,
+  but isn't said to be missed. A blank budget is no limit.
+- A scheme keeps the plan's work, and trims nothing. It adds or lengthens turnouts where a suggestion
+  could, at the same prices. Each becomes as long as the longest vehicle that passes it, the
+  visitor's included. The budget covers only what it adds.
+- Within the budget, it's the cheapest that meets the goal, or else the cheapest of those that leave
+  the shortest longest reverse. Ties go to the shorter longest reverse, then to fewer turnouts, then
+  to the one whose first differing turnout is farther from the road.
+- None is shown if the goal is already met, or if none would shorten the longest reverse.
+- It stays through the arrows, `[`, `]`, `m` and `?`, and `n` works it out again. Enter adds it, as
+  one step of undo, and until then it isn't saved. Any other key for the map drops it, and so does `p`
+  on its bill.
+- `]` and `[` count from the cursor, and do nothing if there's no turnout that way. From off the lane
+  they count from its nearest square, and go to a turnout that's on that one.
 
 **Costs**
 - A job is divided equally among the households that pass it. A household passes work that's on the
