@@ -6,7 +6,7 @@ test "each driver is called by their household's name as it's written, or else a
 ) {
   var plan = random_plan(seed), rng = random.new(seed)
   if copy plan.households.get(rng.below(3)) is some(household) {
-    names = ["Visitor", "visitor", "The Visitors", "de Vries"]
+    names = ["Visitor", "visitor", "A visitor", "a visitor", "The Visitors", "de Vries"]
     settle(edit plan, names[rng.below(names.size)], household.driveway, household.vehicle)
   }
 
