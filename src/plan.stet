@@ -18,6 +18,7 @@ pub table Refusal  | message: Str {
   off_lane         | "Put the cursor on the lane first."
   stray_turnout    | "A turnout has to be on the lane."
   strands_turnout  | "That would cut off a turnout. Erase it first."
+  stray_mark       | "Only a square of the lane can be ruled out."
 }
 
 // A hedge that's `trimmed` is one that the plan pays to cut down below eye level.
@@ -60,6 +61,8 @@ pub type Plan {
   pub readonly obstacles: Map<Point, Obstacle> = Map(),
   pub readonly households: List<Household> = [],
   pub readonly turnouts: List<Turnout> = [],
+  // The squares where no turnout is to be built, as for a ditch. One that's there already counts.
+  pub readonly ruled_out: Set<Point> = Set(),
   pub readonly prices: Prices = Prices {},
 } where lane.size > 0
   // The lane is one unbroken line from its mouth, which never crosses itself.
@@ -71,6 +74,8 @@ pub type Plan {
   // Every driveway is beside it, and every turnout is on it.
   claim every household in @households { reaches(@lane, household.driveway) }
   claim every turnout in @turnouts { @lane.has(turnout.square) }
+  // Only its squares are ruled out, so a saved plan can be drawn again.
+  claim every square in @ruled_out { @lane.has(square) and not square.is_on_road() }
   // A name on the bill means one household.
   claim @households.all_distinct(household => household.name)
   claim @households.all_distinct(household => household.driveway)
@@ -231,6 +236,7 @@ pub fn Plan.shorten_lane(edit self) {
   if @households.any(household => @home(household) == last) { fail Refusal.strands_driveway }
   if @turnout_at(@lane_end()) is not none { fail Refusal.strands_turnout }
 
+  _ = @ruled_out.swap_remove(@lane_end())
   @lane.truncate(last)
 }
 
@@ -265,6 +271,7 @@ pub fn Plan.reroute(edit self, path: [Point]) {
   if @turnouts.any(turnout => not lane.has(turnout.square)) { fail Refusal.strands_turnout }
 
   for point in lane { _ = @obstacles.swap_remove(point) }
+  @ruled_out.retain(square => lane.has(square))
   @lane = lane
 }
 
@@ -306,6 +313,17 @@ pub fn Plan.put_turnout(edit self, turnout: Turnout) {
   }
 }
 
+pub fn Plan.rule_out(edit self, square: Point) {
+  claim if fails { identical(self, old self) }
+
+  if square.is_on_road() { fail Refusal.on_road }
+  if not @lane.has(square) { fail Refusal.stray_mark }
+
+  @ruled_out.add(square)
+}
+
+pub fn Plan.allow(edit self, square: Point) { _ = @ruled_out.swap_remove(square) }
+
 pub fn Plan.set_prices(edit self, prices: Prices) { @prices = prices }
 
 pub fn Plan.put_obstacle(edit self, point: Point, obstacle: Obstacle) {
@@ -331,7 +349,8 @@ pub fn Plan.hedge_both_sides(edit self) {
   }
 }
 
-// Erasing a trim leaves the hedge standing. The lane itself is only changed by drawing it.
+// Erasing a trim leaves the hedge standing. The lane itself is only changed by drawing it, and a
+// square of it stays ruled out.
 pub fn Plan.erase(edit self, point: Point) {
   @households.retain(household => household.driveway != point)
   @turnouts.retain(turnout => turnout.square != point)

@@ -130,3 +130,24 @@ test "a redrawn lane keeps to the rules of a new one" {
   expect plan.reroute([at(3, 0), at(3, 1), at(4, 1), at(5, 1), at(5, 0), at(4, 0)]) fails :on_lane
   expect plan.reroute(each([at(3, 0), at(3, 1)], [at(3, 1), at(3, 0)])) fails :off_lane
 }
+
+test "a square of the lane is ruled out until it's allowed, even if it's erased" {
+  var plan = straight_lane(3)
+  expect plan.rule_out(mouth) fails :on_road
+  expect plan.rule_out(at(2, 1)) fails :stray_mark
+  plan.put_turnout(Turnout { square: at(2, 0), length: 5 })
+  plan.rule_out(at(2, 0))
+  plan.erase(at(2, 0))
+  expect plan.ruled_out.keys() == [at(2, 0)] and plan.turnouts.is_empty()
+  plan.allow(at(2, 0))
+  expect plan == straight_lane(3)
+}
+
+test "a square that leaves the lane is no longer ruled out, and the others still are" {
+  var plan = straight_lane(5)
+  for x in 1..=5 { plan.rule_out(at(x, 0)) }
+  plan.shorten_lane()
+  plan.extend_lane(at(5, 0))
+  plan.reroute([at(1, 0), at(1, 1), at(2, 1), at(3, 1), at(3, 0)])
+  expect plan.ruled_out == Set.of([at(1, 0), at(3, 0), at(4, 0)])
+}

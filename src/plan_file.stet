@@ -11,6 +11,7 @@ data Saved {
   buildings: List<Point> = [],
   households: List<Household> = [],
   turnouts: List<Turnout> = [],
+  ruled_out: List<Point> = [],
   prices: Prices = Prices {},
 }
 
@@ -26,6 +27,7 @@ fn encode(plan: Plan) -> List<u8> {
     buildings: squares_of(plan, :building),
     households: plan.households,
     turnouts: plan.turnouts,
+    ruled_out: plan.ruled_out.keys(),
     prices: plan.prices,
   })
 
@@ -53,6 +55,7 @@ fn decode(bytes: [u8]) -> Plan {
   }
 
   for turnout in saved.turnouts { at_square(turnout.square, () => plan.put_turnout(turnout)) }
+  for point in saved.ruled_out { at_square(point, () => plan.rule_out(point)) }
   plan.set_prices(saved.prices)
 
   // If one thing replaced another, the next save would lose it.

@@ -13,6 +13,7 @@ test "a plan reads back as it was" (seed: u32, prices: Prices, name: plan.Name) 
     drawn.put_turnout(Turnout { ..first, quote: prices.trim_per_square })
   }
 
+  drawn.rule_out(drawn.lane_end())
   expect decode(encode(drawn)) == drawn
 }
 
@@ -31,6 +32,7 @@ test "a file that breaks a rule of the map is refused" {
   expect problem_with(`"households":[{"name":"A","driveway":{"x":5,"y":5},"vehicle":5}]`)
     .contains("beside the lane")
   expect problem_with(`"turnouts":[{"square":{"x":1,"y":0},"length":0}]`).contains("length")
+  expect problem_with(`"ruled_out":[{"x":1,"y":1}]`).contains("Only a square of the lane")
   expect problem_with(`"prices":{"trim_per_square":-1}`).contains("trim_per_square")
   expect problem_with(`"ponds":[]`).contains("isn't known")
 }
@@ -45,6 +47,7 @@ test "whatever is out of place in a file, the refusal gives its square and never
       `"buildings":[` + square + "]",
       `"households":[{"name":"A","vehicle":5,"driveway":` + square + "}]",
       `"turnouts":[{"length":5,"square":` + square + "}]",
+      `"ruled_out":[` + square + "]",
     )
   )
 
@@ -55,6 +58,10 @@ test "whatever is out of place in a file, the refusal gives its square and never
 const example: [u8] = embed "../examples/mill-lane.json"
 
 test "the example opens" { expect decode(example).households.size == 4 }
+
+test "a file from before squares could be ruled out has none" {
+  expect not example.contains("ruled_out") and decode(example).ruled_out.is_empty()
+}
 
 fn disk_with(bytes: [u8]) -> FakeDisk {
   var disk = FakeDisk.new()
