@@ -285,7 +285,17 @@ pub fn App.place_turnout(edit self) {
 
   _ = @change((edit plan) => {
     at = plan.lane.find(square) else fail Refusal.off_lane
+    if plan.ruled_out.has(square) { fail Refusal.ruled_out }
     plan.put_turnout(Turnout { square, length: plan.longest_vehicle(at) })
+  })
+}
+
+pub fn App.toggle_ruled_out(edit self) {
+  if not @begin_command() { return }
+  square = @cursor
+  _ = @change((edit plan) => {
+    if not plan.lane.has(square) { fail Refusal.off_lane }
+    if plan.ruled_out.has(square) { plan.allow(square) } else { plan.rule_out(square) }
   })
 }
 

@@ -10,7 +10,7 @@ const keys_help: List<(Text, Text)> = [
   ("l  L", "Draw the lane from its end. L redraws it from the cursor."),
   ("h  H  b", "Draw a hedge, hedges along the whole lane, or a building."),
   ("d", "Add or edit a driveway, on a square beside the lane."),
-  ("t", "Add or edit a turnout, on the lane."),
+  ("t  n", "Add or edit a turnout on the lane, or rule one out there."),
   ("c", "Trim hedges below eye level."),
   ("x  e", "Erase what's here, or whatever the cursor crosses."),
   ("u  r", "Undo and redo."),
@@ -24,7 +24,7 @@ const legend = """
   ▒▒ hedge   ,, trimmed   ▓▓ building   Am driveway   T7 turnout for 7 m
   >> << drivers at first sight   ·· their line of sight   • backing up
   T> T< T^ Tv a driver on a turnout   TX both drivers on it
-  ** suggested work   ++ an unfinished route
+  ** suggested work   ++ an unfinished route   // ruled out for turnouts
   A square is 5 m. The bar under the map is the longest reverse at each
   place, and the lane is red where that's 50 m or more.
   """

@@ -42,6 +42,10 @@ pub fn paint(edit frame: Frame, edit app: App) {
 
   paint_lane(edit picture, app)
   if meeting is some(shown) { paint_trail(edit picture, app.plan.lane, shown) }
+  for square in app.plan.ruled_out {
+    picture.put(square, Tile { glyph: "//", style: Style { bold: true } })
+  }
+
   for turnout in app.plan.turnouts { picture.put(turnout.square, turnout_tile(turnout.length)) }
   if meeting is some(shown) { paint_drivers(edit picture, app.plan, shown) }
   for point in app.detour {

@@ -19,6 +19,7 @@ pub table Refusal  | message: Str {
   stray_turnout    | "A turnout has to be on the lane."
   strands_turnout  | "That would cut off a turnout. Erase it first."
   stray_mark       | "Only a square of the lane can be ruled out."
+  ruled_out        | "Turnouts are ruled out here. Press n to allow them."
 }
 
 // A hedge that's `trimmed` is one that the plan pays to cut down below eye level.

@@ -1,7 +1,9 @@
 // Plans for tests.
 import random
+import system { FakeDisk }
 import ./grid { Column, Direction, Point, Row }
 import ./plan { Household, Length, Plan, Price, Prices, Turnout }
+import ./plan_file
 
 pub fn at(x: Column, y: Row) -> Point { Point { x, y } }
 
@@ -36,6 +38,15 @@ pub fn bent_lane() -> Plan {
   settle(edit plan, "Ames", at(7, 2))
   plan.hedge_both_sides()
   plan
+}
+
+const example: [u8] = embed "../examples/mill-lane.json"
+
+// The example, whose longest reverse is 150 m.
+pub fn mill_lane() -> Plan {
+  var disk = FakeDisk.new()
+  disk.files["lane.json"] = copy example
+  with Fs, Disk, FileInfo, FileControl = take disk { plan_file.open("lane.json").1 }
 }
 
 // These have odd cents, and both ends of the range.

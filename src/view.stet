@@ -131,6 +131,7 @@ fn map_keys(edit app: App) {
   if ui.is_pressed(:char('x')) or ui.is_pressed(:delete) { app.erase() }
   if ui.is_pressed(:char('d')) { app.edit_driveway() }
   if ui.is_pressed(:char('t')) { app.place_turnout() }
+  if ui.is_pressed(:char('n')) { app.toggle_ruled_out() }
   if ui.is_pressed(:char('[')) { app.follow_lane(-1) }
   if ui.is_pressed(:char(']')) { app.follow_lane(1) }
   if ui.is_pressed(:char('w')) { app.go_to_worst() }

@@ -3,7 +3,7 @@ import random
 import ./bill { Bill }
 import ./model
 import ./plan { Plan, Turnout }
-import ./samples { at, bent_lane, blind_bend, random_plan, settle }
+import ./samples { at, bent_lane, blind_bend, mill_lane, random_plan, settle }
 
 type Desk { app: App, session: ui.Session }
 
@@ -202,7 +202,7 @@ test "the help explains the marks of suggestions, routes and drivers on turnouts
 }
 
 test "no keys break the figures on the screen, and undo takes all of them back" (seed: u32) {
-  keys = "→→→↓↓↓←←↑↑lLhHbdtcxeur[]]]wssmp?\r\r\r\x1b\t7".char_list()
+  keys = "→→→↓↓↓←←↑↑lLhHbdtncxeur[]]]wssmp?\r\r\r\x1b\t7".char_list()
   start = random_plan(seed)
   var desk = Desk.new(start), rng = random.new(seed)
   for _ in 0..60 { _ = desk.press("{keys[rng.below(keys.size)]}") }
@@ -214,7 +214,7 @@ test "no keys break the figures on the screen, and undo takes all of them back" 
 }
 
 test "no words are cut off at 80 by 24, whatever the names and the keys" (seed: u32) {
-  keys = "→→↓↓←←↑↑lLhbtcxeuu[]]]wssmp\r\r\x1b\x1b".char_list()
+  keys = "→→↓↓←←↑↑lLhbtncxeuu[]]]wssmp\r\r\x1b\x1b".char_list()
   var plan = random_plan(seed), rng = random.new(seed)
   for household in copy plan.households {
     name = "{household.name}{" and family".repeat(rng.below(5))}"
@@ -234,7 +234,7 @@ test "no words are cut off at 80 by 24, whatever the names and the keys" (seed: 
 test "undo and redo go back and forth through each stroke or edit in turn" (seed: u32) {
   edits = [
     "l→↓\r", "l←↑\r", "h→↓\r", "b↓←\r", "c↑→\r", "e←↓\r", "H", "x", "]]t\x1b", "s\r", "p1\r\x1b",
-    "]↓dAmes\r\x1b",
+    "]↓dAmes\r\x1b", "]n",
   ]
   var desk = Desk.new(random_plan(seed)), rng = random.new(seed)
   var history: List<Plan> = [desk.app.plan.value], now = 0
@@ -342,7 +342,7 @@ test "no key but the arrows and Esc changes a half-drawn route, or anything unde
       _ = desk.press(["\x1b", "\r", "?"][rng.below(3)])
     }
 
-    is_for_map = key == delete or "lLhHbdtcxeur[]wsmp\r".contains(key)
+    is_for_map = key == delete or "lLhHbdtncxeur[]wsmp\r".contains(key)
     expect screen.contains(finish_the_route) == is_for_map
     expect desk.app.detour == before.detour and desk.app.cursor == before.cursor
     expect desk.app.revision == before.revision and desk.app.pen is none
@@ -378,7 +378,7 @@ table arrow_for(dx: Int, dy: Int) -> Str {
   _  | _  => "v"
 }
 
-test "the map shows every turnout, and both drivers of any meeting, with their headings" (
+test "the map shows every turnout and mark, and both drivers of any meeting, with their headings" (
   seed: u32,
 ) {
   var plan = random_plan(seed), rng = random.new(seed)
@@ -386,6 +386,8 @@ test "the map shows every turnout, and both drivers of any meeting, with their h
     if rng.below(3) == 0 {
       plan.put_turnout(Turnout { square, length: 1 + rng.below(9) })
     }
+
+    if rng.below(3) == 0 { plan.rule_out(square) }
   }
 
   var desk = Desk.new(plan)
@@ -404,6 +406,8 @@ test "the map shows every turnout, and both drivers of any meeting, with their h
         expect glyph == if turnout is none { arrow.repeat(2) } else { "T{arrow}" }
       } else if turnout is some(empty) {
         expect glyph == "T{empty.length}"
+      } else {
+        expect (glyph == "//") == plan.ruled_out.has(square)
       }
     }
   }
@@ -441,3 +445,40 @@ test "a household named Visitor is told from a visitor" {
   )
   expect screen.contains("Worst of all: A visitor backs up 30 m to the road.")
 }
+
+test "n rules out a square, or allows it again, and each can be undone" {
+  var desk = Desk.new()
+  expect desk.press("l→→→\r←n").contains("The lane, 10 m from the road. Ruled out.")
+  expect desk.press("↑").contains("┣═══//═")
+  expect not desk.press("↓n").contains("//")
+  expect desk.press("u").contains("┣═══//═") and not desk.press("u").contains("//")
+}
+
+test "off the lane or on the road, n is refused as t is" {
+  (keys, refusal) = each(
+    ("", "That's the public road."),
+    ("↓", "Put the cursor on the lane first."),
+    ("→↓", "Put the cursor on the lane first."),
+  )
+
+  var desk = Desk.new(bent_lane())
+  expect desk.press(keys + each("n", "t")).contains(refusal) and desk.app.revision == 0
+}
+
+test "t adds no turnout on a square that's ruled out, and erasing leaves the mark" {
+  var desk = Desk.new(mill_lane())
+  screen = desk.press("]".repeat(35) + "nt")
+  expect screen.contains("Turnouts are ruled out here. Press n to allow them.")
+  expect desk.app.plan.turnouts.is_empty()
+  expect desk.press(each("x↑", "e↑")).contains("//")
+}
+
+test "a turnout on a square that's ruled out still counts, and can be edited or erased" {
+  var desk = Desk.new(blind_bend())
+  screen = desk.press("wtn")
+  expect screen.contains("Longest reverse 0 m") and screen.contains("t edits it. Ruled out.")
+  expect desk.press("t\x7f8\r").contains("A turnout for vehicles up to 8 m")
+  expect desk.press("x[").contains("Longest reverse 100 m") and desk.app.plan.ruled_out.size == 1
+}
+
+expect screen_after("?").contains("// ruled out for turnouts")

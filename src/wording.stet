@@ -8,12 +8,16 @@ import ./survey { Meeting, Survey }
 
 pub fn square(plan: Plan, point: Point) -> Text {
   if point.is_on_road() { return "The public road." }
+
+  // A turnout or a driver may hide the mark on the map.
+  mark = if plan.ruled_out.has(point) { " Ruled out." } else { "" }
   if plan.turnout_at(point) is some(turnout) {
     place = meters(plan.position(turnout))
     return "A turnout for vehicles up to {turnout.length} m, {place} from the road. t edits it."
+      + mark
   }
 
-  if plan.lane.find(point) is some(at) { return "The lane, {meters(at)} from the road." }
+  if plan.lane.find(point) is some(at) { return "The lane, {meters(at)} from the road.{mark}" }
   if plan.obstacles.get(point) is some(obstacle) { return "{obstacle.title}." }
   household = plan.household_at(point) else return "Open ground."
   place = meters(plan.home(household))
