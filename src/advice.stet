@@ -26,6 +26,11 @@ pub spec fn Advice.fits(self, lane: [Point]) -> Bool {
   if @change is :turnout(turnout) { lane.has(turnout.square) } else { true }
 }
 
+// It builds or lengthens no turnout on any of these squares.
+pub spec fn Advice.avoids(self, ruled_out: Set<Point>) -> Bool {
+  if @change is :turnout(turnout) { not ruled_out.has(turnout.square) } else { true }
+}
+
 // Each square that it trims or meter that it adds costs the going price, and a turnout's quote goes
 // up by just that much.
 pub spec fn Advice.is_at_going_price(self, plan: Plan) -> Bool {
@@ -55,6 +60,7 @@ pub fn Advice.apply(self, edit plan: Plan) {
 // Returns the best work of each kind that helps at all, the most helpful first.
 pub fn suggest(plan: Plan, survey: Survey) -> List<Advice> {
   claim every advice in result { advice.fits(plan.lane) and advice.is_at_going_price(plan) }
+  claim every advice in result { advice.avoids(plan.ruled_out) }
 
   // No work makes a meeting worse, so those in which nobody backs up can be left out.
   troubles = survey.meetings.filter(meeting => meeting.outcome.reverse > 0)
@@ -81,12 +87,13 @@ fn best_trim(plan: Plan, survey: Survey, troubles: [Meeting]) -> Advice? {
 // than the next shorter of those.
 fn best_turnout(plan: Plan, survey: Survey, troubles: [Meeting]) -> Advice? {
   claim if result is some(advice) { advice.fits(plan.lane) and advice.is_at_going_price(plan) }
+  claim if result is some(advice) { advice.avoids(plan.ruled_out) }
 
   worst_first = troubles.sorted_by(meeting => -meeting.outcome.reverse)
   var best: Advice? = none
   for at in 1..survey.worst_by_spot.size {
     square = plan.lane[at]
-    if not has_room(plan, square) { continue }
+    if not may_build_on(plan, square) { continue }
     passers = survey.drivers.filter(driver => driver.home >= at)
     for length in Set.of(passers.map(driver => driver.length)) {
       (turnout, cents) = priced_turnout(plan, square, length) else continue
@@ -101,8 +108,10 @@ fn best_turnout(plan: Plan, survey: Survey, troubles: [Meeting]) -> Advice? {
   best
 }
 
-// A turnout needs some land beside the lane, though it may have a hedge on it.
-fn has_room(plan: Plan, square: Point) -> Bool {
+// A turnout needs a square that isn't ruled out, and some land beside it, though that may have a
+// hedge on it.
+fn may_build_on(plan: Plan, square: Point) -> Bool {
+  if plan.ruled_out.has(square) { return false }
   Direction.all.any(
     direction => square.step(direction) is some(side) and plan.conflict(side) is none
   )

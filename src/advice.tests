@@ -65,9 +65,9 @@ test "no turnout anywhere, of any length, beats the suggested one or matches it 
   plan = random_plan(seed)
   advice = turnout_advice(plan)
   (best, cost) = standing(plan, advice)
-  if advice is some(given) { expect model.has_verge(plan, given.squares()[0]) }
+  if advice is some(given) { expect model.may_suggest_turnout(plan, given.squares()[0]) }
   for square in plan.lane[1..] {
-    if not model.has_verge(plan, square) { continue }
+    if not model.may_suggest_turnout(plan, square) { continue }
     for length in 4..=9 {
       other = with_turnout(plan, square, length) else continue
       badness = badness_of(other)
@@ -129,6 +129,13 @@ test "a turnout isn't suggested between a driveway and a building" {
   settle(edit plan, "Bell", at(20, -1))
   plan.put_obstacle(at(21, 0), :building)
   expect turnout_advice(plan) is some(advice) and advice.squares() != [at(20, 0)]
+}
+
+test "a turnout isn't added or lengthened on a square that's ruled out" {
+  var plan = blind_bend()
+  if each(false, true) { plan.put_turnout(Turnout { square: at(20, 0), length: 3 }) }
+  plan.rule_out(at(20, 0))
+  expect turnout_advice(plan) is some(advice) and advice.squares()[0].is_beside(at(20, 0))
 }
 
 test "of two equally bad stretches, one is mended" {

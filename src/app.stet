@@ -49,6 +49,7 @@ pub type App {
   // What's on the screen is never left over from an earlier plan.
   claim @survey.is_of(@plan) and @bill.is_of(@plan)
   claim every advice in @suggestions { advice.fits(@plan.lane) and advice.is_at_going_price(@plan) }
+  claim every advice in @suggestions { advice.avoids(@plan.ruled_out) }
   claim @suggestions.is_empty() or @detour.is_empty()
   // A plan is saved when its revision has changed, so no edit may go uncounted.
   claim every method {

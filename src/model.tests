@@ -100,7 +100,7 @@ pub fn badness(lengths: [Int]) -> Badness {
 }
 
 // Whether there's open ground or a hedge beside this square of the lane.
-pub fn has_verge(plan: Plan, square: Point) -> Bool {
+fn has_verge(plan: Plan, square: Point) -> Bool {
   [(1, 0), (-1, 0), (0, 1), (0, -1)].any(((dx, dy)) => {
     if square.x + dx <= 0 { return false }
     side = Point { x: square.x + dx, y: square.y + dy }
@@ -108,6 +108,10 @@ pub fn has_verge(plan: Plan, square: Point) -> Bool {
       and plan.households.all(household => household.driveway != side)
       and plan.obstacles.get(side) != :building
   })
+}
+
+pub fn may_suggest_turnout(plan: Plan, square: Point) -> Bool {
+  has_verge(plan, square) and not plan.ruled_out.has(square)
 }
 
 pub fn homes(plan: Plan) -> List<Int> {

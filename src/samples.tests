@@ -95,5 +95,7 @@ pub fn random_plan(seed: u32) -> Plan {
     trim_per_square: amounts[rng.below(amounts.size)],
   })
 
+  for _ in 0..rng.below(8) { plan.rule_out(plan.lane[1 + rng.below(plan.lane.size - 1)]) }
+
   plan
 }

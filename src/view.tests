@@ -482,3 +482,12 @@ test "a turnout on a square that's ruled out still counts, and can be edited or 
 }
 
 expect screen_after("?").contains("// ruled out for turnouts")
+
+test "s passes over a square that's ruled out, until that's undone" {
+  var desk = Desk.new(mill_lane())
+  screen = desk.press("]".repeat(35) + "ntxs")
+  expect screen.contains("Most helpful: Add a") and not screen.contains("at 175 m")
+  expect screen.contains("The longest reverse falls to 70 m") and screen.contains("//")
+  expect not desk.press("\x1bu").contains("//") and desk.app.plan.value == mill_lane()
+  expect desk.press("s").contains("turnout at 175 m")
+}
