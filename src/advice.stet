@@ -110,7 +110,7 @@ fn best_turnout(plan: Plan, survey: Survey, troubles: [Meeting]) -> Advice? {
 
 // A turnout needs a square that isn't ruled out, and some land beside it, though that may have a
 // hedge on it.
-fn may_build_on(plan: Plan, square: Point) -> Bool {
+pub fn may_build_on(plan: Plan, square: Point) -> Bool {
   if plan.ruled_out.has(square) { return false }
   Direction.all.any(
     direction => square.step(direction) is some(side) and plan.conflict(side) is none
@@ -120,7 +120,7 @@ fn may_build_on(plan: Plan, square: Point) -> Bool {
 // Returns a turnout of this length and what it adds to the cost. A shorter one is lengthened, and
 // the extra meters are added to its quote. Returns none if that would take the quote over the
 // limit, or if one as long is there.
-fn priced_turnout(plan: Plan, square: Point, length: Length) -> (Turnout, Int)? {
+pub fn priced_turnout(plan: Plan, square: Point, length: Length) -> (Turnout, Size)? {
   existing = plan.turnout_at(square)
     else return (Turnout { square, length }, plan.prices.turnout_cents(length))
 

@@ -1,7 +1,7 @@
 // A slow, plain version of the rules, which drives every pair of vehicles at each other a square at
 // a time. It reads a plan's fields, and calls none of the code that it checks.
 import ./grid { Point }
-import ./plan { Plan }
+import ./plan { Plan, Turnout }
 
 data Vehicle { home: Int, length: Int }
 
@@ -112,6 +112,25 @@ fn has_verge(plan: Plan, square: Point) -> Bool {
 
 pub fn may_suggest_turnout(plan: Plan, square: Point) -> Bool {
   has_verge(plan, square) and not plan.ruled_out.has(square)
+}
+
+// Returns the turnout that a scheme would leave this far up the lane, if it may build there.
+pub fn scheme_turnout(plan: Plan, at: Int) -> Turnout? {
+  square = plan.lane[at]
+  passers = plan.households.filter(household => home_of(plan, household.driveway) >= at)
+  length = max(try passers.map(household => household.vehicle).max(), 5)
+  if not may_suggest_turnout(plan, square) { return none }
+
+  var turnout = Turnout { square, length }
+  existing = plan.turnouts.first_where(other => other.square == square) else return turnout
+  if existing.length >= length { return none }
+  if existing.quote is some(quote) {
+    raised = quote + plan.prices.turnout_per_meter * (length - existing.length)
+    if raised > 1_000_000 { return none }
+    turnout.quote = raised
+  }
+
+  turnout
 }
 
 pub fn homes(plan: Plan) -> List<Int> {
