@@ -2,8 +2,9 @@
 import ./advice { Advice, suggest }
 import ./bill { Bill }
 import ./form { Form }
-import ./grid { Direction, Point }
+import ./grid { Direction, Point, meters }
 import ./plan { Plan, Refusal, Turnout, mouth }
+import ./scheme { Request, Scheme, propose }
 import ./survey { Meeting, Survey }
 
 // While a pen is down, it draws wherever the cursor goes.
@@ -38,6 +39,8 @@ pub type App {
   is_mid_stroke: Bool = false,
   // The suggestions that are on offer. The first is on the map.
   pub readonly suggestions: List<Advice> = [],
+  // The scheme that's on the map, which isn't part of the plan until it's taken.
+  pub readonly scheme: Frozen<Scheme>? = none,
   pub page: Page = :map,
   pub form: Form? = none,
   // Why the last key did nothing.
@@ -101,6 +104,7 @@ fn App.set_plan(edit self, take plan: Frozen<Plan>) {
   @survey = Frozen.of(Survey.new(plan))
   @bill = Frozen.of(Bill.new(plan))
   @suggestions.clear()
+  @scheme = none
   @plan = plan
   @revision += 1
 }
@@ -155,6 +159,7 @@ pub fn App.put_tools_away(edit self) {
   @pen = none
   @is_mid_stroke = false
   @suggestions.clear()
+  @scheme = none
   @detour.clear()
 }
 
@@ -226,7 +231,7 @@ pub fn App.meeting_here(self) -> Meeting? {
 }
 
 pub fn App.shown_meeting(self) -> Meeting? {
-  if not @suggestions.is_empty() { return none }
+  if not @suggestions.is_empty() or @scheme is not none { return none }
   @meeting_here() else @survey.worst()
 }
 
@@ -320,11 +325,30 @@ pub fn App.suggest(edit self) {
   }
 }
 
-// Takes the suggestion that's on the map, if there is one.
+pub fn App.ask_for_scheme(edit self) {
+  if not @begin_command() { return }
+  @form = form.for_scheme()
+}
+
+// Puts the best scheme on the map, or says why there's none.
+fn App.show_scheme(edit self, request: Request) {
+  @scheme = propose(@plan, @survey, request).map(scheme => Frozen.of(scheme))
+  if @scheme is not none { return }
+  longest = @survey.longest_reverse()
+  @notice = if longest <= request.allowed_reverse() {
+    "The longest reverse is already {meters(longest)}."
+  } else {
+    "No scheme would shorten the longest reverse."
+  }
+}
+
+// Takes the suggestion or the scheme that's on the map, if there is one.
 pub fn App.confirm(edit self) {
   shown: Advice? = copy @suggestions.first()
+  proposed = copy @scheme
   if not @begin_command() { return }
   if shown is some(advice) { _ = @change((edit plan) => advice.apply(edit plan)) }
+  if proposed is some(scheme) { _ = @change((edit plan) => plan = scheme.plan) }
 }
 
 // The help can be read in the middle of a route.
@@ -342,7 +366,25 @@ pub fn App.submit_form(edit self) {
   claim @detour == old @detour
 
   var filled = @form.take() else return
-  if @change((edit plan) => filled.apply(edit plan)) { return }
+  is_accepted = if filled.subject == :scheme {
+    @submit_request(filled)
+  } else {
+    @change((edit plan) => filled.apply(edit plan))
+  }
+
+  if is_accepted { return }
   filled.problem = replace(edit @notice, "")
   @form = filled
+}
+
+// Returns false, and says why, if an entry is refused.
+fn App.submit_request(edit self, filled: Form) -> Bool {
+  request = filled.request() catch refusal {
+    @notice = refusal.message
+    return false
+  }
+
+  @show_scheme(request)
+  if @scheme is some(scheme) { @cursor = scheme.additions[0].turnout.square }
+  true
 }

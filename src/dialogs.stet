@@ -16,6 +16,7 @@ const keys_help: List<(Text, Text)> = [
   ("u  r", "Undo and redo."),
   ("[  ]  w", "Follow the lane, or go to its worst spot."),
   ("s", "Suggest the most helpful turnout or trim."),
+  ("g", "Plan all the turnouts at once, for a goal or a budget."),
   ("m  p", "Show who pays what, or set the prices."),
   ("q", "Quit. The plan is saved as you go."),
 ]

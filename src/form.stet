@@ -2,8 +2,9 @@
 import unicode
 import ./grid { Point }
 import ./plan { Household, Length, Money, Name, Plan, Price, Prices, Refusal, Turnout, car_length }
+import ./scheme { Goal, Request }
 
-pub type Subject = driveway(Point) | turnout(Point) | prices
+pub type Subject = driveway(Point) | turnout(Point) | prices | scheme
 
 // `hint` says what a blank field means.
 pub data Field { label: Text, value: Text, hint: Text = "" }
@@ -52,8 +53,34 @@ pub fn for_prices(prices: Prices) -> Form {
   }
 }
 
+pub fn for_scheme() -> Form {
+  Form {
+    subject: :scheme,
+    title: "Plan all the turnouts",
+    fields: [
+      Field { label: "Goal: the longest reverse to allow, in meters", value: "", hint: "0" },
+      Field { label: "Budget, in dollars", value: "", hint: "no limit" },
+    ],
+  }
+}
+
+fn Form.values(self) -> List<Str> { @fields.map(field => unicode.trim(field.value)) }
+
+pub fn Form.request(self) -> Request {
+  require @subject == :scheme
+
+  values = @values()
+  var request = Request {}
+  if not values[0].is_empty() { request.goal = parse_goal(values[0]) }
+  if not values[1].is_empty() {
+    request.budget = parse_price(values[1]) catch _ { fail Refusal.bad_budget }
+  }
+
+  request
+}
+
 pub fn Form.apply(self, edit plan: Plan) {
-  values = @fields.map(field => unicode.trim(field.value))
+  values = @values()
   match @subject {
     :driveway(driveway) => {
       name = Name.of(values[0]) else fail Refusal.bad_name
@@ -68,6 +95,7 @@ pub fn Form.apply(self, edit plan: Plan) {
       turnout_per_meter: parse_price(values[0]),
       trim_per_square: parse_price(values[1]),
     })
+    :scheme => {}  // Asking for one changes nothing.
   }
 }
 
@@ -76,11 +104,20 @@ fn parse_length(text: Str) -> Length {
   Length.of(meters) else fail Refusal.bad_length
 }
 
-// Commas have to group thousands, so that "12,50" isn't taken for $1,250.
-fn parse_price(text: Str) -> Price {
-  digits = text.trim_prefix("$")
+// Commas have to group thousands, so that "12,50" isn't taken for 1,250.
+fn without_commas(digits: Str) -> Text? {
   bare = digits.replace(",", "")
-  if digits != bare and digits != bare.with_commas() { fail Refusal.bad_price }
+  if digits == bare or digits == bare.with_commas() { bare } else { none }
+}
+
+fn parse_goal(text: Str) -> Goal {
+  bare = without_commas(text) else fail Refusal.bad_goal
+  meters = bare.to_int() else fail Refusal.bad_goal
+  Goal.of(meters) else fail Refusal.bad_goal
+}
+
+fn parse_price(text: Str) -> Price {
+  bare = without_commas(text.trim_prefix("$")) else fail Refusal.bad_price
   amount = Money.read(bare) else fail Refusal.bad_price
   Price.of(amount) else fail Refusal.bad_price
 }
@@ -91,4 +128,10 @@ expect parse_price("$1,250.5") == 1250.50
 
 test "a price is never rounded or guessed at" {
   expect parse_price(each("", "12,50", "0.001", "-1", "1000000.01", "ten")) fails :bad_price
+}
+
+expect parse_goal("0") == 0 and parse_goal("10000") == 10_000 and parse_goal("1,250") == 1250
+
+test "a goal is never rounded or guessed at" {
+  expect parse_goal(each("12.5", "12,5", "-1", "10001", "ten")) fails :bad_goal
 }

@@ -52,9 +52,13 @@ pub fn paint(edit frame: Frame, edit app: App) {
     picture.put(point, Tile { glyph: "++", style: Style { color: :cyan } })
   }
 
+  proposed = Tile { glyph: "**", style: Style { color: :black, background: :yellow, bold: true } }
   if app.suggestions.first() is some(advice) {
-    style = Style { color: :black, background: :yellow, bold: true }
-    for point in advice.squares() { picture.put(point, Tile { glyph: "**", style }) }
+    for point in advice.squares() { picture.put(point, proposed) }
+  }
+
+  if app.scheme is some(scheme) {
+    for addition in scheme.additions { picture.put(addition.turnout.square, proposed) }
   }
 
   for row in 0..rows {

@@ -15,6 +15,8 @@ pub table Refusal  | message: Str {
   name_taken       | "Another household has that name."
   bad_length       | "A length is a whole number of meters, from 1 to 100."
   bad_price        | "A price is in dollars and cents, from 0 to 1,000,000."
+  bad_goal         | "A goal is a whole number of meters, from 0 to 10,000."
+  bad_budget       | "A budget is in dollars and cents, from 0 to 1,000,000."
   off_lane         | "Put the cursor on the lane first."
   stray_turnout    | "A turnout has to be on the lane."
   strands_turnout  | "That would cut off a turnout. Erase it first."

@@ -12,7 +12,7 @@ const alarm = Style { color: :red, bold: true }
 
 const key_lines = [
   "l lane  h hedge  b building  d driveway  t turnout  c trim  x erase  u undo",
-  "[ ] follow the lane  w worst spot  s suggest  m money  ? help  q quit",
+  "[ ] follow the lane  w worst spot  s suggest  g scheme  m money  ? help  q quit",
 ]
 
 table arrow_key(direction: Direction) -> tui.Key {
@@ -69,13 +69,17 @@ fn headline(app: App) {
   })
 }
 
-// Tells the suggestion or the meeting that's on the map, or else what to do next.
+// Tells the suggestion, the scheme or the meeting that's on the map, or else what to do next.
 fn story(app: App) {
   if app.suggestions.first() is some(advice) {
     is_best = app.suggestions.all(other => advice.rank() <= other.rank())
     title = if is_best { "Most helpful" } else { "Another way" }
     ui.text("{title}: {wording.advice(app.plan, advice)}", style: Style { bold: true })
     ui.text(wording.benefit(app.survey, advice))
+  } else if app.scheme is some(scheme) {
+    ui.text(wording.scheme(scheme), style: Style { bold: true })
+    if wording.missed_goal(scheme) is some(miss) { ui.text(miss, style: alarm) }
+    ui.text(wording.scheme_square(app.plan, scheme, app.cursor))
   } else if app.shown_meeting() is some(meeting) {
     ui.text(wording.sighting(app.plan, app.survey, meeting))
     title = if app.meeting_here() is none { "Worst of all" } else { "Worst here" }
@@ -102,6 +106,8 @@ fn status_line(app: App) {
   } else if not app.suggestions.is_empty() {
     another = if app.suggestions.size > 1 { "s shows another way. " } else { "" }
     ui.text("Enter adds it to the plan. {another}Esc leaves it.", style: Style { color: :cyan })
+  } else if app.scheme is not none {
+    ui.text("Enter adds it all. Esc drops it.", style: Style { color: :cyan })
   } else if not app.detour.is_empty() {
     ui.text(
       "Draw the new route with the arrows, until it rejoins the lane. Esc cancels.",
@@ -136,6 +142,7 @@ fn map_keys(edit app: App) {
   if ui.is_pressed(:char(']')) { app.follow_lane(1) }
   if ui.is_pressed(:char('w')) { app.go_to_worst() }
   if ui.is_pressed(:char('s')) { app.suggest() }
+  if ui.is_pressed(:char('g')) { app.ask_for_scheme() }
   if ui.is_pressed(:char('m')) { app.open(:costs) }
   if ui.is_pressed(:char('?')) { app.open(:help) }
   if ui.is_pressed(:char('p')) { app.edit_prices() }

@@ -202,7 +202,7 @@ test "the help explains the marks of suggestions, routes and drivers on turnouts
 }
 
 test "no keys break the figures on the screen, and undo takes all of them back" (seed: u32) {
-  keys = "→→→↓↓↓←←↑↑lLhHbdtncxeur[]]]wssmp?\r\r\r\x1b\t7".char_list()
+  keys = "→→→↓↓↓←←↑↑lLhHbdtncxeur[]]]wssggmp?\r\r\r\x1b\t7".char_list()
   start = random_plan(seed)
   var desk = Desk.new(start), rng = random.new(seed)
   for _ in 0..60 { _ = desk.press("{keys[rng.below(keys.size)]}") }
@@ -214,7 +214,7 @@ test "no keys break the figures on the screen, and undo takes all of them back" 
 }
 
 test "no words are cut off at 80 by 24, whatever the names and the keys" (seed: u32) {
-  keys = "→→↓↓←←↑↑lLhbtncxeuu[]]]wssmp\r\r\x1b\x1b".char_list()
+  keys = "→→↓↓←←↑↑lLhbtncxeuu[]]]wssggmp\r\r\x1b\x1b".char_list()
   var plan = random_plan(seed), rng = random.new(seed)
   for household in copy plan.households {
     name = "{household.name}{" and family".repeat(rng.below(5))}"
@@ -234,7 +234,7 @@ test "no words are cut off at 80 by 24, whatever the names and the keys" (seed: 
 test "undo and redo go back and forth through each stroke or edit in turn" (seed: u32) {
   edits = [
     "l→↓\r", "l←↑\r", "h→↓\r", "b↓←\r", "c↑→\r", "e←↓\r", "H", "x", "]]t\x1b", "s\r", "p1\r\x1b",
-    "]↓dAmes\r\x1b", "]n",
+    "]↓dAmes\r\x1b", "]n", "g\r\r",
   ]
   var desk = Desk.new(random_plan(seed)), rng = random.new(seed)
   var history: List<Plan> = [desk.app.plan.value], now = 0
@@ -342,7 +342,7 @@ test "no key but the arrows and Esc changes a half-drawn route, or anything unde
       _ = desk.press(["\x1b", "\r", "?"][rng.below(3)])
     }
 
-    is_for_map = key == delete or "lLhHbdtncxeur[]wsmp\r".contains(key)
+    is_for_map = key == delete or "lLhHbdtncxeur[]wsgmp\r".contains(key)
     expect screen.contains(finish_the_route) == is_for_map
     expect desk.app.detour == before.detour and desk.app.cursor == before.cursor
     expect desk.app.revision == before.revision and desk.app.pen is none
@@ -481,8 +481,6 @@ test "a turnout on a square that's ruled out still counts, and can be edited or 
   expect desk.press("x[").contains("Longest reverse 100 m") and desk.app.plan.ruled_out.size == 1
 }
 
-expect screen_after("?").contains("// ruled out for turnouts")
-
 test "s passes over a square that's ruled out, until that's undone" {
   var desk = Desk.new(mill_lane())
   screen = desk.press("]".repeat(35) + "ntxs")
@@ -490,4 +488,79 @@ test "s passes over a square that's ruled out, until that's undone" {
   expect screen.contains("The longest reverse falls to 70 m") and screen.contains("//")
   expect not desk.press("\x1bu").contains("//") and desk.app.plan.value == mill_lane()
   expect desk.press("s").contains("turnout at 175 m")
+}
+
+const two_turnouts = "Scheme: 2 turnouts for $7,200.00. The longest reverse falls to 40 m."
+
+test "a scheme is shown with the cursor on its first turnout, and is only added at Enter" {
+  var desk = Desk.new(mill_lane())
+  screen = desk.press("g50\r")
+  expect screen.contains(two_turnouts) and not screen.contains("misses")
+  expect screen.contains("Add a 12 m turnout at 105 m, for $3,600.00.")
+  lane = copy desk.app.plan.lane
+  expect desk.app.cursor == lane[21] and desk.glyph_at(screen, lane[21]) == "**"
+  expect desk.app.revision == 0
+
+  expect desk.press("\r").contains("Longest reverse 40 m (was 150 m)   Cost $7,200.00")
+  expect desk.app.plan.turnouts.map(turnout => turnout.square) == [lane[21], lane[40]]
+  expect not desk.press("u").contains("**") and desk.app.plan.value == mill_lane()
+}
+
+test "it says what a goal and a budget come to" {
+  (entries, words) = each(
+    ("\t7200", two_turnouts),
+    ("\t$7,199.99", "Scheme: 1 turnout for $3,600.00. The longest reverse falls to 65 m."),
+    ("\t3599.99", "No scheme would shorten the longest reverse."),
+    ("", "Scheme: 7 turnouts for $25,200.00. The longest reverse falls to 0 m."),
+    ("30", "Scheme: 3 turnouts for $10,800.00. The longest reverse falls to 25 m."),
+    ("40\t7200", two_turnouts),
+    ("30\t10000", "{two_turnouts} That misses the goal of 30 m."),
+    ("39\t7200", "{two_turnouts} That misses the goal of 39 m."),
+    ("0\t7200", "{two_turnouts} That misses the goal of 0 m."),
+    ("150", "The longest reverse is already 150 m."),
+    ("10000", "The longest reverse is already 150 m."),
+  )
+
+  var desk = Desk.new(mill_lane())
+  screen = desk.press("g{entries}\r")
+  expect says(screen, words) and desk.app.form is none
+  expect screen.contains("misses") == words.contains("misses")
+  expect screen.contains("**") == words.starts_with("Scheme")
+}
+
+test "a bad goal or budget keeps the form open, and it's blank the next time" {
+  (entries, why) = each(
+    ("12.5", "A goal is a whole number of meters, from 0 to 10,000."),
+    ("10001", "A goal is a whole number of meters, from 0 to 10,000."),
+    ("\t-1", "A budget is in dollars and cents, from 0 to 1,000,000."),
+  )
+
+  var desk = Desk.new(mill_lane())
+  expect desk.press("g{entries}\r").contains(why) and desk.app.form is not none
+  expect desk.app.scheme is none
+  expect desk.press("\x1bg\r").contains("Scheme: 7 turnouts")
+}
+
+test "the arrows keep a scheme, and Esc drops it" {
+  var desk = Desk.new(mill_lane())
+  screen = desk.press("g50\r←")
+  expect screen.contains(two_turnouts) and screen.contains("The lane, 100 m from the road.")
+  expect desk.press("→").contains("Add a 12 m turnout at 105 m")
+  expect not desk.press("\x1b").contains("**")
+  expect desk.press("\r").contains("Longest reverse 150 m") and desk.app.revision == 0
+}
+
+test "any other key for the map drops a scheme, and acts as usual" {
+  key = each("l", "L", "h", "H", "b", "d", "t", "c", "x", "e", "u", "r", "w", "s", "g", "p")
+  var with_scheme = Desk.new(mill_lane()), without = Desk.new(mill_lane())
+  _ = with_scheme.press("g50\r")
+  _ = without.press("g50\r")
+  expect with_scheme.press(key) == without.press("\x1b{key}") and with_scheme.app.scheme is none
+  expect with_scheme.app.plan.value == without.app.plan.value
+}
+
+test "the help has the keys for schemes and ruling out, and the legend has the mark" {
+  screen = screen_after("?")
+  expect has_row(screen, "t n Add or edit") and has_row(screen, "g Plan all the turnouts")
+  expect screen.contains("// ruled out for turnouts")
 }

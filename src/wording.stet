@@ -2,7 +2,8 @@
 import ./advice { Advice }
 import ./bill { dollars }
 import ./grid { Point, meters }
-import ./plan { Plan }
+import ./plan { Plan, Turnout }
+import ./scheme { Scheme }
 import ./score { Score }
 import ./survey { Meeting, Survey }
 
@@ -55,15 +56,40 @@ pub fn advice(plan: Plan, suggested: Advice) -> Text {
   proved require suggested.fits(plan.lane)
 
   work = match suggested.change {
-    :turnout(turnout) if plan.turnout_at(turnout.square) is none =>
-      "Add a {turnout.length} m turnout at {meters(plan.position(turnout))}"
-    :turnout(turnout) =>
-      "Lengthen the turnout at {meters(plan.position(turnout))} to {turnout.length} m"
+    :turnout(turnout) => turnout_work(plan, turnout, plan.position(turnout))
     :trim(squares) =>
       "Trim {meters(squares.size)} of hedge near {meters(plan.nearest_on_lane(squares[0]))}"
   }
 
   "{work}, for {dollars(suggested.cents)}."
+}
+
+fn turnout_work(plan: Plan, turnout: Turnout, at: Size) -> Text {
+  if plan.turnout_at(turnout.square) is none {
+    "Add a {turnout.length} m turnout at {meters(at)}"
+  } else {
+    "Lengthen the turnout at {meters(at)} to {turnout.length} m"
+  }
+}
+
+pub fn scheme(proposed: Scheme) -> Text {
+  turnouts = proposed.additions.size.with_noun("turnout", "turnouts")
+  "Scheme: {turnouts} for {dollars(proposed.cents)}. "
+    + "The longest reverse falls to {meters(proposed.longest_reverse)}."
+}
+
+// Returns none if the goal is met, or was left blank.
+pub fn missed_goal(proposed: Scheme) -> Text? {
+  goal = try proposed.request.goal
+  if proposed.longest_reverse <= proposed.request.allowed_reverse() { return none }
+  "That misses the goal of {goal.with_commas()} m."
+}
+
+// Says what the scheme would build on this square, or else what's there.
+pub fn scheme_square(plan: Plan, proposed: Scheme, point: Point) -> Text {
+  addition = proposed.additions.first_where(each => each.turnout.square == point)
+    else return square(plan, point)
+  "{turnout_work(plan, addition.turnout, addition.at)}, for {dollars(addition.cents)}."
 }
 
 pub fn benefit(survey: Survey, suggested: Advice) -> Text {
