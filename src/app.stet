@@ -54,6 +54,7 @@ pub type App {
   claim every advice in @suggestions { advice.fits(@plan.lane) and advice.is_at_going_price(@plan) }
   claim every advice in @suggestions { advice.avoids(@plan.ruled_out) }
   claim @suggestions.is_empty() or @detour.is_empty()
+  claim @scheme is none or @detour.is_empty()
   // A plan is saved when its revision has changed, so no edit may go uncounted.
   claim every method {
     @revision > old @revision or (@revision == old @revision and identical(@plan, old @plan))
@@ -208,7 +209,7 @@ fn App.draw_detour(edit self, point: Point) {
 
 // Moves the cursor this many squares away from the road, along the lane. From off the lane, it goes
 // to the nearest square of it.
-pub fn App.follow_lane(edit self, squares: Int) {
+fn App.follow_lane(edit self, squares: Int) {
   if not @begin_command() { return }
   at = @plan.nearest_on_lane(@cursor)
   @cursor = if @plan.lane[at] != @cursor {
@@ -216,6 +217,20 @@ pub fn App.follow_lane(edit self, squares: Int) {
   } else {
     @plan.lane.get(at + squares) else return
   }
+}
+
+// Goes to the scheme's next or previous turnout, or with no scheme, one square along the lane.
+pub fn App.step_along(edit self, is_forward: Bool) {
+  scheme = @scheme else return @follow_lane(if is_forward { 1 } else { -1 })
+  at = @plan.nearest_on_lane(@cursor)
+  others = scheme.additions.filter(addition => addition.turnout.square != @cursor)
+  next = if is_forward {
+    others.first_where(addition => addition.at >= at)
+  } else {
+    others.last_where(addition => addition.at <= at)
+  }
+
+  if next is some(addition) { @cursor = addition.turnout.square }
 }
 
 pub fn App.go_to_worst(edit self) {
@@ -233,6 +248,11 @@ pub fn App.meeting_here(self) -> Meeting? {
 pub fn App.shown_meeting(self) -> Meeting? {
   if not @suggestions.is_empty() or @scheme is not none { return none }
   @meeting_here() else @survey.worst()
+}
+
+// The bill as it would be with the scheme that's on the map, or else as it is.
+pub fn App.shown_bill(self) -> read Bill {
+  if @scheme is some(scheme) { scheme.bill } else { @bill.value }
 }
 
 // Moves the cursor, and draws there if a pen is down. Every pen but the lane's skips over a square
@@ -296,13 +316,17 @@ pub fn App.place_turnout(edit self) {
   })
 }
 
+// A scheme that's on the map is worked out again.
 pub fn App.toggle_ruled_out(edit self) {
+  request = @scheme?.request
   if not @begin_command() { return }
   square = @cursor
   _ = @change((edit plan) => {
     if not plan.lane.has(square) { fail Refusal.off_lane }
     if plan.ruled_out.has(square) { plan.allow(square) } else { plan.rule_out(square) }
   })
+
+  if request is some(same) { @show_scheme(same) }
 }
 
 // Shows the most helpful work. Asking again shows the best of the other kind.
@@ -332,6 +356,8 @@ pub fn App.ask_for_scheme(edit self) {
 
 // Puts the best scheme on the map, or says why there's none.
 fn App.show_scheme(edit self, request: Request) {
+  require @detour.is_empty()
+
   @scheme = propose(@plan, @survey, request).map(scheme => Frozen.of(scheme))
   if @scheme is not none { return }
   longest = @survey.longest_reverse()
@@ -351,9 +377,10 @@ pub fn App.confirm(edit self) {
   if proposed is some(scheme) { _ = @change((edit plan) => plan = scheme.plan) }
 }
 
-// The help can be read in the middle of a route.
+// Either page can be read over a scheme, and the help in the middle of a route.
 pub fn App.open(edit self, page: Page) {
-  if (page == :help and @is_mid_route()) or @begin_command() { @page = page }
+  keeps_tools = @scheme is not none or (page == :help and @is_mid_route())
+  if keeps_tools or @begin_command() { @page = page }
 }
 
 pub fn App.edit_prices(edit self) {

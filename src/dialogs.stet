@@ -67,10 +67,11 @@ fn close_on(key: Char, edit app: App) {
 }
 
 fn costs(edit app: App) {
-  ui.dialog("costs", "Who pays what", width: :fixed(70), () => {
-    shares(app.bill)
+  title = if app.scheme is none { "Who pays what" } else { "Who would pay what" }
+  ui.dialog("costs", title, width: :fixed(70), () => {
+    shares(app.shown_bill())
     ui.label("")
-    jobs(app.bill)
+    jobs(app.shown_bill())
     ui.label("")
     ui.label("p prices  PgDn more  Esc back", style: Style { dim: true })
     if ui.is_pressed(:char('p')) { app.edit_prices() }

@@ -79,6 +79,43 @@ test "on the example, a turnout shows the heading of the driver who's on it" wit
   })
 }
 
+test "a scheme is only saved once it's taken" with scenarios {
+  scenarios.run(main, autostart: false, () => {
+    (keys, is_taken) = each(("q", false), ("mq", false), ("\rq", true))
+    write_file("lane.json", mill_lane)
+    program = start()
+    press(program, "g50\r", "Scheme: 2 turnouts")
+    program.type_text(keys)
+    expect program.wait_for_exit(5s) == 0
+    expect read_file("lane.json") is some(text) and text.contains(`"turnouts":[]`) != is_taken
+  })
+}
+
+test "squares that are ruled out under a scheme still are the next time" with scenarios {
+  scenarios.run(main, autostart: false, () => {
+    write_file("lane.json", mill_lane)
+    first = start()
+    press(first, "g50\rn]n", "falls to 45 m")
+    first.type_text("\x1bq")
+    expect first.wait_for_exit(5s) == 0
+
+    second = start()
+    expect screen(second).count("//") == 2 and screen(second).contains("Longest reverse 150 m")
+    press(second, "g50\r", "Add a 12 m turnout at 110 m")
+    press(second, "]", "Add a 12 m turnout at 205 m")
+  })
+}
+
+test "a file opens again after a marked square has left the lane" with scenarios {
+  scenarios.run(main, autostart: false, () => {
+    (keys, marks) = each(("q", 0), ("uq", 1))
+    write_file("lane.json", file_of(bent_lane()))
+    first = start()
+    first.type_text("]]]n[L{up}{up}{right}{right}{down}{down}{keys}")
+    expect first.wait_for_exit(5s) == 0 and screen(start()).count("//") == marks
+  })
+}
+
 test "the plan is saved as it changes, so a kill doesn't lose it" with scenarios {
   scenarios.run(main, autostart: false, () => {
     first = start()

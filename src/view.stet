@@ -107,7 +107,10 @@ fn status_line(app: App) {
     another = if app.suggestions.size > 1 { "s shows another way. " } else { "" }
     ui.text("Enter adds it to the plan. {another}Esc leaves it.", style: Style { color: :cyan })
   } else if app.scheme is not none {
-    ui.text("Enter adds it all. Esc drops it.", style: Style { color: :cyan })
+    ui.text(
+      "Enter adds it all. [ ] visit its turnouts. n rules out a square. Esc drops it.",
+      style: Style { color: :cyan },
+    )
   } else if not app.detour.is_empty() {
     ui.text(
       "Draw the new route with the arrows, until it rejoins the lane. Esc cancels.",
@@ -138,8 +141,8 @@ fn map_keys(edit app: App) {
   if ui.is_pressed(:char('d')) { app.edit_driveway() }
   if ui.is_pressed(:char('t')) { app.place_turnout() }
   if ui.is_pressed(:char('n')) { app.toggle_ruled_out() }
-  if ui.is_pressed(:char('[')) { app.follow_lane(-1) }
-  if ui.is_pressed(:char(']')) { app.follow_lane(1) }
+  if ui.is_pressed(:char('[')) { app.step_along(is_forward: false) }
+  if ui.is_pressed(:char(']')) { app.step_along(is_forward: true) }
   if ui.is_pressed(:char('w')) { app.go_to_worst() }
   if ui.is_pressed(:char('s')) { app.suggest() }
   if ui.is_pressed(:char('g')) { app.ask_for_scheme() }

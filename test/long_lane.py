@@ -1,5 +1,5 @@
 #!/usr/bin/env python3
-"""Opens lanes of 5 km with 50 households in the built program, and takes a suggestion on each."""
+"""Opens lanes of 5 km with 50 households in the built program, and takes a suggestion and schemes on each."""
 import fcntl, json, os, pty, struct, subprocess, termios, time
 
 STEPS = {"R": (1, 0), "L": (-1, 0), "U": (0, -1), "D": (0, 1)}
@@ -63,3 +63,14 @@ for name, drawn in LANES.items():
         saved = json.load(file)
     assert saved["lane"] == drawn["lane"] and (saved.get("turnouts") or saved.get("trims")), name
     print(f"{name}: opened in {opening:.2f} s, and took a suggestion in {suggesting:.2f} s")
+
+    for entries in ["", "50", "\t40000"]:
+        with open("lane.json", "w") as file:
+            json.dump(drawn, file)
+        _, proposing = run(f"g{entries}\rq".encode())
+        assert proposing < 3, (name, entries, proposing)
+        _, taking = run(f"g{entries}\r\rq".encode())
+        with open("lane.json") as file:
+            turnouts = json.load(file)["turnouts"]
+        assert turnouts and ("40000" not in entries or sum(300 * each["length"] for each in turnouts) <= 40000), name
+        print(f"  {entries!r}: {len(turnouts)} turnouts in {proposing:.2f} s, or {taking:.2f} s with taking them")
