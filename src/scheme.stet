@@ -1,7 +1,7 @@
 // Plans all the turnouts at once, for a goal or a budget.
 import ./advice { may_build_on, priced_turnout }
 import ./bill { Bill }
-import ./cover { Cover, Stretch, cheapest_cover }
+import ./cover { Cover, Stretch, are_sites, cheapest_cover, cost_of, has_place_in, is_cover }
 import ./grid { meters_per_square }
 import ./plan { Plan, Price, Turnout }
 import ./survey { Meeting, Survey }
@@ -27,6 +27,32 @@ pub type Scheme {
   pub readonly longest_reverse: Size,
   pub readonly plan: Plan,
   pub readonly bill: Bill,
+}
+
+spec fn is_within_budget(cents: Int, budget: Int?) -> Bool {
+  if budget is some(most) { cents <= most } else { true }
+}
+
+// Wherever somebody backs up farther than `limit`, one of the two is that close to one of the
+// places.
+spec fn serves(places: [Size], meetings: [Meeting], limit: Int) -> Bool {
+  every meeting in meetings {
+    meeting.outcome.reverse <= limit
+      or has_place_in(places, meeting.seen.inbound - limit, meeting.seen.outbound + limit)
+  }
+}
+
+// A choice that costs `cents` and leaves `longest` is as good as the other one. It meets the goal
+// if that does, or else comes as close, and it only costs more if it's closer.
+spec fn is_as_good(
+  cents: Int,
+  longest: Int,
+  other_cents: Int,
+  other_longest: Int,
+  goal: Int,
+) -> Bool {
+  longest <= max(other_longest, goal)
+    and (cents <= other_cents or other_longest > max(longest, goal))
 }
 
 // Returns none if the goal is already met, or if nothing within the budget would shorten the
@@ -62,6 +88,33 @@ fn offer_at(plan: Plan, survey: Survey, at: Size) -> Addition? {
 
 // Returns the places for the best scheme, and the longest reverse that they leave.
 fn choose(survey: Survey, prices: [Size?], request: Request) -> (Cover, Size)? {
+  claim if result is some((cover, longest)) {
+    are_sites(cover.places, prices)
+      and cover.cents == cost_of(cover.places, prices)
+      and is_within_budget(cover.cents, request.budget?.units)
+      and longest < survey.longest_reverse()
+      and serves(cover.places, survey.meetings, longest)
+      and every limit in 0..longest { not serves(cover.places, survey.meetings, limit) }
+  }
+
+  claim every other: [Size] {
+    every limit in 0..survey.longest_reverse() {
+      if are_sites(other, prices)
+          and serves(other, survey.meetings, limit)
+          and is_within_budget(cost_of(other, prices), request.budget?.units)
+          and request.allowed_reverse() < survey.longest_reverse() {
+        result is some((cover, longest))
+          and is_as_good(
+            cover.cents,
+            longest,
+            cost_of(other, prices),
+            limit,
+            request.allowed_reverse(),
+          )
+      }
+    }
+  }
+
   (now, goal) = (survey.longest_reverse(), request.allowed_reverse())
   if now <= goal { return none }
 
@@ -73,6 +126,11 @@ fn choose(survey: Survey, prices: [Size?], request: Request) -> (Cover, Size)? {
   // A shorter reverse never costs less, so the range can be halved.
   var shortest: Size = 0, longest = now, best = Cover {}
   while shortest < longest {
+    invariant shortest <= longest <= now
+    invariant longest == now or is_cheapest_for(best, longest, survey.meetings, prices, to_spend)
+    invariant shortest == 0
+      or is_cheapest_for(none, shortest - 1, survey.meetings, prices, to_spend)
+
     limit = (shortest + longest) / 2
     if cheapest_for(limit, survey.meetings, prices, to_spend) is some(cover) {
       (longest, best) = (limit, cover)
@@ -81,16 +139,56 @@ fn choose(survey: Survey, prices: [Size?], request: Request) -> (Cover, Size)? {
     }
   }
 
+  prove every places: [Size] {
+    every limit: Int {
+      every looser: Int {
+        if limit <= looser and serves(places, survey.meetings, limit) {
+          serves(places, survey.meetings, looser)
+        }
+      }
+    }
+  }
+
   if longest == now { none } else { (best, longest) }
+}
+
+spec fn is_cheapest_for(
+  found: Cover?,
+  limit: Int,
+  meetings: [Meeting],
+  prices: [Size?],
+  budget: Int?,
+) -> Bool {
+  (if found is some(cover) {
+    are_sites(cover.places, prices)
+      and serves(cover.places, meetings, limit)
+      and cover.cents == cost_of(cover.places, prices)
+      and is_within_budget(cover.cents, budget)
+  })
+    and every other: [Size] {
+      if are_sites(other, prices)
+          and serves(other, meetings, limit)
+          and is_within_budget(cost_of(other, prices), budget) {
+        found is some(cover) and cover.cents <= cost_of(other, prices)
+      }
+    }
 }
 
 // Returns the cheapest way to get every reverse down to `limit`, unless that's over the budget.
 fn cheapest_for(limit: Size, meetings: [Meeting], prices: [Size?], budget: Int?) -> Cover? {
+  claim is_cheapest_for(result, limit, meetings, prices, budget)
+
   // A scheme's turnout fits whoever passes it, so any that either driver can back up to will do.
   stretches = meetings.filter(meeting => meeting.outcome.reverse > limit).map(meeting => Stretch {
     first: meeting.seen.inbound - limit,
     last: meeting.seen.outbound + limit,
   })
+
+  prove every places: [Size] {
+    if are_sites(places, prices) {
+      serves(places, meetings, limit) == is_cover(places, stretches, prices, 0)
+    }
+  }
 
   cover = try cheapest_cover(stretches, prices)
   if budget is some(most) and cover.cents > most { none } else { cover }
