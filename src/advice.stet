@@ -36,18 +36,20 @@ pub spec fn Advice.avoids(self, ruled_out: Set<Point>) -> Bool {
 pub spec fn Advice.is_at_going_price(self, plan: Plan) -> Bool {
   match @change {
     :trim(squares) => @cents == plan.prices.trim_per_square.units * squares.size
-    :turnout(turnout) => {
-      existing = plan.turnouts.first_where(other => other.square == turnout.square)
-      added = turnout.length - (existing?.length else 0)
-      is_quote_raised = if existing?.quote is some(quoted) {
-        turnout.quote is some(quote) and quote.units == quoted.units + @cents
-      } else {
-        turnout.quote is none
-      }
-
-      added > 0 and @cents == plan.prices.turnout_per_meter.units * added and is_quote_raised
-    }
+    :turnout(turnout) => is_priced_at(plan, turnout, @cents)
   }
+}
+
+pub spec fn is_priced_at(plan: Plan, turnout: Turnout, cents: Int) -> Bool {
+  existing = plan.turnouts.first_where(other => other.square == turnout.square)
+  added = turnout.length - (existing?.length else 0)
+  is_quote_raised = if existing?.quote is some(quoted) {
+    turnout.quote is some(quote) and quote.units == quoted.units + cents
+  } else {
+    turnout.quote is none
+  }
+
+  added > 0 and cents == plan.prices.turnout_per_meter.units * added and is_quote_raised
 }
 
 pub fn Advice.apply(self, edit plan: Plan) {
@@ -111,6 +113,8 @@ fn best_turnout(plan: Plan, survey: Survey, troubles: [Meeting]) -> Advice? {
 // A turnout needs a square that isn't ruled out, and some land beside it, though that may have a
 // hedge on it.
 pub fn may_build_on(plan: Plan, square: Point) -> Bool {
+  claim if result { not plan.ruled_out.has(square) }
+
   if plan.ruled_out.has(square) { return false }
   Direction.all.any(
     direction => square.step(direction) is some(side) and plan.conflict(side) is none
@@ -121,6 +125,10 @@ pub fn may_build_on(plan: Plan, square: Point) -> Bool {
 // the extra meters are added to its quote. Returns none if that would take the quote over the
 // limit, or if one as long is there.
 pub fn priced_turnout(plan: Plan, square: Point, length: Length) -> (Turnout, Size)? {
+  claim if result is some((turnout, cents)) {
+    turnout.square == square and turnout.length == length and is_priced_at(plan, turnout, cents)
+  }
+
   existing = plan.turnout_at(square)
     else return (Turnout { square, length }, plan.prices.turnout_cents(length))
 

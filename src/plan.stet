@@ -77,6 +77,7 @@ pub type Plan {
   // Every driveway is beside it, and every turnout is on it.
   claim every household in @households { reaches(@lane, household.driveway) }
   claim every turnout in @turnouts { @lane.has(turnout.square) }
+  claim @turnouts.all_distinct(turnout => turnout.square)
   // Only its squares are ruled out, so a saved plan can be drawn again.
   claim every square in @ruled_out { @lane.has(square) and not square.is_on_road() }
   // A name on the bill means one household.
@@ -305,6 +306,12 @@ pub fn Plan.put_household(edit self, take household: Household) {
 // Adds a turnout, or replaces the one on the same square.
 pub fn Plan.put_turnout(edit self, turnout: Turnout) {
   claim if fails { identical(self, old self) }
+  claim identical(self, Plan { ..old self, turnouts: @turnouts })
+  claim if succeeds {
+    @turnouts.has(turnout)
+      and every other in old @turnouts { other.square == turnout.square or @turnouts.has(other) }
+      and every other in @turnouts { other == turnout or (old @turnouts).has(other) }
+  }
 
   if turnout.square.is_on_road() { fail Refusal.on_road }
   if not @lane.has(turnout.square) { fail Refusal.stray_turnout }

@@ -1,10 +1,14 @@
 // Plans all the turnouts at once, for a goal or a budget.
-import ./advice { may_build_on, priced_turnout }
+part proofs/scheme
+
+import ./advice { is_priced_at, may_build_on, priced_turnout }
 import ./bill { Bill }
 import ./cover { Cover, Stretch, are_sites, cheapest_cover, cost_of, has_place_in, is_cover }
-import ./grid { meters_per_square }
+import ./grid { Point, meters_per_square }
+import ./passing { Driver, can_pass_within, can_pull_aside }
 import ./plan { Plan, Price, Turnout }
-import ./survey { Meeting, Survey }
+import ./sight { is_clear }
+import ./survey { Meeting, Survey, are_bays_of, has_meeting, none_is_longer }
 
 // The longest reverse to allow, in meters.
 pub type Goal = Int where 0 <= it <= 10_000
@@ -27,6 +31,44 @@ pub type Scheme {
   pub readonly longest_reverse: Size,
   pub readonly plan: Plan,
   pub readonly bill: Bill,
+}
+  claim not @additions.is_empty() and @cents == @additions.sum(addition => addition.cents)
+  claim is_within_budget(@cents, @request.budget?.units)
+  claim @bill == Bill.new(@plan)
+  claim every survey: Survey {
+    if survey.is_of(@plan) { survey.longest_reverse() == @longest_reverse }
+  }
+
+// It's on a square of the lane that isn't ruled out, at the going price.
+pub spec fn Addition.is_allowed(self, plan: Plan) -> Bool {
+  plan.lane.get(@at) == @turnout.square
+    and not plan.ruled_out.has(@turnout.square)
+    and is_priced_at(plan, @turnout, @cents)
+}
+
+pub spec fn differs_only_in_turnouts(plan: Plan, other: Plan) -> Bool {
+  identical(
+    (plan.lane, plan.obstacles, plan.households, plan.ruled_out, plan.prices),
+    (other.lane, other.obstacles, other.households, other.ruled_out, other.prices),
+  )
+}
+
+// `after` has the additions, and the plan's turnouts on all other squares, and nothing else is
+// different.
+pub spec fn is_built(after: Plan, plan: Plan, additions: [Addition]) -> Bool {
+  differs_only_in_turnouts(plan, after)
+    and every addition in additions { after.turnouts.has(addition.turnout) }
+    and every turnout in plan.turnouts {
+      after.turnouts.has(turnout)
+        or any addition in additions { addition.turnout.square == turnout.square }
+    }
+    and every turnout in after.turnouts {
+      plan.turnouts.has(turnout) or any addition in additions { addition.turnout == turnout }
+    }
+}
+
+pub spec fn Scheme.is_for(self, plan: Plan) -> Bool {
+  is_built(@plan, plan, @additions) and every addition in @additions { addition.is_allowed(plan) }
 }
 
 spec fn is_within_budget(cents: Int, budget: Int?) -> Bool {
@@ -58,13 +100,25 @@ spec fn is_as_good(
 // Returns none if the goal is already met, or if nothing within the budget would shorten the
 // longest reverse.
 pub fn propose(plan: Plan, survey: Survey, request: Request) -> Scheme? {
+  proved require survey.is_of(plan)
+  claim if result is some(scheme) { scheme.is_for(plan) and scheme.request == request }
+
   offers = List.filled_by(plan.lane.size, at => offer_at(plan, survey, at))
   (cover, longest_reverse) = try choose(survey, offers.map(offer => offer?.cents), request)
   additions = cover.places.map(at => offers[at] else panic("only an offer has a price"))
 
-  var after = copy plan
-  for addition in additions {
-    after.put_turnout(addition.turnout) catch _ { panic("an offer is on the lane") }
+  prove every i, addition in additions {
+    addition.at == cover.places[i]
+      and addition.is_allowed(plan)
+      and addition.fits_passers(survey.drivers)
+  }
+
+  after = with_additions(plan, additions)
+  prove every later: Survey {
+    if later.is_of(after) { later.longest_reverse() == longest_reverse }
+  } by {
+    leaves_no_more(plan, survey, after, later, additions, cover.places, longest_reverse)
+    leaves_no_less(plan, survey, after, later, cover.places)
   }
 
   Scheme {
@@ -77,8 +131,30 @@ pub fn propose(plan: Plan, survey: Survey, request: Request) -> Scheme? {
   }
 }
 
+fn with_additions(plan: Plan, additions: [Addition]) -> Plan {
+  proved require additions.all_distinct(addition => addition.turnout.square)
+  claim is_built(result, plan, additions)
+
+  var after = copy plan
+  for done, addition in additions {
+    invariant is_built(after, plan, additions[..done])
+
+    after.put_turnout(addition.turnout) catch _ { panic("an offer is on the lane") }
+  }
+
+  after
+}
+
+spec fn Addition.fits_passers(self, drivers: [Driver]) -> Bool {
+  every driver in drivers { driver.home < @at or driver.length <= @turnout.length }
+}
+
 // Returns what a scheme may build on this square, which is long enough for everyone who passes it.
 fn offer_at(plan: Plan, survey: Survey, at: Size) -> Addition? {
+  claim if result is some(offer) {
+    offer.at == at and offer.is_allowed(plan) and offer.fits_passers(survey.drivers)
+  }
+
   square = plan.lane[at]
   if square.is_on_road() or not may_build_on(plan, square) { return none }
   passers = survey.drivers.filter(driver => driver.home >= at)
