@@ -4,7 +4,7 @@ import ./bill { Bill }
 import ./form { Form }
 import ./grid { Direction, Point, meters }
 import ./plan { Plan, Refusal, Turnout, mouth }
-import ./scheme { Request, Scheme, propose }
+import ./scheme { Request, Scheme, changes_the_plan, propose }
 import ./survey { Meeting, Survey }
 
 // While a pen is down, it draws wherever the cursor goes.
@@ -54,7 +54,9 @@ pub type App {
   claim every advice in @suggestions { advice.fits(@plan.lane) and advice.is_at_going_price(@plan) }
   claim every advice in @suggestions { advice.avoids(@plan.ruled_out) }
   claim @suggestions.is_empty() or @detour.is_empty()
-  claim @scheme is none or @detour.is_empty()
+  claim if @scheme is some(scheme) {
+    scheme.is_for(@plan) and @detour.is_empty() and @suggestions.is_empty()
+  }
   // A plan is saved when its revision has changed, so no edit may go uncounted.
   claim every method {
     @revision > old @revision or (@revision == old @revision and identical(@plan, old @plan))
@@ -356,7 +358,7 @@ pub fn App.ask_for_scheme(edit self) {
 
 // Puts the best scheme on the map, or says why there's none.
 fn App.show_scheme(edit self, request: Request) {
-  require @detour.is_empty()
+  require @detour.is_empty(), @suggestions.is_empty()
 
   @scheme = propose(@plan, @survey, request).map(scheme => Frozen.of(scheme))
   if @scheme is not none { return }
@@ -370,11 +372,21 @@ fn App.show_scheme(edit self, request: Request) {
 
 // Takes the suggestion or the scheme that's on the map, if there is one.
 pub fn App.confirm(edit self) {
+  claim if old @scheme is some(scheme) {
+    @plan.value == scheme.plan
+      and @bill.value == scheme.bill
+      and @survey.longest_reverse() == scheme.longest_reverse
+  }
+
   shown: Advice? = copy @suggestions.first()
   proposed = copy @scheme
   if not @begin_command() { return }
   if shown is some(advice) { _ = @change((edit plan) => advice.apply(edit plan)) }
-  if proposed is some(scheme) { _ = @change((edit plan) => plan = scheme.plan) }
+  if proposed is some(scheme) {
+    proof changes_the_plan(scheme, @plan)
+    _ = @change((edit plan) => plan = scheme.plan)
+    prove identical(@plan.value, scheme.plan)
+  }
 }
 
 // Either page can be read over a scheme, and the help in the middle of a route.

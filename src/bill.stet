@@ -26,7 +26,7 @@ spec fn trims_in(plan: Plan) -> [Work] {
     .map(entry => Work { at: plan.trim_place(entry.key), cents: plan.prices.trim_per_square.units })
 }
 
-spec fn turnouts_in(plan: Plan) -> [Work] {
+pub spec fn turnouts_in(plan: Plan) -> [Work] {
   plan.turnouts.map(turnout => Work {
     at: plan.lane.find(turnout.square) else 0,
     cents: if turnout.quote is some(quote) {

@@ -313,6 +313,15 @@ pub fn Plan.put_turnout(edit self, turnout: Turnout) {
       and every other in @turnouts { other == turnout or (old @turnouts).has(other) }
   }
 
+  claim if succeeds {
+    @turnouts
+      == if (old @turnouts).find_where(other => other.square == turnout.square) is some(index) {
+        (old @turnouts).with_item_at(index, turnout)
+      } else {
+        old @turnouts + [turnout]
+      }
+  }
+
   if turnout.square.is_on_road() { fail Refusal.on_road }
   if not @lane.has(turnout.square) { fail Refusal.stray_turnout }
 

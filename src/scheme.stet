@@ -2,7 +2,7 @@
 part proofs/scheme
 
 import ./advice { is_priced_at, may_build_on, priced_turnout }
-import ./bill { Bill }
+import ./bill { Bill, turnouts_in }
 import ./cover { Cover, Stretch, are_sites, cheapest_cover, cost_of, has_place_in, is_cover }
 import ./grid { Point, meters_per_square }
 import ./passing { Driver, can_pass_within, can_pull_aside }
@@ -17,7 +17,11 @@ pub type Goal = Int where 0 <= it <= 10_000
 pub data Request { goal: Goal? = none, budget: Price? = none }
 
 // The longest reverse that meets the goal, in squares.
-pub fn Request.allowed_reverse(self) -> Size { (@goal else 0) / meters_per_square }
+pub fn Request.allowed_reverse(self) -> Size {
+  claim 5 * result <= (@goal else 0) < 5 * (result + 1)
+
+  (@goal else 0) / meters_per_square
+}
 
 // A turnout that's new or lengthened, `at` squares from the road, and what that adds to the cost.
 pub data Addition { at: Size, turnout: Turnout, cents: Size }
@@ -67,8 +71,13 @@ pub spec fn is_built(after: Plan, plan: Plan, additions: [Addition]) -> Bool {
     }
 }
 
+// All of a plan's turnouts, as the bill prices them.
+pub spec fn turnouts_cost(plan: Plan) -> Int { turnouts_in(plan).sum(work => work.cents) }
+
 pub spec fn Scheme.is_for(self, plan: Plan) -> Bool {
-  is_built(@plan, plan, @additions) and every addition in @additions { addition.is_allowed(plan) }
+  is_built(@plan, plan, @additions)
+    and every addition in @additions { addition.is_allowed(plan) }
+    and turnouts_cost(@plan) == turnouts_cost(plan) + @cents
 }
 
 spec fn is_within_budget(cents: Int, budget: Int?) -> Bool {
@@ -97,13 +106,68 @@ spec fn is_as_good(
     and (cents <= other_cents or other_longest > max(longest, goal))
 }
 
+// Any turnouts that `after` has added or changed are at these places.
+spec fn builds_only_at(after: Plan, plan: Plan, places: [Size]) -> Bool {
+  differs_only_in_turnouts(plan, after) and every turnout in after.turnouts {
+    plan.turnouts.has(turnout) or any at in places { plan.lane.get(at) == turnout.square }
+  }
+}
+
+// Take any other places that are on offer and within the budget, and survey the plan with turnouts
+// there. If that's any better than `now`, there's a scheme, and it's as good.
+spec fn beats_all(found: Scheme?, plan: Plan, now: Int, prices: [Size?], request: Request) -> Bool {
+  every places: [Size] {
+    every other: Plan {
+      every later: Survey {
+        if are_sites(places, prices)
+            and is_within_budget(cost_of(places, prices), request.budget?.units)
+            and builds_only_at(other, plan, places)
+            and later.is_of(other)
+            and later.longest_reverse() < now {
+          found is some(scheme)
+            and is_as_good(
+              scheme.cents,
+              scheme.longest_reverse,
+              cost_of(places, prices),
+              later.longest_reverse(),
+              request.allowed_reverse(),
+            )
+        }
+      }
+    }
+  }
+}
+
 // Returns none if the goal is already met, or if nothing within the budget would shorten the
 // longest reverse.
 pub fn propose(plan: Plan, survey: Survey, request: Request) -> Scheme? {
   proved require survey.is_of(plan)
   claim if result is some(scheme) { scheme.is_for(plan) and scheme.request == request }
+  claim if survey.longest_reverse() <= request.allowed_reverse() {
+    result is none
+  } else {
+    beats_all(
+      result,
+      plan,
+      survey.longest_reverse(),
+      offers_on(plan, survey).map(offer => offer?.cents),
+      request,
+    )
+  }
 
-  offers = List.filled_by(plan.lane.size, at => offer_at(plan, survey, at))
+  offers = offers_on(plan, survey)
+  prove every places: [Size] {
+    every other: Plan {
+      every later: Survey {
+        if later.is_of(other) and builds_only_at(other, plan, places) {
+          serves(places, survey.meetings, later.longest_reverse())
+        }
+      }
+    }
+  } by {
+    leaves_no_less(plan, survey, other, later, places)
+  }
+
   (cover, longest_reverse) = try choose(survey, offers.map(offer => offer?.cents), request)
   additions = cover.places.map(at => offers[at] else panic("only an offer has a price"))
 
@@ -113,7 +177,10 @@ pub fn propose(plan: Plan, survey: Survey, request: Request) -> Scheme? {
       and addition.fits_passers(survey.drivers)
   }
 
+  prove additions.sum(addition => addition.cents) == cover.cents
+
   after = with_additions(plan, additions)
+  prove turnouts_cost(after) == turnouts_cost(plan) + cover.cents
   prove every later: Survey {
     if later.is_of(after) { later.longest_reverse() == longest_reverse }
   } by {
@@ -133,13 +200,20 @@ pub fn propose(plan: Plan, survey: Survey, request: Request) -> Scheme? {
 
 fn with_additions(plan: Plan, additions: [Addition]) -> Plan {
   proved require additions.all_distinct(addition => addition.turnout.square)
+  proved require every addition in additions { addition.is_allowed(plan) }
   claim is_built(result, plan, additions)
+  claim turnouts_cost(result) == turnouts_cost(plan) + additions.sum(addition => addition.cents)
 
   var after = copy plan
   for done, addition in additions {
     invariant is_built(after, plan, additions[..done])
+    invariant turnouts_cost(after)
+      == turnouts_cost(plan) + additions[..done].sum(each => each.cents)
 
+    spec before = after
     after.put_turnout(addition.turnout) catch _ { panic("an offer is on the lane") }
+    proof keeps_its_price(plan, before, additions[..done], addition)
+    proof adds_its_price(before, after, addition)
   }
 
   after
@@ -147,6 +221,10 @@ fn with_additions(plan: Plan, additions: [Addition]) -> Plan {
 
 spec fn Addition.fits_passers(self, drivers: [Driver]) -> Bool {
   every driver in drivers { driver.home < @at or driver.length <= @turnout.length }
+}
+
+fn offers_on(plan: Plan, survey: Survey) -> List<Addition?> {
+  List.filled_by(plan.lane.size, at => offer_at(plan, survey, at))
 }
 
 // Returns what a scheme may build on this square, which is long enough for everyone who passes it.

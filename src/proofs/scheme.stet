@@ -37,13 +37,6 @@ proof fn has_counterpart(plan: Plan, survey: Survey, after: Plan, later: Survey,
   }
 }
 
-// Any turnouts that `after` has added or changed are at these places.
-spec fn builds_only_at(after: Plan, plan: Plan, places: [Size]) -> Bool {
-  differs_only_in_turnouts(plan, after) and every turnout in after.turnouts {
-    plan.turnouts.has(turnout) or any at in places { plan.lane.get(at) == turnout.square }
-  }
-}
-
 proof fn gains_only_places(
   plan: Plan,
   survey: Survey,
@@ -177,4 +170,36 @@ proof fn leaves_no_more(
       }
     }
   }
+}
+
+// Building on other squares doesn't change what an addition costs.
+proof fn keeps_its_price(plan: Plan, before: Plan, done: [Addition], addition: Addition) {
+  require is_built(before, plan, done), is_priced_at(plan, addition.turnout, addition.cents)
+  require every each in done { each.turnout.square != addition.turnout.square }
+  claim is_priced_at(before, addition.turnout, addition.cents)
+
+  square = addition.turnout.square
+  prove before.turnouts.first_where(each => each.square == square)
+    == plan.turnouts.first_where(each => each.square == square)
+}
+
+proof fn adds_its_price(before: Plan, after: Plan, addition: Addition) {
+  require is_priced_at(before, addition.turnout, addition.cents), after.prices == before.prices
+  require after.turnouts
+    == if before.turnouts.find_where(other => other.square == addition.turnout.square)
+        is some(index) {
+          before.turnouts.with_item_at(index, addition.turnout)
+        } else {
+          before.turnouts + [addition.turnout]
+        }
+
+  claim turnouts_cost(after) == turnouts_cost(before) + addition.cents
+}
+
+pub proof fn changes_the_plan(scheme: Scheme, plan: Plan) {
+  require scheme.is_for(plan)
+  claim scheme.plan.turnouts != plan.turnouts
+
+  prove scheme.additions[0].is_allowed(plan)
+  prove not plan.turnouts.has(scheme.additions[0].turnout)
 }
