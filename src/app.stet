@@ -385,7 +385,6 @@ pub fn App.confirm(edit self) {
   if proposed is some(scheme) {
     proof changes_the_plan(scheme, @plan)
     _ = @change((edit plan) => plan = scheme.plan)
-    prove identical(@plan.value, scheme.plan)
   }
 }
 

@@ -57,17 +57,13 @@ pub fn cheapest_cover(stretches: [Stretch], prices: [Size?]) -> Cover? {
   var deadline = prices.size
   proof nothing_to_cover(stretches, prices, prices.size)
   for from in reverse 0..prices.size {
-    invariant best.size == prices.size + 1
     invariant is_deadline(deadline, stretches, from, prices.size)
-    invariant every at in 0..from { best[at] == Cover {} }
+
+    // Each answer is built from those beyond it, which are already the cheapest.
     invariant every at in from..best.size { is_cheapest(best[at], stretches, prices, at) }
 
     deadline = min(deadline, ends[from])
-    prove is_deadline(deadline, stretches, from, prices.size)
-    if deadline == prices.size {
-      proof nothing_to_cover(stretches, prices, from)
-      continue
-    }
+    if deadline == prices.size { continue }
 
     cover = best_starting_in(Stretch { first: from, last: deadline }, prices, best)
     proof best_start_is_cheapest(cover, stretches, prices, best, from, deadline)

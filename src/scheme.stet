@@ -338,6 +338,7 @@ fn cheapest_for(limit: Size, meetings: [Meeting], prices: [Size?], budget: Int?)
     last: meeting.seen.outbound + limit,
   })
 
+  // So serving the meetings and covering the stretches are the same thing.
   prove every places: [Size] {
     if are_sites(places, prices) {
       serves(places, meetings, limit) == is_cover(places, stretches, prices, 0)

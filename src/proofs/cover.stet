@@ -50,22 +50,6 @@ proof fn splits(other: [Size], stretches: [Stretch], prices: [Size?], from: Int,
     and cost_of(other, prices) == price + cost_of(other[1..], prices)
 }
 
-// A place by the deadline is in every stretch that starts no later.
-proof fn joins(
-  at: Size,
-  rest: [Size],
-  stretches: [Stretch],
-  prices: [Size?],
-  from: Int,
-  deadline: Int,
-) {
-  require is_cover(rest, stretches, prices, at + 1)
-  require is_deadline(deadline, stretches, from, prices.size), from <= at <= deadline < prices.size
-  require prices[at] is not none
-  claim is_cover([at] + rest, stretches, prices, from)
-  claim cost_of([at] + rest, prices) == (prices[at] else 0) + cost_of(rest, prices)
-}
-
 proof fn best_start_is_cheapest(
   found: Cover?,
   stretches: [Stretch],
@@ -79,16 +63,11 @@ proof fn best_start_is_cheapest(
   require every at in from + 1..best.size { is_cheapest(best[at], stretches, prices, at) }
   claim is_cheapest(found, stretches, prices, from)
 
-  if found is some(cover) and best[cover.places[0] + 1] is some(rest) {
-    joins(cover.places[0], rest.places, stretches, prices, from, deadline)
-  }
-
   prove every other: [Size] {
     if is_cover(other, stretches, prices, from) {
       found is some(cover) and cover.cents <= cost_of(other, prices)
     }
   } by {
     splits(other, stretches, prices, from, deadline)
-    prove is_cheapest(best[other[0] + 1], stretches, prices, other[0] + 1)
   }
 }

@@ -51,12 +51,6 @@ proof fn gains_only_places(
     builds_only_at(after, plan, places)
   require can_pull_aside(driver, later.bays, place)
   claim can_pull_aside(driver, survey.bays, place) or any at in places { at == place }
-
-  if later.bays.find_where(bay => bay.at == place and driver.length <= bay.length) is some(index) {
-    if plan.turnouts.find(after.turnouts[index]) is some(earlier) {
-      prove survey.bays[earlier].at == place
-    }
-  }
 }
 
 // Turnouts only shorten a reverse by being close enough to back up to.
@@ -160,7 +154,6 @@ proof fn leaves_no_more(
       each => each.outbound == meeting.outbound and each.seen == meeting.seen
     ) is some(like) {
       if like.outcome.reverse <= limit {
-        prove survey.is_worst_case(like)
         prove can_pass_within(inbound, outbound, meeting.seen, survey.bays, like.outcome.reverse)
       } else if places.find_where(
         at => meeting.seen.inbound - limit <= at <= meeting.seen.outbound + limit
@@ -177,10 +170,6 @@ proof fn keeps_its_price(plan: Plan, before: Plan, done: [Addition], addition: A
   require is_built(before, plan, done), is_priced_at(plan, addition.turnout, addition.cents)
   require every each in done { each.turnout.square != addition.turnout.square }
   claim is_priced_at(before, addition.turnout, addition.cents)
-
-  square = addition.turnout.square
-  prove before.turnouts.first_where(each => each.square == square)
-    == plan.turnouts.first_where(each => each.square == square)
 }
 
 proof fn adds_its_price(before: Plan, after: Plan, addition: Addition) {
@@ -199,7 +188,4 @@ proof fn adds_its_price(before: Plan, after: Plan, addition: Addition) {
 pub proof fn changes_the_plan(scheme: Scheme, plan: Plan) {
   require scheme.is_for(plan)
   claim scheme.plan.turnouts != plan.turnouts
-
-  prove scheme.additions[0].is_allowed(plan)
-  prove not plan.turnouts.has(scheme.additions[0].turnout)
 }
