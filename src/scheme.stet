@@ -84,15 +84,6 @@ spec fn is_within_budget(cents: Int, budget: Int?) -> Bool {
   if budget is some(most) { cents <= most } else { true }
 }
 
-// Wherever somebody backs up farther than `limit`, one of the two is that close to one of the
-// places.
-spec fn serves(places: [Size], meetings: [Meeting], limit: Int) -> Bool {
-  every meeting in meetings {
-    meeting.outcome.reverse <= limit
-      or has_place_in(places, meeting.seen.inbound - limit, meeting.seen.outbound + limit)
-  }
-}
-
 // A choice that costs `cents` and leaves `longest` is as good as the other one. It meets the goal
 // if that does, or else comes as close, and it only costs more if it's closer.
 spec fn is_as_good(
@@ -219,10 +210,6 @@ fn with_additions(plan: Plan, additions: [Addition]) -> Plan {
   after
 }
 
-spec fn Addition.fits_passers(self, drivers: [Driver]) -> Bool {
-  every driver in drivers { driver.home < @at or driver.length <= @turnout.length }
-}
-
 fn offers_on(plan: Plan, survey: Survey) -> List<Addition?> {
   List.filled_by(plan.lane.size, at => offer_at(plan, survey, at))
 }
@@ -293,6 +280,7 @@ fn choose(survey: Survey, prices: [Size?], request: Request) -> (Cover, Size)? {
     }
   }
 
+  // What serves one limit serves any looser one.
   prove every places: [Size] {
     every limit: Int {
       every looser: Int {
@@ -304,28 +292,6 @@ fn choose(survey: Survey, prices: [Size?], request: Request) -> (Cover, Size)? {
   }
 
   if longest == now { none } else { (best, longest) }
-}
-
-spec fn is_cheapest_for(
-  found: Cover?,
-  limit: Int,
-  meetings: [Meeting],
-  prices: [Size?],
-  budget: Int?,
-) -> Bool {
-  (if found is some(cover) {
-    are_sites(cover.places, prices)
-      and serves(cover.places, meetings, limit)
-      and cover.cents == cost_of(cover.places, prices)
-      and is_within_budget(cover.cents, budget)
-  })
-    and every other: [Size] {
-      if are_sites(other, prices)
-          and serves(other, meetings, limit)
-          and is_within_budget(cost_of(other, prices), budget) {
-        found is some(cover) and cover.cents <= cost_of(other, prices)
-      }
-    }
 }
 
 // Returns the cheapest way to get every reverse down to `limit`, unless that's over the budget.

@@ -2,6 +2,42 @@
 // new survey would find, once its turnouts were built.
 part of scheme
 
+// Wherever somebody backs up farther than `limit`, one of the two is that close to one of the
+// places.
+spec fn serves(places: [Size], meetings: [Meeting], limit: Int) -> Bool {
+  every meeting in meetings {
+    meeting.outcome.reverse <= limit
+      or has_place_in(places, meeting.seen.inbound - limit, meeting.seen.outbound + limit)
+  }
+}
+
+// It's the cheapest within the budget that serves the meetings, or none if there's no such.
+spec fn is_cheapest_for(
+  found: Cover?,
+  limit: Int,
+  meetings: [Meeting],
+  prices: [Size?],
+  budget: Int?,
+) -> Bool {
+  (if found is some(cover) {
+    are_sites(cover.places, prices)
+      and serves(cover.places, meetings, limit)
+      and cover.cents == cost_of(cover.places, prices)
+      and is_within_budget(cover.cents, budget)
+  })
+    and every other: [Size] {
+      if are_sites(other, prices)
+          and serves(other, meetings, limit)
+          and is_within_budget(cost_of(other, prices), budget) {
+        found is some(cover) and cover.cents <= cost_of(other, prices)
+      }
+    }
+}
+
+spec fn Addition.fits_passers(self, drivers: [Driver]) -> Bool {
+  every driver in drivers { driver.home < @at or driver.length <= @turnout.length }
+}
+
 // Turnouts change nothing about who drives, or what they can see.
 proof fn same_drivers_and_views(plan: Plan, survey: Survey, after: Plan, later: Survey) {
   require survey.is_of(plan), later.is_of(after), differs_only_in_turnouts(plan, after)
