@@ -1,7 +1,8 @@
 # Passing Places
 Draw a shared one-track lane in the terminal, with its driveways, hedges and buildings. The program
 finds where approaching drivers first see each other and how far one must back up. It suggests the
-most helpful next turnout or hedge to trim, and divides the cost among the households that pass it.
+most helpful next turnout or hedge to trim, or plans all the turnouts at once for a goal or a budget.
+It divides the cost among the households that pass the work.
 
     Passing Places   Longest reverse 65 m (was 150 m)   Cost $3,600.00
     ┃             ▒▒▒▒▒▒▒▒▒▒▒▒▒▒▒▒▒▒▒▒▒▒▒▒                      ▓▓▓▓
@@ -25,9 +26,9 @@ most helpful next turnout or hedge to trim, and divides the cost among the house
     cp examples/mill-lane.json tmp/lane.json
     tmp/main tmp/lane.json
 
-Press `s` for a suggestion, Enter to take it, and `m` to see who pays. The plan is saved in the file
-as you go. To draw your own lane, name a file that doesn't exist yet. The public road is on the left,
-and each square is 5 m. It's made for a terminal of 80 by 24 or larger.
+Press `s` for a suggestion or `g` for a whole scheme, Enter to take it, and `m` to see who pays. The
+plan is saved in the file as you go. To draw your own lane, name a file that doesn't exist yet. The
+public road is on the left, and each square is 5 m. It's made for a terminal of 80 by 24 or larger.
 
 | Key | What it does |
 |-|-|
@@ -37,21 +38,23 @@ and each square is 5 m. It's made for a terminal of 80 by 24 or larger.
 | `h` `b` | Draw a hedge, or a building. `H` hedges both sides of the whole lane. |
 | `d` | Add or edit a driveway beside the lane: the household's name and its longest vehicle. |
 | `t` | Add a turnout on the lane. Press it again to set its length, or a quoted cost. |
+| `n` | Rule out turnouts on this square of the lane, as for a ditch, or allow them again. |
 | `c` | Trim hedges below eye level. |
 | `x` `e` | Erase what's here, or whatever the cursor crosses. |
 | `u` `r` | Undo and redo. |
 | `[` `]` `w` | Follow the lane to see the worst meeting at each square, or go to the worst of all. |
 | `s` | Suggest the most helpful turnout or trim. Press it again for the best of the other kind. |
+| `g` | Plan all the turnouts for a longest reverse or a budget. While the scheme is shown, `[` and `]` visit its turnouts, `m` shows who would pay, and `n` works it out again without that square. |
 | `m` `p` | Show who pays what, or set the prices. The ones it starts with are only guesses. |
 | `?` `q` | Help, and quit. |
 
-NOTES.md says what it assumes about drivers, and how it ranks suggestions.
+NOTES.md says what it assumes about drivers, and how it ranks suggestions and schemes.
 
 ## What's proved
 These hold for every plan, with drivers who behave as NOTES.md says.
 - **The drawing** (src/plan.stet). Whatever is edited, the lane is one unbroken line from the road
   that never crosses itself, and no hedge or building stands on it. Every driveway is beside it, and
-  every turnout is on it. An edit that's refused changes nothing.
+  every turnout and ruled-out square is on it. An edit that's refused changes nothing.
 - **Sight** (src/sight.stet, src/proofs/survey.stet). Where two drivers first see each other, the
   line between them touches no hedge or building in the plan, apart from hedges that are to be
   trimmed. At every earlier moment since both were on the lane, it touched one.
@@ -76,6 +79,16 @@ These hold for every plan, with drivers who behave as NOTES.md says.
   clear, or if no one patch of the hedges on offer could open it.
 - **A suggestion's price** (src/advice.stet). Each meter of turnout that it adds, and each square that
   it trims, is priced at the going price. A turnout's quote goes up by just that much.
+- **Ruled-out squares** (src/advice.stet, src/scheme.stet, src/app.stet). No suggestion or scheme that's
+  on offer adds or lengthens a turnout on one.
+- **Taking a scheme** (src/scheme.stet, src/app.stet). It's within its budget, and at the going prices.
+  It changes nothing but the turnouts on its own squares, and shortens none. Taking it gives just the
+  longest reverse and the bill that it came with, and the plan's turnouts cost just its price more.
+- **The best scheme** (src/cover.stet, src/scheme.stet). Unless the goal is already met, take any other
+  choice of the turnouts on offer that's within the budget, and shortens the longest reverse. Then
+  there's a scheme. If the other meets the goal, so does the scheme, for no more. If the scheme misses
+  the goal, the other comes no closer, and costs no less if it comes as close. That every turnout
+  which should be on offer is, and is no longer than it has to be, is only tested.
 - **The app's state** (src/app.stet). The meetings and the bill that it holds are always those of the
   current plan. Undo and redo step through the plans that were kept, and lose none of them. Every change
   to the plan moves the counter that says when to save.
@@ -93,6 +106,10 @@ panic rather than give a wrong figure. The compiler checks that only `PlanFile.s
   and prices, and weighed by a plain model. Which hedges are on offer, and which views are tried, is
   part of that. A tie between two trims is only tested by an example. Each square of a suggested trim
   is left standing in turn, to see that it's needed.
+- Which turnouts a scheme may use, how its ties are broken, and that somebody pays for all of it. On
+  random lanes with up to seven squares left open, every set of turnouts is tried against the rule.
+- That `t` adds no turnout on a ruled-out square, that a mark stays until it's lifted or its square
+  leaves the lane, and which keys keep a scheme or drop it.
 - That each meeting counts once when suggestions are ranked, against a model that drives each pair
   of vehicles at each other. Who gives way in a tie is tested by an example.
 - Who gets the odd cents, and that work beyond a driveway doesn't move even one of that household's.
@@ -106,4 +123,5 @@ panic rather than give a wrong figure. The compiler checks that only `PlanFile.s
 
 A file's numbers and layout are checked whenever it's opened. On a lane of 5 km with 50 households,
 an edit usually takes under a quarter of a second, and a suggestion about a second. The slowest that
-was found, with one bend between two straights of 2.5 km, takes 0.7 s and 1.5 s.
+was found, with one bend between two straights of 2.5 km, takes about 1.2 s and 2.5 s. A scheme takes
+under a tenth of a second on all of them. Taking it, or ruling out a square, is an edit.
