@@ -1,10 +1,11 @@
 # Notes
 
 ## Open questions
-- **Should `n` move the cursor when it reworks a scheme?** It stays on the square, so that a second `n`
-  allows it again. It could go to the new scheme's first turnout, as it does after `g`.
-- **Should a budget be allowed over $1,000,000?** It's written as a price is, so it has a price's
-  limit. A scheme with no budget may cost more.
+- **Who pays for work that only excused households pass?** On Mill Lane, that's a turnout at 285 m
+  once Dunn is excused. The ticket says that the total stays the same, but the neighbors can't make it
+  up without breaking rule 4, and Dunn can't without breaking rule 13. So nobody is billed. It's listed
+  under the bill's total, which is that much less, and it's still in the cost at the top of the screen.
+  Should the neighbors be able to agree to pay for it?
 
 ## Rules that must always hold
 1. A turnout counts only for vehicles short enough to fit in it.
@@ -22,6 +23,8 @@
     taking it.
 11. No other scheme within the budget meets my goal for less, or comes closer to one that's missed.
 12. Nothing suggests building or lengthening a turnout on a square that's ruled out.
+13. An excused household pays nothing.
+14. Excusing a household changes no meeting, and no reverse.
 
 ## Other rules
 **The map**
@@ -40,6 +43,9 @@
 - A driveway that touches the lane twice joins it on the side nearer the road.
 - Households have different names. Lengths are whole meters from 1 to 100, and prices are from $0 to
   $1,000,000.
+- "Pays a share" takes `yes`, `y`, `no` or `n`, in either case, and blank means yes. It opens with `no`
+  for an excused household, and blank for any other. The line under the map adds "Excused." on an
+  excused household's driveway.
 
 **Meetings**
 - Each household drives its longest vehicle between the road and its driveway. A visitor's car of 5 m
@@ -67,8 +73,8 @@
   suggested if it would take the quote over $1,000,000.
 
 **Schemes**
-- A goal is whole meters from 0 to 10,000, and a budget is written as a price is. A blank goal is 0,
-  but isn't said to be missed. A blank budget is no limit.
+- A goal is whole meters from 0 to 10,000, and a budget is written as a price is, up to $1,000,000. A
+  blank goal is 0, but isn't said to be missed. A blank budget is no limit.
 - A scheme keeps the plan's work, and trims nothing. It adds or lengthens turnouts where a suggestion
   could, at the same prices. Each becomes as long as the longest vehicle that passes it, the
   visitor's included. The budget covers only what it adds.
@@ -76,15 +82,20 @@
   the shortest longest reverse. Ties go to the shorter longest reverse, then to fewer turnouts, then
   to the one whose first differing turnout is farther from the road.
 - None is shown if the goal is already met, or if none would shorten the longest reverse.
-- It stays through the arrows, `[`, `]`, `m` and `?`, and `n` works it out again. Enter adds it, as
-  one step of undo, and until then it isn't saved. Any other key for the map drops it, and so does `p`
-  on its bill.
+- It stays through the arrows, `[`, `]`, `m` and `?`, and `n` works it out again, leaving the cursor
+  where it is. Enter adds it, as one step of undo, and until then it isn't saved. Any other key for the
+  map drops it, and so does `p` on its bill.
 - `]` and `[` count from the cursor, and do nothing if there's no turnout that way. From off the lane
   they count from its nearest square, and go to a turnout that's on that one.
 
 **Costs**
-- A job is divided equally among the households that pass it. A household passes work that's on the
-  square where its driveway joins.
+- A job is divided equally among the households that pass it and aren't excused, and "Shared by" counts
+  only those. A household passes work that's on the square where its driveway joins.
+- An excused household keeps its line on the bill, with "Excused" for an amount. It still drives the
+  lane and passes the work, so the jobs, their places, and what `s` and `g` offer don't depend on who's
+  excused.
+- Work that only excused households pass is listed as unpaid, and left out of the bill's total. The cost
+  at the top of the screen is that of all the work that somebody passes, so it includes this.
 - Work beyond the last driveway is listed as unshared, left out of the total, and never suggested.
 - A trim is at the nearest square of the lane, or in a tie the farthest from the road that some
   household drives on. One that's nearest to the lane's last square, and ahead of it, is beyond every
@@ -92,7 +103,7 @@
 - So a household on a hairpin's first arm doesn't share a hedge between the arms, if somebody passes
   it on the second.
 - All the trims that the same households pass are one job.
-- A job's odd cents go to the households that are farthest from the road.
+- A job's odd cents go to the paying households that are farthest from the road.
 
 **The file**
 - It's saved half a second after a change, once the program has caught up with the keys, and at the
