@@ -42,8 +42,9 @@ fn is_name(text: Str) -> Bool {
   not unicode.trim(text).is_empty() and not text.chars.any(char => char.is_unsafe_to_print())
 }
 
-// `driveway` is a square beside the lane, and `vehicle` is the longest that comes to the house.
-pub data Household { name: Name, driveway: Point, vehicle: Length }
+// `driveway` is a square beside the lane, and `vehicle` is the longest that comes to the house. One
+// that's excused pays no share, but drives the lane like any other.
+pub data Household { name: Name, driveway: Point, vehicle: Length, is_excused: Bool = false }
 
 pub type Money = Decimal(2)
 pub type Price = Money where 0 <= it <= 1_000_000

@@ -1,6 +1,6 @@
 import sim
 import system { FakeDisk }
-import ./samples { lane, random_plan }
+import ./samples { excusing, lane, random_plan }
 
 test "a plan reads back as it was" (seed: u32, prices: Prices, name: plan.Name) {
   var drawn = random_plan(seed)
@@ -61,6 +61,16 @@ test "the example opens" { expect decode(example).households.size == 4 }
 
 test "a file from before squares could be ruled out has none" {
   expect not example.contains("ruled_out") and decode(example).ruled_out.is_empty()
+}
+
+test "a file from before households could be excused has everybody paying" {
+  expect not example.contains("excused")
+  expect decode(example).households.all(household => not household.is_excused)
+}
+
+test "the file keeps who's excused" {
+  households = decode(encode(excusing(decode(example), ["Cole"]))).households
+  expect households.filter(each => each.is_excused).map(each => "{each.name}") == ["Cole"]
 }
 
 fn disk_with(bytes: [u8]) -> FakeDisk {

@@ -23,6 +23,17 @@ pub fn settle(edit plan: Plan, name: Str, driveway: Point, vehicle: Length = 5) 
   plan.put_household(Household { name, driveway, vehicle })
 }
 
+// Returns the plan with just these households excused.
+pub fn excusing(plan: Plan, names: [Str]) -> Plan {
+  var after = copy plan
+  for household in plan.households {
+    is_excused = names.any(name => name == household.name)
+    after.put_household(Household { ..household, is_excused })
+  }
+
+  after
+}
+
 // A hedged lane of 200 m with one bend halfway, and a house at its end.
 pub fn blind_bend() -> Plan {
   var plan = lane([(:right, 20), (:down, 20)])
