@@ -94,8 +94,9 @@
 - An excused household keeps its line on the bill, with "Excused" for an amount. It still drives the
   lane and passes the work, so the jobs, their places, and what `s` and `g` offer don't depend on who's
   excused.
-- Work that only excused households pass is listed as unpaid, and left out of the bill's total. The cost
-  at the top of the screen is that of all the work that somebody passes, so it includes this.
+- Work that only excused households pass is listed as unshared, on a line of its own, and left out of
+  the bill's total. The cost at the top of the screen is that of all the work that somebody passes, so
+  it includes this.
 - Work beyond the last driveway is listed as unshared, left out of the total, and never suggested.
 - A trim is at the nearest square of the lane, or in a tie the farthest from the road that some
   household drives on. One that's nearest to the lane's last square, and ahead of it, is beyond every

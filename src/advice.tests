@@ -22,13 +22,15 @@ fn standing(plan: Plan, advice: Advice? = none) -> (model.Badness, Int) {
   (badness_of(after), model.shared_cost(after))
 }
 
-test "a suggestion does what it says, at the cost that it says, and somebody pays" (seed: u32) {
+test "a suggestion does what it says, at the cost that it says, and somebody passes it" (
+  seed: u32,
+) {
   plan = random_plan(seed)
   for advice in advice_for(plan) {
     var after = copy plan
     advice.apply(edit after)
     expect advice.score == score_of(after) and advice.score < score_of(plan)
-    expect advice.cents == Bill.new(after).division.total - Bill.new(plan).division.total
+    expect advice.cents == Bill.new(after).cost() - Bill.new(plan).cost()
 
     driven = model.badness(model.reverses(after).values())
     expect (advice.score.longest, advice.score.count_of_longest, advice.score.total) == driven

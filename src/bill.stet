@@ -2,18 +2,19 @@
 part proofs/bill
 
 import ./plan { Household, Length, Money, Name, Plan, joins_at }
-import ./shares { Division, Work, divide, stands_for }
+import ./shares { Division, Home, Work, divide, stands_for }
 
 pub type Kind = turnout(Length) | trimming(squares: Size)
 
 pub data Job { kind: Kind, work: Work }
 
-pub data Payer { name: Name, home: Size }
+pub data Payer { name: Name, home: Home }
 
 pub data Bill {
   // The nearest to the road is first.
   jobs: List<Job>,
-  // The farthest from the road is first, so the odd cents fall on those who use the lane most.
+  // Every household, excused or not. The farthest from the road is first, so the odd cents fall on
+  // those who use the lane most.
   payers: List<Payer>,
   // It has a share for each of `payers`.
   division: Division,
@@ -43,7 +44,10 @@ pub spec fn work_in(plan: Plan) -> [Work] { trims_in(plan) + turnouts_in(plan) }
 spec fn payers_in(plan: Plan) -> [Payer] {
   plan.households.map(household => Payer {
     name: household.name,
-    home: plan.lane.find_where(square => square.is_beside(household.driveway)) else 0,
+    home: Home {
+      at: plan.lane.find_where(square => square.is_beside(household.driveway)) else 0,
+      is_excused: household.is_excused,
+    },
   })
 }
 
@@ -57,7 +61,7 @@ pub spec fn Bill.is_of(self, plan: Plan) -> Bool {
 pub fn Bill.new(plan: Plan) -> Bill {
   claim result.is_of(plan)
 
-  payers = payers_of(plan).sorted_by(payer => -payer.home)
+  payers = payers_of(plan).sorted_by(payer => -payer.home.at)
   homes = payers.map(payer => payer.home)
   trimming = trimming_jobs(trims_of(plan), homes)
   spec grouped = trimming.map(job => job.work)
@@ -75,7 +79,10 @@ pub fn Bill.new(plan: Plan) -> Bill {
 fn payers_of(plan: Plan) -> List<Payer> {
   claim result == payers_in(plan)
 
-  plan.households.map(household => Payer { name: household.name, home: plan.home(household) })
+  plan.households.map(household => Payer {
+    name: household.name,
+    home: Home { at: plan.home(household), is_excused: household.is_excused },
+  })
 }
 
 fn turnout_jobs(plan: Plan) -> List<Job> {
@@ -103,11 +110,11 @@ fn trims_of(plan: Plan) -> List<Work> {
 }
 
 // All the trims that the same households pass are one job, so that its odd cents are only handed
-// out once.
-fn trimming_jobs(trims: [Work], homes: [Size]) -> List<Job> {
+// out once. Excusing a household doesn't join two jobs, since it still passes one of them.
+fn trimming_jobs(trims: [Work], homes: [Home]) -> List<Job> {
   claim stands_for(result.map(job => job.work), trims, homes)
 
-  groups = trims.group_by(trim => homes.count(home => home >= trim.at))
+  groups = trims.group_by(trim => homes.count(home => home.at >= trim.at))
   jobs = groups.map((_, group) => Job {
     kind: :trimming(group.size),
     work: Work {
@@ -129,10 +136,19 @@ fn trimming_jobs(trims: [Work], homes: [Size]) -> List<Job> {
 }
 
 pub fn Bill.payer_count(self, job: Job) -> Size {
-  @payers.count(payer => payer.home >= job.work.at)
+  @payers.count(payer => payer.home.pays_for(job.work))
 }
 
+// The cost of the work that somebody passes, whoever is excused.
+pub fn Bill.cost(self) -> Int { @jobs.sum(job => job.work.cents) - @unshared() }
+
 // The cost of the work that's beyond the last driveway.
-pub fn Bill.unshared(self) -> Int { @jobs.sum(job => job.work.cents) - @division.total }
+pub fn Bill.unshared(self) -> Int {
+  @jobs.filter(job => @payers.all(payer => payer.home.at < job.work.at)).sum(job => job.work.cents)
+}
+
+// The cost of the work that only excused households pass. It's beyond every other driveway, so the
+// neighbors can't be billed for it.
+pub fn Bill.left_by_excused(self) -> Int { @cost() - @division.total }
 
 pub fn dollars(cents: Int) -> Text { "${Money.units(cents).text().with_commas()}" }

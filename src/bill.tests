@@ -1,7 +1,7 @@
 import ./grid { Direction, Point }
 import ./model
 import ./plan { Price, Prices, Turnout }
-import ./samples { at, lane, random_plan, settle }
+import ./samples { at, excusing, lane, random_plan, settle }
 
 expect dollars(123_456_705) == "$1,234,567.05" and dollars(0) == "$0.00"
 
@@ -58,20 +58,68 @@ test "a trim that's past the end of the lane is beyond the last driveway" {
   expect owed(plan) == [("Ames", 0)] and Bill.new(plan).unshared() == 60_00
 }
 
+test "an excused household's share and odd cent go to its neighbors" {
+  var plan = excusing(three_houses(), ["Cole"])
+  plan.put_turnout(Turnout { square: at(10, 0), length: 5, quote: 100.01 })
+  expect owed(plan) == [("Cole", 0), ("Bell", 5001), ("Ames", 5000)]
+}
+
+test "trims on both sides of an excused household's driveway are still two jobs" {
+  var plan = excusing(three_houses(), ["Ames"])
+  plan.set_prices(Prices { trim_per_square: 0.01 })
+  for x in [10, 11] { plan.put_obstacle(at(x, -1), :trimmed) }
+  expect owed(plan) == [("Cole", 2), ("Bell", 0), ("Ames", 0)]
+}
+
+test "work that only excused households pass isn't billed to their neighbors" {
+  var plan = excusing(three_houses(), ["Cole"])
+  for (x, cents) in [(20, 100), (21, 20), (31, 3)] {
+    plan.put_turnout(Turnout { square: at(x, 0), length: 5, quote: Money.units(cents) })
+  }
+
+  bill = Bill.new(plan)
+  expect owed(plan) == [("Cole", 0), ("Bell", 100), ("Ames", 0)]
+  expect (bill.left_by_excused(), bill.unshared(), bill.cost()) == (20, 3, 120)
+  expect bill.jobs.map(job => bill.payer_count(job)) == [1, 0, 0]
+}
+
+test "the jobs are the same whoever is excused, and each is divided to the cent" (seed: u32) {
+  plan = random_plan(seed)
+  jobs = Bill.new(excusing(plan, [])).jobs
+  expect Bill.new(plan).jobs == jobs
+
+  // The farthest from the road is first.
+  homes = plan.households
+    .map(each => (model.home_of(plan, each.driveway), each))
+    .sorted_by(pair => -pair.0)
+  var shares = Map.of(plan.households, each => ("{each.name}", 0))
+  for job in jobs {
+    sharers = homes.filter(((home, each)) => home >= job.work.at and not each.is_excused)
+    expect Bill.new(plan).payer_count(job) == sharers.size
+    for turn, (_, each) in sharers {
+      shares[each.name] += (job.work.cents + sharers.size - 1 - turn) / sharers.size
+    }
+  }
+
+  expect Map.of_pairs(owed(plan)) == shares
+}
+
 test "each household pays its equal part of what it passes, give or take the odd cents" (
   seed: u32,
 ) {
   plan = random_plan(seed)
   (items, homes) = (model.work_items(plan), model.homes(plan))
-  shares = Map.of_pairs(owed(plan))
+  (shares, paying) = (Map.of_pairs(owed(plan)), model.paying_homes(plan))
   for index, household in plan.households {
-    passed = items.filter(((at, _)) => at <= homes[index])
-    least = passed.sum(((at, cents)) => cents / homes.count(home => home >= at))
+    passed = items.filter(((at, _)) => at <= homes[index] and not household.is_excused)
+    least = passed.sum(((at, cents)) => cents / paying.count(home => home >= at))
     expect least <= shares[household.name] <= least + passed.size
   }
 
   expect shares.values().sum()
-    == items.filter(((at, _)) => homes.any(home => home >= at)).sum(item => item.1)
+    == items.filter(((at, _)) => paying.any(home => home >= at)).sum(item => item.1)
+  expect Bill.new(plan).cost() == model.shared_cost(plan)
+  expect shares.values().sum() + Bill.new(plan).left_by_excused() == model.shared_cost(plan)
   expect Bill.new(plan).unshared()
     == items.filter(((at, _)) => homes.all(home => home < at)).sum(item => item.1)
 }
@@ -138,11 +186,14 @@ test "a trim anywhere costs nothing to a household that doesn't drive past it" (
   }
 }
 
-test "a trim anywhere is paid for in full if some household drives past it" (seed: u32) {
+test "a trim anywhere is paid for in full if it's passed, unless only by the excused" (seed: u32) {
   plan = priced_plan(seed)
-  before = owed(plan).sum(line => line.1)
+  (before, cost) = (owed(plan).sum(line => line.1), Bill.new(plan).cost())
   for (point, after) in with_each_trim(plan) {
     is_passed = plan.households.any(household => drives_past(plan, household, point))
-    expect owed(after).sum(line => line.1) == before + if is_passed { 60_00 } else { 0 }
+    is_paid =
+      is_passed and model.paying_homes(plan).any(home => home >= model.place_of(plan, point))
+    expect Bill.new(after).cost() == cost + if is_passed { 60_00 } else { 0 }
+    expect owed(after).sum(line => line.1) == before + if is_paid { 60_00 } else { 0 }
   }
 }

@@ -82,15 +82,22 @@ fn costs(edit app: App) {
 fn shares(bill: Bill) {
   bill_row("Household", "Driveway at", "Share", Style { underline: true })
   for index, payer in reverse bill.payers {
-    bill_row(payer.name, meters(payer.home), dollars(bill.division.shares[index]))
+    share: Text = if payer.home.is_excused {
+      "Excused"
+    } else {
+      dollars(bill.division.shares[index])
+    }
+
+    bill_row(payer.name, meters(payer.home.at), share)
   }
 
   bill_row("Total", "", dollars(bill.division.total), Style { bold: true })
-  if bill.unshared() > 0 {
-    bill_row("Unshared, since nobody passes it", "", dollars(bill.unshared()), Style {
-      color: :red,
-    })
-  }
+  unshared_row("Unshared: only the excused pass it", bill.left_by_excused())
+  unshared_row("Unshared, since nobody passes it", bill.unshared())
+}
+
+fn unshared_row(title: Str, cents: Int) {
+  if cents > 0 { bill_row(title, "", dollars(cents), Style { color: :red }) }
 }
 
 fn jobs(bill: Bill) {

@@ -137,6 +137,10 @@ pub fn homes(plan: Plan) -> List<Int> {
   plan.households.map(household => home_of(plan, household.driveway))
 }
 
+pub fn paying_homes(plan: Plan) -> List<Int> {
+  plan.households.filter(each => not each.is_excused).map(each => home_of(plan, each.driveway))
+}
+
 // Whether a driver on this square of the lane is passing the point: no part of the lane is nearer
 // to it, and they wouldn't get any nearer by driving on, even where the lane has ended.
 pub fn is_passing(plan: Plan, at: Int, point: Point) -> Bool {

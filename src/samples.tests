@@ -108,5 +108,12 @@ pub fn random_plan(seed: u32) -> Plan {
 
   for _ in 0..rng.below(8) { plan.rule_out(plan.lane[1 + rng.below(plan.lane.size - 1)]) }
 
+  // Half of the plans excuse some of their households.
+  if rng.below(2) == 0 {
+    for household in copy plan.households {
+      plan.put_household(Household { ..household, is_excused: rng.below(3) == 0 })
+    }
+  }
+
   plan
 }

@@ -122,7 +122,7 @@ test "a scheme costs what it says, and leaves what driving every pair finds" (se
   scheme = scheme_for(plan, Goal.of(seed % 20)) else return
   expect scheme.longest_reverse == (model.reverses(scheme.plan).values().max() else 0)
   expect scheme.cents == model.shared_cost(scheme.plan) - model.shared_cost(plan)
-  expect scheme.cents == scheme.bill.division.total - Bill.new(plan).division.total
+  expect scheme.cents == scheme.bill.cost() - Bill.new(plan).cost()
   expect scheme.cents == scheme.additions.sum(addition => addition.cents)
   expect scheme.additions.all(each => model.scheme_turnout(plan, each.at) == each.turnout)
 }

@@ -65,7 +65,7 @@ fn headline(app: App) {
       bold: true,
     })
 
-    if not app.bill.jobs.is_empty() { ui.label("Cost {dollars(app.bill.division.total)}") }
+    if not app.bill.jobs.is_empty() { ui.label("Cost {dollars(app.bill.cost())}") }
   })
 }
 

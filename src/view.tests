@@ -3,7 +3,7 @@ import random
 import ./bill { Bill }
 import ./model
 import ./plan { Plan, Turnout }
-import ./samples { at, bent_lane, blind_bend, mill_lane, random_plan, settle }
+import ./samples { at, bent_lane, blind_bend, excusing, mill_lane, random_plan, settle }
 
 type Desk { app: App, session: ui.Session }
 
@@ -681,10 +681,10 @@ test "whatever was done before, taking a scheme gives the figures that it showed
     expect shown.additions.all(each => not desk.app.plan.ruled_out.has(each.turnout.square))
     if desk.app.page != :map or rng.below(4) > 0 { continue }
 
-    (before, total): (Plan, Int) = (desk.app.plan.value, desk.app.bill.division.total)
+    (before, total): (Plan, Int) = (desk.app.plan.value, desk.app.bill.cost())
     _ = desk.press("\r")
     expect desk.app.survey.longest_reverse() == shown.longest_reverse
-    expect desk.app.bill.value == shown.bill and shown.bill.division.total == total + shown.cents
+    expect desk.app.bill.value == shown.bill and shown.bill.cost() == total + shown.cents
     _ = desk.press("u")
     expect desk.app.plan.value == before
   }
@@ -703,4 +703,21 @@ test "a route that leaves out a marked square takes the mark away, until it's un
 
   // The meeting at the cursor has a driver on the marked square, so the cursor moves off the lane.
   expect desk.press("u↑").contains("//") and desk.app.plan.value == marked
+}
+
+test "the bill lists work that only the excused pass, and the plan's cost includes it" {
+  var desk = Desk.new(excusing(mill_lane(), ["Dunn"]))
+  screen = desk.press("g\r" + each("m", "\rm"))
+  expect has_shares(screen, ["$1,200.00", "$4,800.00", "$15,600.00", "Excused"])
+  expect has_row(screen, "Total $21,600.00") and not screen.contains("nobody passes")
+  expect has_row(screen, "Unshared: only the excused pass it $3,600.00")
+  expect has_row(screen, "12 m turnout at 285 m 0 $3,600.00")
+  expect desk.press("\x1b\r").contains("Cost $25,200.00")
+}
+
+test "if everybody is excused, nobody is billed" {
+  var desk = Desk.new(excusing(mill_lane(), ["Ames", "Bell", "Cole", "Dunn"]))
+  screen = desk.press("g50\r\rm")
+  expect screen.count("Excused") == 4 and has_row(screen, "Total $0.00")
+  expect has_row(screen, "Unshared: only the excused pass it $7,200.00")
 }

@@ -21,10 +21,12 @@ pub proof fn pays_nothing_beyond(plan: Plan, bill: Bill, household: Household, h
     plan.households.has(household),
     joins_at(plan.lane, household.driveway, home)
   claim bill.payers.size == plan.households.size and bill.payers.size == bill.division.shares.size
-  claim bill.payers.has(Payer { name: household.name, home })
+
+  spec its_home = Home { at: home, is_excused: household.is_excused }
+  claim bill.payers.has(Payer { name: household.name, home: its_home })
   claim every line, payer in bill.payers {
     if payer.name == household.name {
-      0 <= bill.division.shares[line] <= shares.cost_up_to(work_in(plan), home)
+      0 <= bill.division.shares[line] <= shares.cost_up_to(work_in(plan), its_home)
     }
   }
 

@@ -1,10 +1,10 @@
 // Why pieces of work that the same households pass can be billed as one job.
 part of shares
 
-pub proof fn merging_is_fair(job: Work, parts: [Work], homes: [Size]) {
+pub proof fn merging_is_fair(job: Work, parts: [Work], homes: [Home]) {
   require parts.size > 0, job.cents == parts.sum(part => part.cents)
   require every part in parts {
-    part.at <= job.at and payers(part, homes) == payers(job, homes)
+    part.at <= job.at and passers(part, homes) == passers(job, homes)
   }
 
   claim stands_for([job], parts, homes)
@@ -12,11 +12,11 @@ pub proof fn merging_is_fair(job: Work, parts: [Work], homes: [Size]) {
   count = max(payers(job, homes), 1)
   rounding(parts, count)
   prove every home in homes { is_as_close([job], parts, homes, home) } by {
-    prove every part in parts { (home >= part.at) == (home >= job.at) } by {
-      same_payers(part.at, job.at, homes)
+    prove every part in parts { (home.at >= part.at) == (home.at >= job.at) } by {
+      same_passers(part.at, job.at, homes)
     }
 
-    if home >= job.at {
+    if home.at >= job.at {
       sum_same(parts, work => least_share(work, homes, home), work => work.cents / count)
       sum_same(parts, work => most_share(work, homes, home), work => work.cents / count + 1)
     }
@@ -24,11 +24,11 @@ pub proof fn merging_is_fair(job: Work, parts: [Work], homes: [Size]) {
 }
 
 // If as many households pass two places, then they're the same ones.
-proof fn same_payers(near: Size, far: Size, homes: [Size]) {
+proof fn same_passers(near: Size, far: Size, homes: [Home]) {
   require near <= far
-  claim homes.count(home => home >= near) >= homes.count(home => home >= far)
-  claim if homes.count(home => home >= near) == homes.count(home => home >= far) {
-    every home in homes { (home >= near) == (home >= far) }
+  claim homes.count(home => home.at >= near) >= homes.count(home => home.at >= far)
+  claim if homes.count(home => home.at >= near) == homes.count(home => home.at >= far) {
+    every home in homes { (home.at >= near) == (home.at >= far) }
   }
 }
 
@@ -42,14 +42,14 @@ proof fn rounding(parts: [Work], count: Int) {
 }
 
 // The work that this many households pass.
-pub spec fn group_of(parts: [Work], homes: [Size], count: Int) -> [Work] {
-  parts.filter(part => payers(part, homes) == count)
+pub spec fn group_of(parts: [Work], homes: [Home], count: Int) -> [Work] {
+  parts.filter(part => passers(part, homes) == count)
 }
 
 // If each of `jobs` stands for one group of `parts`, then together they stand for all of them.
-pub proof fn grouping_is_fair(jobs: [Work], counts: [Int], parts: [Work], homes: [Size]) {
+pub proof fn grouping_is_fair(jobs: [Work], counts: [Int], parts: [Work], homes: [Home]) {
   require jobs.size == counts.size, counts.all_distinct(count => count)
-  require every part in parts { counts.has(payers(part, homes)) }
+  require every part in parts { counts.has(passers(part, homes)) }
   require every i, job in jobs { stands_for([job], group_of(parts, homes, counts[i]), homes) }
   claim stands_for(jobs, parts, homes)
 
@@ -66,11 +66,11 @@ proof fn compare_sums(
   jobs: [Work],
   counts: [Int],
   parts: [Work],
-  homes: [Size],
+  homes: [Home],
   f: fn(Work) -> Int,
 ) {
   require jobs.size == counts.size, counts.all_distinct(count => count)
-  require every part in parts { counts.has(payers(part, homes)) }
+  require every part in parts { counts.has(passers(part, homes)) }
   claim if every i, job in jobs { f(job) <= group_of(parts, homes, counts[i]).sum(f) } {
     jobs.sum(f) <= parts.sum(f)
   }
@@ -83,10 +83,10 @@ proof fn compare_sums(
   termwise(jobs, counts, f, count => group_of(parts, homes, count).sum(f))
 }
 
-proof fn groups_add_up(counts: [Int], parts: [Work], homes: [Size], f: fn(Work) -> Int) {
+proof fn groups_add_up(counts: [Int], parts: [Work], homes: [Home], f: fn(Work) -> Int) {
   require counts.all_distinct(count => count)
   claim counts.sum(count => group_of(parts, homes, count).sum(f))
-    == parts.sum(part => if counts.has(payers(part, homes)) { f(part) } else { 0 })
+    == parts.sum(part => if counts.has(passers(part, homes)) { f(part) } else { 0 })
 
   if counts.last() is some(last) { groups_add_up(counts[..counts.size - 1], parts, homes, f) }
 }
@@ -106,7 +106,7 @@ pub proof fn stays_fair(
   jobs: [Work],
   parts: [Work],
   others: [Work],
-  homes: [Size],
+  homes: [Home],
 ) {
   require division.is_fair(sorted, homes),
     is_permutation(sorted, jobs + others),
@@ -117,7 +117,7 @@ pub proof fn stays_fair(
   permutation_sum(sorted, jobs + others, work => shared_part(work, homes))
 }
 
-pub proof fn all_is_shared_or_beyond(works: [Work], homes: [Size]) {
+pub proof fn all_is_shared_or_beyond(works: [Work], homes: [Home]) {
   claim shared_cost(works, homes) + cost_beyond(works, homes) == works.sum(work => work.cents)
 
   if works.last() is some(last) { all_is_shared_or_beyond(works[..works.size - 1], homes) }
