@@ -23,6 +23,11 @@ pub fn for_driveway(plan: Plan, point: Point) -> Form {
         value: if household is some(known) { "{known.vehicle}" } else { "" },
         hint: "{car_length}, a car",
       },
+      Field {
+        label: "Pays a share (yes or no)",
+        value: if household?.is_excused == true { "no" } else { "" },
+        hint: "yes",
+      },
     ],
   }
 }
@@ -85,7 +90,8 @@ pub fn Form.apply(self, edit plan: Plan) {
     :driveway(driveway) => {
       name = Name.of(values[0]) else fail Refusal.bad_name
       vehicle = if values[1].is_empty() { car_length } else { parse_length(values[1]) }
-      plan.put_household(Household { name, driveway, vehicle })
+      pays = values[2].is_empty() or parse_answer(values[2])
+      plan.put_household(Household { name, driveway, vehicle, is_excused: not pays })
     }
     :turnout(square) => {
       quote: Price? = if values[1].is_empty() { none } else { parse_price(values[1]) }
@@ -102,6 +108,14 @@ pub fn Form.apply(self, edit plan: Plan) {
 fn parse_length(text: Str) -> Length {
   meters = text.to_int() else fail Refusal.bad_length
   Length.of(meters) else fail Refusal.bad_length
+}
+
+fn parse_answer(text: Str) -> Bool {
+  match text.lower_ascii() {
+    "yes" | "y" => true
+    "no" | "n" => false
+    else => fail Refusal.bad_answer
+  }
 }
 
 // Commas have to group thousands, so that "12,50" isn't taken for 1,250.
@@ -134,4 +148,10 @@ expect parse_goal("0") == 0 and parse_goal("10000") == 10_000 and parse_goal("1,
 
 test "a goal is never rounded or guessed at" {
   expect parse_goal(each("12.5", "12,5", "-1", "10001", "ten")) fails :bad_goal
+}
+
+test "an answer is yes or no in either case, and is never guessed at" {
+  expect parse_answer(each("yes", "y", "YES", "Y", "Yes"))
+  expect not parse_answer(each("no", "n", "NO", "N", "nO"))
+  expect parse_answer(each("maybe", "ye", "nope", "n o", "yes no", "0")) fails :bad_answer
 }

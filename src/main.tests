@@ -22,6 +22,10 @@ fn press(program: HostProcess, keys: Str, expected: Str) {
   expect becomes_true(5s, () => screen(program).contains(expected))
 }
 
+fn dialog_rows(program: HostProcess) -> List<Text> {
+  screen(program).lines().filter_map(row => row.split_text("│").get(1).map(text => "{text.trim()}"))
+}
+
 fn is_terminal_put_back(program: HostProcess) -> Bool {
   program.terminal_output().contains("\x1b[?1049l")
 }
@@ -103,6 +107,27 @@ test "squares that are ruled out under a scheme still are the next time" with sc
     expect screen(second).count("//") == 2 and screen(second).contains("Longest reverse 150 m")
     press(second, "g50\r", "Add a 12 m turnout at 110 m")
     press(second, "]", "Add a 12 m turnout at 205 m")
+  })
+}
+
+test "a household that's excused still is the next time, and under a new name" with scenarios {
+  scenarios.run(main, autostart: false, () => {
+    to_cole = right.repeat(30) + up.repeat(4)
+    excused = "'s driveway, 265 m from the road. Longest vehicle 10 m. Excused."
+    write_file("lane.json", mill_lane)
+    first = start()
+    press(first, "{to_cole}d\t\tN\rg50\r\rm", "Who pays what")
+    bill = dialog_rows(first)
+    first.type_text("q")
+    expect first.wait_for_exit(5s) == 0
+
+    second = start()
+    press(second, "m", "$5,400.00")
+    expect dialog_rows(second) == bill
+    press(second, "m{to_cole}", "Cole{excused}")
+    press(second, "d", "Pays a share (yes or no)")
+    expect dialog_rows(second).has("no")
+    press(second, "s\r", "Coles{excused}")
   })
 }
 

@@ -14,6 +14,7 @@ pub table Refusal  | message: Str {
   bad_name         | "A household needs a name, on one line."
   name_taken       | "Another household has that name."
   bad_length       | "A length is a whole number of meters, from 1 to 100."
+  bad_answer       | "Answer yes or no."
   bad_price        | "A price is in dollars and cents, from 0 to 1,000,000."
   bad_goal         | "A goal is a whole number of meters, from 0 to 10,000."
   bad_budget       | "A budget is in dollars and cents, from 0 to 1,000,000."

@@ -234,7 +234,7 @@ test "no words are cut off at 80 by 24, whatever the names and the keys" (seed: 
 test "undo and redo go back and forth through each stroke or edit in turn" (seed: u32) {
   edits = [
     "l→↓\r", "l←↑\r", "h→↓\r", "b↓←\r", "c↑→\r", "e←↓\r", "H", "x", "]]t\x1b", "s\r", "p1\r\x1b",
-    "]↓dAmes\r\x1b", "]n", "g\r\r",
+    "]↓dAmes\r\x1b", "]n", "g\r\r", "]↓dZed\t\tn\r\x1b",
   ]
   var desk = Desk.new(random_plan(seed)), rng = random.new(seed)
   var history: List<Plan> = [desk.app.plan.value], now = 0
@@ -720,4 +720,102 @@ test "if everybody is excused, nobody is billed" {
   screen = desk.press("g50\r\rm")
   expect screen.count("Excused") == 4 and has_row(screen, "Total $0.00")
   expect has_row(screen, "Unshared: only the excused pass it $7,200.00")
+}
+
+// Goes to this household's driveway by the arrows, and opens its form.
+fn Desk.open_form(edit self, name: Str) -> Text {
+  household = @app.plan.households.first_where(each => each.name == name) else panic("no {name}")
+  (dx, dy) = (household.driveway.x - @app.cursor.x, household.driveway.y - @app.cursor.y)
+  (across, down) = (if dx < 0 { "←" } else { "→" }, if dy < 0 { "↑" } else { "↓" })
+  @press(across.repeat(dx.abs()) + down.repeat(dy.abs()) + "d")
+}
+
+// Replaces what's in "Pays a share", and presses Enter.
+fn Desk.answer(edit self, name: Str, answer: Str) -> Text {
+  _ = @open_form(name)
+  @press("\t\t\x15{answer}\r")
+}
+
+fn with_two_turnouts() -> Desk {
+  var desk = Desk.new(mill_lane())
+  _ = desk.press("g50\r\r")
+  desk
+}
+
+test "the neighbors make up an excused household's share, until that's undone" {
+  var desk = with_two_turnouts()
+  _ = desk.answer("Bell", "no")
+  screen = desk.press("m")
+  expect has_shares(screen, ["$0.00", "Excused", "$3,600.00", "$3,600.00"])
+  expect has_row(screen, "Total $7,200.00") and not screen.contains("Unshared")
+  expect has_row(screen, "at 105 m 2 $3,600.00") and has_row(screen, "at 200 m 2 $3,600.00")
+  expect has_shares(desk.press("\x1bum"), ["$0.00", "$1,200.00", "$3,000.00", "$3,000.00"])
+  expect has_row(desk.press("\x1brm"), "Bell 140 m Excused")
+}
+
+test "an excused household still drives the lane, and stays excused under a new name" {
+  var desk = with_two_turnouts()
+  screen = desk.answer("Cole", "N")
+  expect screen.contains("Cole's driveway, 265 m from the road. Longest vehicle 10 m. Excused.")
+  expect screen.contains("Longest reverse 40 m   Cost $7,200.00")
+
+  bill = desk.press("m")
+  expect has_shares(bill, ["$0.00", "$1,800.00", "Excused", "$5,400.00"])
+  expect has_row(bill, "at 105 m 2 $3,600.00") and has_row(bill, "at 200 m 1 $3,600.00")
+  expect has_row(desk.press("\x1bd\x15Coles\rm"), "Coles 265 m Excused")
+}
+
+test "the odd cent goes to the farthest household that pays" {
+  (excused, shares): (List<Str>, List<Str>) = each(
+    ([], ["$25.00", "$25.00", "$25.00", "$25.00"]),
+    (["Dunn"], ["$33.33", "$33.33", "$33.34", "Excused"]),
+    (["Ames", "Bell"], ["Excused", "Excused", "$50.00", "$50.00"]),
+  )
+
+  var desk = Desk.new(mill_lane())
+  _ = desk.press("]".repeat(8) + "tt\t100\r")
+  for name in excused { _ = desk.answer(name, "n") }
+  screen = desk.press("m")
+  expect has_shares(screen, shares) and has_row(screen, "Total $100.00")
+}
+
+test "s and g offer the same work once a household is excused, and the scheme's bill leaves it out" {
+  var desk = Desk.new(mill_lane())
+  _ = desk.answer("Bell", "no")
+  expect desk.press("s").contains("Add a 12 m turnout at 175 m, for $3,600.00.")
+  expect desk.press("g30\r")
+    .contains("3 turnouts for $10,800.00. The longest reverse falls to 25 m.")
+  expect desk.scheme_places() == [65, 135, 225]
+  for (keys, title) in [("m", "Who would pay what"), ("\x1b\rm", "Who pays what")] {
+    screen = desk.press(keys)
+    expect screen.contains(title)
+    expect has_shares(screen, ["$0.00", "Excused", "$5,400.00", "$5,400.00"])
+  }
+}
+
+test "a job of trimming is shared by the households that pay" {
+  var desk = Desk.new(mill_lane())
+  _ = desk.press("→→→↑c→\r")
+  _ = desk.answer("Cole", "no")
+  screen = desk.press("m")
+  expect has_row(screen, "Trim 10 m of hedge, up to 20 m 3 $120.00")
+  expect has_shares(screen, ["$40.00", "$40.00", "Excused", "$40.00"])
+}
+
+test "the form takes only yes or no, and blank means yes" {
+  var desk = Desk.new(mill_lane())
+  expect desk.answer("Bell", "maybe").contains("Answer yes or no.") and desk.app.form is not none
+  expect not desk.press("\x1b").contains("Excused") and desk.app.revision == 0
+  expect desk.answer("Bell", "No").contains("Longest vehicle 7 m. Excused.")
+  expect not desk.answer("Bell", each("YES", "", " ")).contains("Excused")
+  expect desk.app.plan.value == mill_lane() and desk.app.form is none
+}
+
+test "the driveway's form fits a small terminal, even with a refusal" {
+  var desk = Desk.new(excusing(mill_lane(), ["Bell"]))
+  _ = desk.open_form("Bell")
+  screen = desk.press("\t000\r")
+  for words in ["Driveway", "Pays a share (yes or no)", "from 1 to 100.", "Esc cancel"] {
+    expect screen.contains(words) and not screen.contains("…")
+  }
 }

@@ -23,6 +23,7 @@ pub fn square(plan: Plan, point: Point) -> Text {
   household = plan.household_at(point) else return "Open ground."
   place = meters(plan.home(household))
   "{household.name}'s driveway, {place} from the road. Longest vehicle {household.vehicle} m."
+    + if household.is_excused { " Excused." } else { "" }
 }
 
 // Says who sees whom, and where.
