@@ -23,8 +23,8 @@ const keys_help: List<(Text, Text)> = [
 
 const legend = """
   ▒▒ hedge   ,, trimmed   ▓▓ building   Am driveway   T7 turnout for 7 m
-  >> << drivers at first sight   ·· their line of sight   • backing up
-  T> T< T^ Tv a driver on a turnout   TX both drivers on it
+  >> << ^^ vv drivers at first sight   >< nose to nose   ·· line of sight
+  T> T< T^ Tv a driver on a turnout   TX both drivers on it   • backing up
   ** suggested work   ++ an unfinished route   // ruled out for turnouts
   A square is 5 m. The bar under the map is the longest reverse at each
   place, and the lane is red where that's 50 m or more.

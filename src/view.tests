@@ -201,6 +201,14 @@ test "the help explains the marks of suggestions, routes and drivers on turnouts
   expect screen.contains("T> T< T^ Tv a driver on a turnout") and screen.contains("TX both drivers")
 }
 
+test "the help explains every mark of a driver, and its whole box is on the screen" {
+  screen = screen_after("?")
+  expect screen.contains(">> << ^^ vv drivers at first sight   >< nose to nose   ·· line of sight")
+  expect screen.contains("TX both drivers on it   • backing up")
+  rows = screen.lines()
+  expect rows[0].contains("╭ Help") and rows[22].contains("Esc back") and rows[23].contains("╰")
+}
+
 test "no keys break the figures on the screen, and undo takes all of them back" (seed: u32) {
   keys = "→→→↓↓↓←←↑↑lLhHbdtncxeur[]]]wssggmp?\r\r\r\x1b\t7".char_list()
   start = random_plan(seed)
