@@ -56,6 +56,8 @@ pub spec fn Bill.is_of(self, plan: Plan) -> Bool {
   is_permutation(@payers, payers_in(plan))
     and @division.is_fair(work_in(plan), @payers.map(payer => payer.home))
     and @jobs.sum(job => job.work.cents) == work_in(plan).sum(work => work.cents)
+    and shares.cost_beyond(@jobs.map(job => job.work), @payers.map(payer => payer.home))
+      == shares.cost_beyond(work_in(plan), @payers.map(payer => payer.home))
 }
 
 pub fn Bill.new(plan: Plan) -> Bill {
@@ -144,6 +146,8 @@ pub fn Bill.cost(self) -> Int { @jobs.sum(job => job.work.cents) - @unshared() }
 
 // The cost of the work that's beyond the last driveway.
 pub fn Bill.unshared(self) -> Int {
+  claim result == shares.cost_beyond(@jobs.map(job => job.work), @payers.map(payer => payer.home))
+
   @jobs.filter(job => @payers.all(payer => payer.home.at < job.work.at)).sum(job => job.work.cents)
 }
 

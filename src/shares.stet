@@ -31,6 +31,10 @@ spec fn shared_part(work: Work, homes: [Home]) -> Int {
   if payers(work, homes) > 0 { work.cents } else { 0 }
 }
 
+spec fn beyond_part(work: Work, homes: [Home]) -> Int {
+  if homes.all(home => home.at < work.at) { work.cents } else { 0 }
+}
+
 spec fn passed_part(work: Work, home: Home) -> Int {
   if work.at <= home.at { work.cents } else { 0 }
 }
@@ -45,7 +49,19 @@ pub spec fn cost_up_to(works: [Work], home: Home) -> Int {
 }
 
 pub spec fn cost_beyond(works: [Work], homes: [Home]) -> Int {
-  works.sum(work => if homes.all(home => home.at < work.at) { work.cents } else { 0 })
+  works.sum(work => beyond_part(work, homes))
+}
+
+// The cost of the work that's passed, but only by households that are excused.
+pub spec fn cost_left_by_excused(works: [Work], homes: [Home]) -> Int {
+  works.sum(work => {
+    is_passed = homes.any(home => home.at >= work.at)
+    if is_passed and homes.all(home => home.at < work.at or home.is_excused) {
+      work.cents
+    } else {
+      0
+    }
+  })
 }
 
 // Each household that isn't excused pays an equal part of the work that it passes, give or take a
@@ -62,6 +78,7 @@ pub spec fn Division.is_fair(self, works: [Work], homes: [Home]) -> Bool {
 pub spec fn stands_for(jobs: [Work], parts: [Work], homes: [Home]) -> Bool {
   jobs.sum(work => work.cents) == parts.sum(work => work.cents)
     and shared_cost(jobs, homes) == shared_cost(parts, homes)
+    and cost_beyond(jobs, homes) == cost_beyond(parts, homes)
     and every home in homes { is_as_close(jobs, parts, homes, home) }
 }
 

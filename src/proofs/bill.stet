@@ -1,17 +1,21 @@
 // What a bill's claims mean for the households, in terms of the drawing.
 part of bill
 
-// The shares and the unshared amount add up, to the cent, to the cost of all the work in the plan.
-// Only work that's beyond every driveway is unshared.
+// The shares and the two unshared amounts add up, to the cent, to the cost of all the work in the
+// plan. One is just the work that's beyond every driveway, and the other is just the work that only
+// excused households pass. So the neighbors make up all the rest.
 pub proof fn adds_up(plan: Plan, bill: Bill) {
   require bill.is_of(plan)
-  claim if bill.unshared() returns unshared {
-    bill.division.shares.sum() + unshared == work_in(plan).sum(work => work.cents)
-      and unshared == shares.cost_beyond(work_in(plan), bill.payers.map(payer => payer.home))
+
+  spec homes = bill.payers.map(payer => payer.home)
+  claim if bill.unshared() returns unshared { unshared == shares.cost_beyond(work_in(plan), homes) }
+  claim if bill.left_by_excused() returns left {
+    left == shares.cost_left_by_excused(work_in(plan), homes)
+      and bill.division.shares.sum() + left == bill.cost()
+      and bill.cost() + bill.unshared() == work_in(plan).sum(work => work.cents)
   }
 
-  homes = bill.payers.map(payer => payer.home)
-  shares.all_is_shared_or_beyond(work_in(plan), homes)
+  shares.all_is_accounted_for(work_in(plan), homes)
 }
 
 // Each household has a line with its name on it. It's never more than the cost of the turnouts and
@@ -28,6 +32,17 @@ pub proof fn pays_nothing_beyond(plan: Plan, bill: Bill, household: Household, h
     if payer.name == household.name {
       0 <= bill.division.shares[line] <= shares.cost_up_to(work_in(plan), its_home)
     }
+  }
+
+  permutation_has_same_items(bill.payers, payers_in(plan))
+}
+
+// An excused household has a line with its name on it, which is marked, and comes to nothing.
+pub proof fn excused_pays_nothing(plan: Plan, bill: Bill, household: Household) {
+  require bill.is_of(plan), plan.households.has(household), household.is_excused
+  claim any payer in bill.payers { payer.name == household.name }
+  claim every line, payer in bill.payers {
+    if payer.name == household.name { payer.home.is_excused and bill.division.shares[line] == 0 }
   }
 
   permutation_has_same_items(bill.payers, payers_in(plan))

@@ -11,24 +11,28 @@ pub proof fn merging_is_fair(job: Work, parts: [Work], homes: [Home]) {
 
   count = max(payers(job, homes), 1)
   rounding(parts, count)
-  prove every home in homes { is_as_close([job], parts, homes, home) } by {
-    prove every part in parts { (home.at >= part.at) == (home.at >= job.at) } by {
-      same_passers(part.at, job.at, homes)
-    }
+  prove every part in parts {
+    payers(part, homes) == payers(job, homes)
+      and every home in homes { (home.at >= part.at) == (home.at >= job.at) }
+  } by {
+    same_passers(part, job, homes)
+  }
 
-    if home.at >= job.at {
+  prove every home in homes { is_as_close([job], parts, homes, home) } by {
+    if is_payer(home, job) {
       sum_same(parts, work => least_share(work, homes, home), work => work.cents / count)
       sum_same(parts, work => most_share(work, homes, home), work => work.cents / count + 1)
     }
   }
 }
 
-// If as many households pass two places, then they're the same ones.
-proof fn same_passers(near: Size, far: Size, homes: [Home]) {
-  require near <= far
-  claim homes.count(home => home.at >= near) >= homes.count(home => home.at >= far)
-  claim if homes.count(home => home.at >= near) == homes.count(home => home.at >= far) {
-    every home in homes { (home.at >= near) == (home.at >= far) }
+// If as many households pass two places, then they're the same ones, and so as many of them pay.
+proof fn same_passers(near: Work, far: Work, homes: [Home]) {
+  require near.at <= far.at
+  claim passers(near, homes) >= passers(far, homes)
+  claim if passers(near, homes) == passers(far, homes) {
+    payers(near, homes) == payers(far, homes)
+      and every home in homes { (home.at >= near.at) == (home.at >= far.at) }
   }
 }
 
@@ -55,6 +59,7 @@ pub proof fn grouping_is_fair(jobs: [Work], counts: [Int], parts: [Work], homes:
 
   compare_sums(jobs, counts, parts, homes, work => work.cents)
   compare_sums(jobs, counts, parts, homes, work => shared_part(work, homes))
+  compare_sums(jobs, counts, parts, homes, work => beyond_part(work, homes))
   prove every home in homes { is_as_close(jobs, parts, homes, home) } by {
     compare_sums(jobs, counts, parts, homes, work => least_share(work, homes, home))
     compare_sums(jobs, counts, parts, homes, work => most_share(work, homes, home))
@@ -113,12 +118,15 @@ pub proof fn stays_fair(
     stands_for(jobs, parts, homes)
   claim division.is_fair(parts + others, homes)
   claim sorted.sum(work => work.cents) == (parts + others).sum(work => work.cents)
+  claim cost_beyond(sorted, homes) == cost_beyond(parts + others, homes)
 
   permutation_sum(sorted, jobs + others, work => shared_part(work, homes))
+  permutation_sum(sorted, jobs + others, work => beyond_part(work, homes))
 }
 
-pub proof fn all_is_shared_or_beyond(works: [Work], homes: [Home]) {
-  claim shared_cost(works, homes) + cost_beyond(works, homes) == works.sum(work => work.cents)
+pub proof fn all_is_accounted_for(works: [Work], homes: [Home]) {
+  claim shared_cost(works, homes) + cost_left_by_excused(works, homes) + cost_beyond(works, homes)
+    == works.sum(work => work.cents)
 
-  if works.last() is some(last) { all_is_shared_or_beyond(works[..works.size - 1], homes) }
+  if works.last() is some(last) { all_is_accounted_for(works[..works.size - 1], homes) }
 }
