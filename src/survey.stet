@@ -5,7 +5,7 @@ import ./grid { Point }
 import ./passing {
   Bay, Driver, Outcome, can_pass_within, can_pull_aside, give_way, is_right_outcome,
 }
-import ./plan { Plan, car_length, joins_at }
+import ./plan { Household, Plan, car_length, joins_at }
 import ./sight { Sighting, first_sighting, is_first_sighting, is_open }
 
 // `inbound` and `outbound` are positions in the survey's `drivers`.
@@ -96,27 +96,44 @@ spec fn has_company(drivers: [Driver], outbound: Int) -> Bool {
     and any index, driver in drivers { index != outbound and driver.home >= drivers[outbound].home }
 }
 
-// It has the worst case for each outbound driver and timing on this plan, and nothing that can't
-// happen.
-pub spec fn Survey.is_of(self, plan: Plan) -> Bool {
-  are_blockers_of(plan, @blockers)
-    and are_drivers_of(plan, @drivers)
-    and are_bays_of(plan, @bays)
-    and every meeting in @meetings { @can_happen(plan.lane, meeting) and @is_worst_case(meeting) }
+// It has the worst case for each outbound driver and timing, and nothing that can't happen.
+spec fn Survey.is_complete(self, lane: [Point]) -> Bool {
+  every meeting in @meetings { @can_happen(lane, meeting) and @is_worst_case(meeting) }
     and every outbound, driver in @drivers {
       every timing in 0..2 * driver.home + 1 { has_meeting(@meetings, outbound, timing) }
     }
 }
 
+pub spec fn Survey.is_of(self, plan: Plan) -> Bool {
+  are_blockers_of(plan, @blockers)
+    and are_drivers_of(plan, @drivers)
+    and are_bays_of(plan, @bays)
+    and @is_complete(plan.lane)
+}
+
 pub fn Survey.new(plan: Plan) -> Survey {
   claim result.is_of(plan)
 
-  var survey = Survey {
-    drivers: drivers_of(plan),
-    bays: bays_of(plan),
-    blockers: blockers_of(plan),
+  survey_of(plan.lane, drivers_of(plan), bays_of(plan), blockers_of(plan))
+}
+
+// The meetings depend on nothing else in the plan, such as who pays.
+fn survey_of(
+  lane: [Point],
+  take drivers: List<Driver>,
+  take bays: List<Bay>,
+  take blockers: Set<Point>,
+) -> Survey {
+  proved require is_open(lane, blockers)
+  proved require every driver in drivers { driver.home < lane.size }
+  proved require every outbound, driver in drivers {
+    has_company(drivers, outbound) and driver.home <= drivers[drivers.size - 1].home
   }
 
+  claim identical((result.drivers, result.bays, result.blockers), (drivers, bays, blockers))
+  claim result.is_complete(lane)
+
+  var survey = Survey { drivers, bays, blockers }
   last_home = survey.drivers.last()?.home else return survey
   indexes = List.filled_by(survey.drivers.size, index => Size(index))
   farthest_first = indexes.sorted_by(index => -survey.drivers[index].home)
@@ -127,7 +144,7 @@ pub fn Survey.new(plan: Plan) -> Survey {
       }
     }
 
-    survey.add_meetings(plan.lane, timing, farthest_first)
+    survey.add_meetings(lane, timing, farthest_first)
   }
 
   survey

@@ -827,3 +827,20 @@ test "the driveway's form fits a small terminal, even with a refusal" {
     expect screen.contains(words) and not screen.contains("…")
   }
 }
+
+test "changing whether a household pays changes no meeting, and nothing that s or g offers" (
+  seed: u32,
+) {
+  plan = random_plan(seed)
+  household = plan.households.get(Int(seed) % 3) else return
+  var changed = Desk.new(plan), same = Desk.new(plan)
+  _ = changed.answer(household.name, if household.is_excused { "y" } else { "n" })
+  expect changed.app.revision == 1 and changed.app.survey == same.app.survey
+  expect changed.app.bill.cost() == same.app.bill.cost()
+
+  for keys in ["s", "g{seed % 20}\r"] {
+    _ = (changed.press(keys), same.press(keys))
+    expect changed.app.suggestions == same.app.suggestions
+    expect changed.app.scheme?.additions == same.app.scheme?.additions
+  }
+}

@@ -45,6 +45,29 @@ pub proof fn gives_way_where_it_fits(
     }
 }
 
+// Whoever is excused, the drivers, their meetings and their reverses are all the same.
+pub proof fn excusing_changes_no_meeting(plan: Plan, other: Plan) {
+  require identical(
+    (plan.lane, plan.obstacles, plan.turnouts),
+    (other.lane, other.obstacles, other.turnouts),
+  )
+
+  require plan.households.size == other.households.size
+  require every index, household in plan.households {
+    household == Household { ..other.households[index], is_excused: household.is_excused }
+  }
+
+  claim if Survey.new(plan) returns survey and Survey.new(other) returns same {
+    identical(survey, same)
+  }
+
+  if drivers_of(plan) returns drivers and drivers_of(other) returns same {
+    prove every index in 0..plan.households.size { drivers[index] == same[index] }
+    prove every index, driver in drivers { driver == same[index] }
+    prove drivers == same
+  }
+}
+
 // Nobody has to back up farther than the longest reverse that's shown, whichever two drivers meet,
 // and whenever each of them set off.
 pub proof fn none_is_longer(
