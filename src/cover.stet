@@ -55,6 +55,8 @@ pub fn cheapest_cover(stretches: [Stretch], prices: [Size?]) -> Cover? {
   // first turnout has to come by `deadline`, where the first of them ends.
   var best = List.filled(prices.size + 1, some(Cover {}))
   var deadline = prices.size
+
+  // No stretch starts past the last square, so the empty cover is the best from there.
   proof nothing_to_cover(stretches, prices, prices.size)
   for from in reverse 0..prices.size {
     invariant is_deadline(deadline, stretches, from, prices.size)

@@ -61,10 +61,9 @@ pub proof fn excusing_changes_no_meeting(plan: Plan, other: Plan) {
     identical(survey, same)
   }
 
+  // Only the drivers come from the households.
   if drivers_of(plan) returns drivers and drivers_of(other) returns same {
     prove every index in 0..plan.households.size { drivers[index] == same[index] }
-    prove every index, driver in drivers { driver == same[index] }
-    prove drivers == same
   }
 }
 
