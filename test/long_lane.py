@@ -1,5 +1,6 @@
 #!/usr/bin/env python3
-"""Opens lanes of 5 km with 50 households in the built program, and takes a suggestion and schemes on each."""
+"""Opens lanes of 5 km with 50 households in the built program, takes a suggestion and schemes on each,
+and excuses a household."""
 import fcntl, json, os, pty, struct, subprocess, termios, time
 
 STEPS = {"R": (1, 0), "L": (-1, 0), "U": (0, -1), "D": (0, 1)}
@@ -74,3 +75,15 @@ for name, drawn in LANES.items():
             turnouts = json.load(file)["turnouts"]
         assert turnouts and ("40000" not in entries or sum(300 * each["length"] for each in turnouts) <= 40000), name
         print(f"  {entries!r}: {len(turnouts)} turnouts in {proposing:.2f} s, or {taking:.2f} s with taking them")
+
+    # Every hedge is trimmed, which makes the longest bill, and every other household is excused already.
+    households = [{**each, "is_excused": number % 2 == 1} for number, each in enumerate(drawn["households"])]
+    with open("lane.json", "w") as file:
+        json.dump({"lane": drawn["lane"], "trims": drawn["hedges"], "households": households}, file)
+    x, y = households[0]["driveway"].values()
+    to_driveway = "\x1b[C" * x + ("\x1b[B" if y > 0 else "\x1b[A") * abs(y)
+    _, excusing = run(f"{to_driveway}d\t\tno\rmq".encode())
+    households[0]["is_excused"] = True
+    with open("lane.json") as file:
+        assert json.load(file)["households"] == households, name
+    print(f"  excused a household and opened the bill in {excusing:.2f} s")
