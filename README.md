@@ -2,7 +2,7 @@
 Draw a shared one-track lane in the terminal, with its driveways, hedges and buildings. The program
 finds where approaching drivers first see each other and how far one must back up. It suggests the
 most helpful next turnout or hedge to trim, or plans all the turnouts at once for a goal or a budget.
-It divides the cost among the households that pass the work.
+It divides the cost among the households that pass the work, apart from any that are excused.
 
     Passing Places   Longest reverse 65 m (was 150 m)   Cost $3,600.00
     ┃             ▒▒▒▒▒▒▒▒▒▒▒▒▒▒▒▒▒▒▒▒▒▒▒▒                      ▓▓▓▓
@@ -36,7 +36,7 @@ public road is on the left, and each square is 5 m. It's made for a terminal of 
 | `l` | Draw the lane from its end. Going back rubs it out. |
 | `L` | Redraw the lane from the cursor, until the new route rejoins it. Esc cancels it. |
 | `h` `b` | Draw a hedge, or a building. `H` hedges both sides of the whole lane. |
-| `d` | Add or edit a driveway beside the lane: the household's name and its longest vehicle. |
+| `d` | Add or edit a driveway beside the lane: the household's name, its longest vehicle, and whether it pays a share. |
 | `t` | Add a turnout on the lane. Press it again to set its length, or a quoted cost. |
 | `n` | Rule out turnouts on this square of the lane, as for a ditch, or allow them again. |
 | `c` | Trim hedges below eye level. |
@@ -47,6 +47,10 @@ public road is on the left, and each square is 5 m. It's made for a terminal of 
 | `g` | Plan all the turnouts for a longest reverse or a budget. While the scheme is shown, `[` and `]` visit its turnouts, `m` shows who would pay, and `n` works it out again without that square. |
 | `m` `p` | Show who pays what, or set the prices. The ones it starts with are only guesses. |
 | `?` `q` | Help, and quit. |
+
+Answer `no` to "Pays a share" to excuse a household. It still drives the lane, and the neighbors who
+pass each job make up its part. Work that only excused households pass is billed to nobody, and is
+listed under the total as unshared.
 
 NOTES.md says what it assumes about drivers, and how it ranks suggestions and schemes.
 
@@ -66,14 +70,18 @@ These hold for every plan, with drivers who behave as NOTES.md says.
   give way without backing up farther than that. Unless it's 0, there's a meeting in which somebody
   has to back up just that far. The meeting that's kept for each square can happen, and is the worst
   there.
-- **Shares** (src/bill.stet, src/proofs/bill.stet). The shares and the unshared amount add up, to the
-  cent, to the cost of all the plan's turnouts and trims, at their quotes or the going prices. Only
-  work beyond every driveway is unshared. Each household has one line on the bill. It pays an equal
-  part of each turnout and trimmed square up to its own driveway, to within a cent for each, and
-  never more than those cost. So if it passes none, it pays nothing. A trim that anybody pays for
-  is at a square of the lane that's nearest to it, and if any household drives on such a square, it's
-  paid for. The exception is a trim that lies ahead of the lane's end, and telling which those are is
-  only tested.
+- **Shares** (src/bill.stet, src/proofs/bill.stet). The shares and the unshared amounts add up, to the
+  cent, to the cost of all the plan's turnouts and trims, at their quotes or the going prices. What's
+  unshared is just the work beyond every driveway, and the work that only excused households pass. Each
+  household has one line on the bill. Unless it's excused, it pays an equal part of each turnout and
+  trimmed square up to its own driveway, among those who pay, to within a cent for each, and never more
+  than those cost. So if it passes none, it pays nothing. A trim that anybody pays for is at a square of
+  the lane that's nearest to it, and if any household drives on such a square, it's at one that's driven
+  on. The exception is a trim that lies ahead of the lane's end, and telling which those are is only
+  tested.
+- **Excused households** (src/proofs/bill.stet, src/proofs/survey.stet). An excused household's line on
+  the bill, or on a scheme's, comes to nothing. Two plans that differ only in who's excused have the
+  same meetings and reverses. That the form's answer changes nothing else is only tested.
 - **What's in the way** (src/trims.stet). For any two squares of the lane, the hedges that are listed
   for cutting are just those that block the view between them. That view is only passed over if it's
   clear, or if no one patch of the hedges on offer could open it.
@@ -101,19 +109,20 @@ The proofs are about calls that return. Some indexes and sums are checked at run
 panic rather than give a wrong figure. The compiler checks that only `PlanFile.save` writes a file.
 
 ## What's only tested
-- That a suggestion helps as it says, adds its price to the bill, is allowed, and is the best, with the
+- That a suggestion helps as it says, adds its price to the cost, is allowed, and is the best, with the
   cheaper one winning a tie. All the other turnouts and patches are tried on random lanes, with quotes
   and prices, and weighed by a plain model. Which hedges are on offer, and which views are tried, is
   part of that. A tie between two trims is only tested by an example. Each square of a suggested trim
   is left standing in turn, to see that it's needed.
-- Which turnouts a scheme may use, how its ties are broken, and that somebody pays for all of it. On
+- Which turnouts a scheme may use, how its ties are broken, and that somebody passes all of it. On
   random lanes with up to seven squares left open, every set of turnouts is tried against the rule.
 - That `t` adds no turnout on a ruled-out square, that a mark stays until it's lifted or its square
   leaves the lane, and which keys keep a scheme or drop it.
 - That each meeting counts once when suggestions are ranked, against a model that drives each pair
   of vehicles at each other. Who gives way in a tie is tested by an example.
 - Who gets the odd cents, and that work beyond a driveway doesn't move even one of that household's.
-- Each line in the list of work, though their total is proved.
+- Each line in the list of work, and how many share it, though their total is proved.
+- That excusing a household changes no job, and nothing that `s` or `g` offers.
 - That an edit which is allowed is accepted and does what it should, and where a stroke of undo
   starts and ends.
 - Putting the figures, the drivers and their names on the screen, with no words cut off at 80 by 24,
