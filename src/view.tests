@@ -242,7 +242,7 @@ test "no words are cut off at 80 by 24, whatever the names and the keys" (seed: 
 test "undo and redo go back and forth through each stroke or edit in turn" (seed: u32) {
   edits = [
     "l→↓\r", "l←↑\r", "h→↓\r", "b↓←\r", "c↑→\r", "e←↓\r", "H", "x", "]]t\x1b", "s\r", "p1\r\x1b",
-    "]↓dAmes\r\x1b", "]n", "g\r\r", "]↓dZed\t\tn\r\x1b",
+    "]↓dAmes\r\x1b", "]n", "g\r\r", "]↓dAmy\t\tn\r\x1b",
   ]
   var desk = Desk.new(random_plan(seed)), rng = random.new(seed)
   var history: List<Plan> = [desk.app.plan.value], now = 0
