@@ -55,7 +55,8 @@ listed under the total as unshared.
 NOTES.md says what it assumes about drivers, and how it ranks suggestions and schemes.
 
 ## What's proved
-These hold for every plan, with drivers who behave as NOTES.md says.
+These hold for every plan, with drivers who behave as NOTES.md says. They're about what the program
+works out. Reading the keys and the forms, showing the answers and saving the file are only tested.
 - **The drawing** (src/plan.stet). Whatever is edited, the lane is one unbroken line from the road
   that never crosses itself, and no hedge or building stands on it. Every driveway is beside it, and
   every turnout and ruled-out square is on it. An edit that's refused changes nothing.
@@ -70,21 +71,24 @@ These hold for every plan, with drivers who behave as NOTES.md says.
   give way without backing up farther than that. Unless it's 0, there's a meeting in which somebody
   has to back up just that far. The meeting that's kept for each square can happen, and is the worst
   there.
-- **Shares** (src/bill.stet, src/proofs/bill.stet). The shares and the unshared amounts add up, to the
-  cent, to the cost of all the plan's turnouts and trims, at their quotes or the going prices. What's
-  unshared is just the work beyond every driveway, and the work that only excused households pass. Each
-  household has one line on the bill. Unless it's excused, it pays an equal part of each turnout and
-  trimmed square up to its own driveway, among those who pay, to within a cent for each, and never more
-  than those cost. So if it passes none, it pays nothing. A trim that anybody pays for is at a square of
-  the lane that's nearest to it, and if any household drives on such a square, it's at one that's driven
-  on. The exception is a trim that lies ahead of the lane's end, and telling which those are is only
-  tested.
+- **The bill adds up** (src/bill.stet, src/proofs/bill.stet). The shares and the unshared amounts add up,
+  to the cent, to the cost of all the plan's turnouts and trims, at their quotes or the going prices.
+  What's unshared is just the work beyond every driveway, and the work that only excused households
+  pass.
+- **Shares** (src/shares.stet, src/proofs/bill.stet). Each household has one line on the bill. Each
+  turnout and trimmed square is split equally, to within a cent, among the households that pass it and
+  aren't excused. Nobody pays more than the cost of the work up to their own driveway, so a household
+  that passes no work pays nothing.
+- **Where a trim counts** (src/plan.stet). A trim is billed at the nearest square of the lane. In a tie,
+  a square that some household drives on wins. The exception is a trim past the lane's end, which is
+  billed to nobody. Telling which trims those are is only tested.
 - **Excused households** (src/proofs/bill.stet, src/proofs/survey.stet). An excused household's line on
   the bill, or on a scheme's, comes to nothing. Two plans that differ only in who's excused have the
-  same meetings and reverses. That the form's answer changes nothing else is only tested.
-- **What's in the way** (src/trims.stet). For any two squares of the lane, the hedges that are listed
-  for cutting are just those that block the view between them. That view is only passed over if it's
-  clear, or if no one patch of the hedges on offer could open it.
+  same meetings and reverses.
+- **Which hedges block a view** (src/trims.stet). When `s` tries to open the view between two squares of
+  the lane, it finds just the hedges that block it. It only gives up on a blocked view if no one trim
+  could open it. The rest is only tested: which views it tries, which hedges may be cut, and which
+  squares it finally suggests.
 - **A suggestion's price** (src/advice.stet). Each meter of turnout that it adds, and each square that
   it trims, is priced at the going price. A turnout's quote goes up by just that much.
 - **Ruled-out squares** (src/advice.stet, src/scheme.stet, src/app.stet). No suggestion or scheme that's
@@ -92,18 +96,20 @@ These hold for every plan, with drivers who behave as NOTES.md says.
 - **Taking a scheme** (src/scheme.stet, src/app.stet). It's within its budget, and at the going prices.
   It changes nothing but the turnouts on its own squares, and shortens none. Taking it gives just the
   longest reverse and the bill that it came with, and the plan's turnouts cost just its price more.
-- **The best scheme** (src/cover.stet, src/scheme.stet). Unless the goal is already met, take any other
-  choice of the turnouts on offer that's within the budget, and shortens the longest reverse. Then
-  there's a scheme. If the other meets the goal, so does the scheme, for no more. If the scheme misses
-  the goal, the other comes no closer, and costs no less if it comes as close. That every turnout
-  which should be on offer is, and is no longer than it has to be, is only tested.
-- **The app's state** (src/app.stet). The meetings and the bill that it holds are always those of the
-  current plan. Undo and redo step through the plans that were kept, and lose none of them. Every change
-  to the plan moves the counter that says when to save.
+- **The best scheme** (src/cover.stet, src/scheme.stet). A scheme is the best choice, within the budget,
+  of the turnouts that it may use. If any choice meets the goal, it's the cheapest that does. Otherwise
+  it comes closest, and is the cheapest that comes so close. There's always a scheme if the goal isn't
+  met yet and some choice would shorten the longest reverse. It may only use turnouts that fit everyone
+  who passes them, so a shorter turnout or a trim can sometimes meet the goal for less. That it
+  overlooks no square, and makes no turnout longer than the longest vehicle that passes it, is only
+  tested.
+- **Edits and undo** (src/app.stet). The meetings and the bill are never left over from an earlier plan.
+  Undo and redo step through the plans that were kept, and lose none of them. Every change to the plan
+  is marked as needing to be saved.
 - **A half-drawn route** (src/app.stet). Only moving and canceling change it. A move keeps it, draws it
   further, rubs it out back to the cursor, or makes all of it part of the lane. Meanwhile no other
-  command moves the cursor, edits the plan, undoes or redoes. The exception is submitting a form. That
-  no form can be open then, and that only Esc cancels, is only tested.
+  command moves the cursor, edits the plan, undoes or redoes. That only Esc cancels it, and that no form
+  can be open to edit the plan under it, is only tested.
 
 The proofs are about calls that return. Some indexes and sums are checked at run time, and would
 panic rather than give a wrong figure. The compiler checks that only `PlanFile.save` writes a file.
@@ -122,7 +128,8 @@ panic rather than give a wrong figure. The compiler checks that only `PlanFile.s
   of vehicles at each other. Who gives way in a tie is tested by an example.
 - Who gets the odd cents, and that work beyond a driveway doesn't move even one of that household's.
 - Each line in the list of work, and how many share it, though their total is proved.
-- That excusing a household changes no job, and nothing that `s` or `g` offers.
+- That excusing a household changes nothing else in the plan, no job, and nothing that `s` or `g`
+  offers.
 - That an edit which is allowed is accepted and does what it should, and where a stroke of undo
   starts and ends.
 - Putting the figures, the drivers and their names on the screen, with no words cut off at 80 by 24,
