@@ -1,11 +1,7 @@
 # Notes
 
 ## Open questions
-- **Who pays for work that only excused households pass?** On Mill Lane, that's a turnout at 285 m
-  once Dunn is excused. The ticket says that the total stays the same, but the neighbors can't make it
-  up without breaking rule 4, and Dunn can't without breaking rule 13. So nobody is billed. It's listed
-  under the bill's total, which is that much less, and it's still in the cost at the top of the screen.
-  Should the neighbors be able to agree to pay for it?
+None.
 
 ## Rules that must always hold
 1. A turnout counts only for vehicles short enough to fit in it.
@@ -25,6 +21,7 @@
 12. Nothing suggests building or lengthening a turnout on a square that's ruled out.
 13. An excused household pays nothing.
 14. Excusing a household changes no meeting, and no reverse.
+15. An offer says exactly how much of its price nobody would pay.
 
 ## Other rules
 **The map**
@@ -77,7 +74,8 @@
   blank goal is 0, but isn't said to be missed. A blank budget is no limit.
 - A scheme keeps the plan's work, and trims nothing. It adds or lengthens turnouts where a suggestion
   could, at the same prices. Each becomes as long as the longest vehicle that passes it, the
-  visitor's included. The budget covers only what it adds.
+  visitor's included. The budget covers only what it adds. The form for `g` says that a shorter turnout
+  or a trim may meet the goal for less.
 - Within the budget, it's the cheapest that meets the goal, or else the cheapest of those that leave
   the shortest longest reverse. Ties go to the shorter longest reverse, then to fewer turnouts, then
   to the one whose first differing turnout is farther from the road.
@@ -94,9 +92,11 @@
 - An excused household keeps its line on the bill, with "Excused" for an amount. It still drives the
   lane and passes the work, so the jobs, their places, and what `s` and `g` offer don't depend on who's
   excused.
-- Work that only excused households pass is listed as unshared, on a line of its own, and left out of
-  the bill's total. The cost at the top of the screen is that of all the work that somebody passes, so
-  it includes this.
+- Nobody is billed for work that only excused households pass. It's listed as unshared, on a line of
+  its own, and left out of the bill's total. The cost at the top of the screen is that of all the work
+  that somebody passes, so it includes this.
+- While a suggestion or a scheme is shown, a line under the map says what taking it would add to that
+  unshared line, unless that's $0.00. What's unshared already doesn't count.
 - Work beyond the last driveway is listed as unshared, left out of the total, and never suggested.
 - A trim is at the nearest square of the lane, or in a tie the farthest from the road that some
   household drives on. One that's nearest to the lane's last square, and ahead of it, is beyond every
