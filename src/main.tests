@@ -1,4 +1,5 @@
 // These tests run the real main on a simulated machine.
+import tasks
 import extra/tui
 import server/scenarios {
   HostProcess, becomes_true, main_host, read_file, start_command, write_file,
@@ -80,6 +81,54 @@ test "on the example, a turnout shows the heading of the driver who's on it" wit
     program = start()
     press(program, "", "Cole (in, 10 m) and Dunn (out, 12 m) first see each other 10 m apart.")
     expect screen(program).contains("▒▒Tv▒▒") and screen(program).contains("▒▒^^• ")
+  })
+}
+
+// Sends these bytes by themselves, with a pause before whatever comes next.
+fn tap(program: HostProcess, bytes: Str) {
+  program.type_text(bytes)
+  _ = tasks.sleep(100ms)
+}
+
+test "Alt and a key leaves a half-drawn route alone, and Esc then cancels it" with scenarios {
+  scenarios.run(main, autostart: false, () => {
+    write_file("lane.json", mill_lane)
+    program = start()
+    tap(program, "]".repeat(8) + "L" + down.repeat(4) + right.repeat(3))
+    drawn = screen(program)
+    expect drawn.count("++") == 1 + 7
+
+    for key in ["b", "q", right] {
+      tap(program, "\x1b{key}")
+      expect screen(program) == drawn
+    }
+
+    // The cursor is still on the last square.
+    tap(program, right)
+    expect screen(program).contains("++".repeat(5))
+    tap(program, "\x1b")
+    expect not screen(program).contains("++")
+    program.type_text("q")
+    expect program.wait_for_exit(5s) == 0 and read_file("lane.json") == mill_lane.utf8()
+  })
+}
+
+test "Alt-b goes back a word in a form" with scenarios {
+  scenarios.run(main, autostart: false, () => {
+    write_file("lane.json", mill_lane)
+    program = start()
+    press(program, "{right.repeat(18)}{down}d", "Household's name")
+    for keys in ["\x1bb", "The "] {
+      tap(program, keys)
+      expect screen(program).contains("Household's name")
+    }
+
+    program.type_text("\rq")
+    expect program.wait_for_exit(5s) == 0
+
+    var expected = samples.mill_lane()
+    samples.settle(edit expected, "The Bell", at(18, 1), 7)
+    expect read_file("lane.json") == file_of(expected)
   })
 }
 
