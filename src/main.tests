@@ -132,6 +132,84 @@ test "Alt-b goes back a word in a form" with scenarios {
   })
 }
 
+// What a terminal sends for each key. Some of the last have no meaning here.
+fn every_key() -> List<Text> {
+  sequences = [
+    "[A", "[B", "[C", "[D", "OA", "OB", "OC", "OD", "[H", "[F", "[2~", "[3~", "[5~", "[6~", "[Z",
+    "OP", "[15~", "[1;2C", "[a", "[[A", "[E", "[29~", "[99~",
+  ]
+
+  List.filled_by(128, code => "{Char(u8(code))}") + ["é"] + sequences.map(each => "\x1b{each}")
+}
+
+// Opens Mill Lane with an edit to undo and one to redo, and the cursor on the lane.
+fn start_with_history() -> HostProcess {
+  write_file("lane.json", mill_lane)
+  program = start()
+  press(program, "]]]t]]]]]tu", "The lane, 40 m")
+  program
+}
+
+test "outside a form, Alt with any key changes nothing, whatever is under way" with scenarios {
+  scenarios.run(main, autostart: false, () => {
+    program = start_with_history()
+    tap(program, each("", "L{down}{down}", "L{down}?", "l", "e", "s", "g\r", "g\rm", "?", "d"))
+    before = screen(program)
+    for key in every_key() {
+      tap(program, "\x1b{key}")
+      expect (key, screen(program), program.exit_code()) == (key, before, none)
+    }
+  })
+}
+
+test "in a form, Alt with any key at most edits the text" with scenarios {
+  scenarios.run(main, autostart: false, () => {
+    program = start_with_history()
+    (keys, title) = each(
+      ("[[[[[t", "Turnout"),
+      ("{right.repeat(10)}{down}d", "Driveway"),
+      ("p", "Prices"),
+      ("g", "Plan all"),
+    )
+
+    tap(program, keys)
+    _ = tasks.sleep(1s)
+    saved = read_file("lane.json")
+    for key in every_key() {
+      tap(program, "\x1b{key}")
+      expect (key, screen(program).contains("Esc cancel"), program.exit_code()) == (key, true, none)
+    }
+
+    // The first field still has the focus.
+    tap(program, "\x05\x15typed")
+    rows = screen(program).lines()
+    expect rows.find_where(row => row.contains("│ typed"))
+      == rows.find_where(row => row.contains("╭ {title}")).map(top => top + 2)
+    program.type_text("\x03")
+    expect program.wait_for_exit(5s) == 130 and read_file("lane.json") == saved
+  })
+}
+
+test "an Esc that's typed ahead of another key isn't Esc" (choices: List<u8>) with scenarios {
+  scenarios.run(main, autostart: false, () => {
+    program = start_with_history()
+    tap(program, "L{down}{down}")
+    before = screen(program)
+
+    // These would begin a longer key, or a terminal's reply.
+    keys = every_key().filter(key => not "[O]P_\x1b".contains(key))
+    tap(
+      program,
+      choices
+        .map(choice => {
+          "\x1b".repeat(1 + Int(choice) % 3) + keys[Int(choice) % keys.size]
+        })
+        .join(""),
+    )
+    expect screen(program) == before
+  })
+}
+
 test "a scheme is only saved once it's taken" with scenarios {
   scenarios.run(main, autostart: false, () => {
     (keys, is_taken) = each(("q", false), ("mq", false), ("\rq", true))
