@@ -48,6 +48,10 @@ public road is on the left, and each square is 5 m. It's made for a terminal of 
 | `m` `p` | Show who pays what, or set the prices. The ones it starts with are only guesses. |
 | `?` `q` | Help, and quit. |
 
+Alt with a key does nothing on the map, and in a form it can only edit the text, as Alt-b goes back a
+word. A terminal sends Alt as Esc and the key, so an Esc that arrives together with another key isn't
+Esc. That has a limit: Esc and the next key may be lost if they're typed while the program is busy.
+
 Answer `no` to "Pays a share" to excuse a household. It still drives the lane, and the neighbors who
 pass each job make up its part. Work that only excused households pass is billed to nobody, and is
 listed under the total as unshared.
@@ -133,7 +137,7 @@ panic rather than give a wrong figure. The compiler checks that only `PlanFile.s
 - That an edit which is allowed is accepted and does what it should, and where a stroke of undo
   starts and ends.
 - Putting the figures, the drivers and their names on the screen, with no words cut off at 80 by 24,
-  and the keys and the forms.
+  and the keys and the forms. Alt is tried with each key, on each kind of screen.
 - Saving and opening, on a simulated disk that fails too: the file is always a whole plan, and one
   that can't be read, or that somebody else has changed, isn't overwritten.
 

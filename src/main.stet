@@ -9,6 +9,7 @@ import system
 import terminal
 import extra/term_ui as ui
 import ./app { App }
+import ./keyboard { Keyboard }
 import ./plan_file { PlanFile }
 import ./view
 
@@ -42,15 +43,17 @@ fn State.save(edit self) {
 
 // Takes over the terminal, runs the view until it ends, and then puts the terminal back.
 fn run_on_screen(edit state: State) -> ui.Ending {
-  (ending, received) = terminal.full_screen(time_to_stop, screen => with ScreenIo = screen.io() {
-    ui.run(
-      edit state,
-      ui.Options { uses_mouse: false, uses_alt: false },
-      (edit draft, edit provider) => with ui.View = edit provider {
-        view.show(edit draft.app)
-        if draft.has_changes() and ui.every("save", save_interval) { draft.save() }
-      },
-    )
+  (ending, received) = terminal.full_screen(time_to_stop, screen => {
+    with ScreenIo = screen.io(), ScreenIo = Keyboard {} {
+      ui.run(
+        edit state,
+        ui.Options { uses_mouse: false },
+        (edit draft, edit provider) => with ui.View = edit provider {
+          view.show(edit draft.app)
+          if draft.has_changes() and ui.every("save", save_interval) { draft.save() }
+        },
+      )
+    }
   })
 
   // If a signal stopped the program, it exits by that signal once main has returned.

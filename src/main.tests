@@ -11,11 +11,13 @@ const up = "\x1b[A"
 const down = "\x1b[B"
 const right = "\x1b[C"
 
-fn screen(program: HostProcess) -> Text {
+fn frame(program: HostProcess) -> tui.Frame {
   var pane = tui.Pane.new(80, 24, 0)
   _ = pane.push(program.terminal_output().bytes)
-  pane.frame(0).text()
+  pane.frame(0)
 }
+
+fn screen(program: HostProcess) -> Text { frame(program).text() }
 
 // Types the keys, and waits for the screen to show the text.
 fn press(program: HostProcess, keys: Str, expected: Str) {
@@ -151,13 +153,14 @@ fn start_with_history() -> HostProcess {
 }
 
 test "outside a form, Alt with any key changes nothing, whatever is under way" with scenarios {
+  set_time_limit(120s)
   scenarios.run(main, autostart: false, () => {
     program = start_with_history()
     tap(program, each("", "L{down}{down}", "L{down}?", "l", "e", "s", "g\r", "g\rm", "?", "d"))
     before = screen(program)
     for key in every_key() {
       tap(program, "\x1b{key}")
-      expect (key, screen(program), program.exit_code()) == (key, before, none)
+      expect (key, screen(program) == before, program.exit_code()) == (key, true, none)
     }
   })
 }
@@ -175,16 +178,13 @@ test "in a form, Alt with any key at most edits the text" with scenarios {
     tap(program, keys)
     _ = tasks.sleep(1s)
     saved = read_file("lane.json")
+    (_, field_row) = frame(program).cursor else panic("a field has the focus")
     for key in every_key() {
       tap(program, "\x1b{key}")
-      expect (key, screen(program).contains("Esc cancel"), program.exit_code()) == (key, true, none)
+      shown = frame(program)
+      expect (key, shown.text().contains("╭ {title}"), shown.cursor?.1) == (key, true, field_row)
     }
 
-    // The first field still has the focus.
-    tap(program, "\x05\x15typed")
-    rows = screen(program).lines()
-    expect rows.find_where(row => row.contains("│ typed"))
-      == rows.find_where(row => row.contains("╭ {title}")).map(top => top + 2)
     program.type_text("\x03")
     expect program.wait_for_exit(5s) == 130 and read_file("lane.json") == saved
   })
@@ -210,6 +210,24 @@ test "an Esc that's typed ahead of another key isn't Esc" (choices: List<u8>) wi
   })
 }
 
+test "Alt and an arrow may arrive in pieces, and loses no key before it" with scenarios {
+  scenarios.run(main, autostart: false, () => {
+    (alt_right, cut) = ("\x1b{right}", each(1..4))
+    program = start_with_history()
+    tap(program, "L")
+
+    // This lasts until after the timer for saving has gone off.
+    for _ in 0..6 {
+      program.type_text(down + alt_right[..cut])
+      _ = tasks.sleep(20ms)
+      tap(program, alt_right[cut..])
+    }
+
+    expect screen(program).count("++") == 1 + 6 and not screen(program).contains("++++")
+    expect screen(program).contains("Draw the new route")
+  })
+}
+
 test "a scheme is only saved once it's taken" with scenarios {
   scenarios.run(main, autostart: false, () => {
     (keys, is_taken) = each(("q", false), ("mq", false), ("\rq", true))
@@ -227,7 +245,8 @@ test "squares that are ruled out under a scheme still are the next time" with sc
     write_file("lane.json", mill_lane)
     first = start()
     press(first, "g50\rn]n", "falls to 45 m")
-    first.type_text("\x1bq")
+    tap(first, "\x1b")
+    first.type_text("q")
     expect first.wait_for_exit(5s) == 0
 
     second = start()

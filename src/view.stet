@@ -32,8 +32,9 @@ table pen_key(pen: Pen) -> Char {
 
 // This runs again after every key, so the plan only changes inside a handler.
 pub fn show(edit app: App) {
-  // A notice lasts until the next key.
-  ui.intercept_keys(_ => {
+  // A notice lasts until the next key, unless that's with Alt, which changes nothing on the map.
+  ui.intercept_keys(event => {
+    if event is :key(_, mods) and mods.has_alt { return false }
     app.notice.clear()
     false
   })

@@ -11,15 +11,20 @@ fn Desk.new(take plan: Plan = Plan.new()) -> Desk {
   Desk { app: App.new(plan), session: ui.Session.new((80, 24)) }
 }
 
-// Types the keys, in which an arrow stands for its key, and returns the text on the screen.
-fn Desk.press(edit self, keys: Str) -> Text {
-  var bytes: Text = keys
-  for (arrow, code) in [("↑", "A"), ("↓", "B"), ("→", "C"), ("←", "D")] {
-    bytes = bytes.replace(arrow, "\x1b[{code}")
-  }
+table bytes_for(key: Char) -> Text {
+  '↑'  => "\x1b[A"
+  '↓'  => "\x1b[B"
+  '→'  => "\x1b[C"
+  '←'  => "\x1b[D"
+  '⌦'  => "\x1b[3~"
+  '⇟'  => "\x1b[6~"
+  else => "{key}"
+}
 
+// Types the keys one at a time, so that Esc is never Alt, and returns the text on the screen.
+fn Desk.press(edit self, keys: Str) -> Text {
   edit app = @app
-  @session.send_keys(bytes, uses_alt: false)
+  for key in keys.chars { @session.send_keys(bytes_for(key)) }
   @session.render((edit provider) => with ui.View = edit provider { show(edit app) }).text()
 }
 
@@ -340,7 +345,7 @@ test "no key but the arrows and Esc changes a half-drawn route, or anything unde
   if desk.app.detour.size <= 1 { return }
 
   before = copy desk.app
-  (delete, backspace, page_down) = ("\x1b[3~", "\x7f", "\x1b[6~")
+  (delete, backspace, page_down) = ("⌦", "\x7f", "⇟")
   printable = List.filled_by(95, index => "{Char(u8(32 + index))}")
   for key in printable + ["\r", "\t", delete, backspace, page_down] {
     if key == "q" { continue }
