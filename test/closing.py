@@ -95,5 +95,43 @@ def check_hedge_after_turnout(how):
     print(f"{how}: kept the turnout, and {len(planted)} squares of hedge")
 
 
+def check_work_after_turnout(side, keys, how, can_save=True):
+    program = Program(one_bend(side))
+    if not can_save:
+        with open("lane.json", "w") as file:
+            file.write("{}")
+    program.press(RIGHT * 3 + b"t", until=b"Cost")
+    program.press(keys)
+    program.watch(0.3)
+    exit_code = program.end(how)
+
+    case = (side, keys[:20], how, can_save)
+    if can_save:
+        assert turnout_squares(saved()) == [point(3, 0)] and exit_code == EXIT_CODES[how], case
+    else:
+        printed = re.search(rb'{"lane":.*}', program.output)
+        assert printed and turnout_squares(json.loads(printed[0])) == [point(3, 0)] and saved() == {}, case
+
+
+# Each kind of work, for far longer than the program has to stop in. On a lane of 3 km, the turnout shows
+# before it's due to be saved.
+BACKLOGS = {
+    "a stroke": DOWN + b"h" + DOWN * 1000,
+    "single edits": RIGHT + b"tx" * 1000,
+    "undo and redo": DOWN + b"b" + b"ur" * 1000,
+    "forms": b"p\x151\rp\x152\r" * 400,
+    "suggestions": b"sw" * 1000,
+    "schemes": b"g\r" + b"n" * 2000,
+}
+
+for name, keys in BACKLOGS.items():
+    check_work_after_turnout(300, keys, "closing")
+    check_work_after_turnout(300, keys, "SIGTERM")
+    check_work_after_turnout(300, keys, "SIGTERM", can_save=False)
+    print(f"kept the turnout behind {name}")
+
+# On a lane of 8 km, one suggestion is too long to wait for.
+check_work_after_turnout(800, b"s", "SIGTERM", can_save=False)
+
 for how in EXIT_CODES:
     check_hedge_after_turnout(how)
