@@ -22,6 +22,7 @@ None.
 13. An excused household pays nothing.
 14. Excusing a household changes no meeting, and no reverse.
 15. An offer says exactly how much of its price nobody would pay.
+16. An edit that I've seen on the screen outlasts closing the terminal.
 
 ## Other rules
 **The map**
@@ -109,5 +110,8 @@ None.
 **The file**
 - It's saved half a second after a change, once the program has caught up with the keys, and at the
   end. Undo doesn't outlast the program.
+- Closing the terminal, or a signal such as SIGTERM, ends the program at once. The key that it's working
+  on and those that are waiting are dropped, and the rest is saved. `q` and Ctrl-C come after all the
+  keys before them.
 - If something else has changed the file, it isn't overwritten. A plan that can't be saved at the end
   is printed, and the exit code is 1.

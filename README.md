@@ -140,8 +140,11 @@ panic rather than give a wrong figure. The compiler checks that only `PlanFile.s
   and the keys and the forms. Alt is tried with each key, on each kind of screen.
 - Saving and opening, on a simulated disk that fails too: the file is always a whole plan, and one
   that can't be read, or that somebody else has changed, isn't overwritten.
+- That an edit which was shown is saved, or else printed, after the terminal closes or SIGTERM, with
+  each kind of slow work waiting. test/closing.py does that to the built program.
 
 A file's numbers and layout are checked whenever it's opened. On a lane of 5 km with 50 households,
 an edit usually takes under a quarter of a second, and a suggestion about a second. The slowest that
 was found, with one bend between two straights of 2.5 km, takes about 1.2 s and 2.5 s. A scheme takes
-under a tenth of a second on all of them. Taking it, or ruling out a square, is an edit.
+under a tenth of a second on all of them. Taking it, or ruling out a square, is an edit. Each
+square of a stroke takes as long as an edit, so drawing on a very long lane falls behind the keys.

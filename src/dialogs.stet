@@ -3,6 +3,7 @@ import extra/term_ui as ui
 import extra/tui { Style }
 import ./app { App }
 import ./bill { Bill, dollars }
+import ./command { perform }
 import ./grid { meters }
 
 const keys_help: List<(Text, Text)> = [
@@ -139,6 +140,6 @@ fn form(edit app: App) {
     if ui.is_pressed(:escape) { is_canceled = true }
   })
 
-  if is_submitted { app.submit_form() }
+  if is_submitted { perform(edit app, (edit draft) => draft.submit_form()) }
   if is_canceled { app.form = none }
 }

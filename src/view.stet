@@ -3,6 +3,7 @@ import extra/term_ui as ui
 import extra/tui { Style }
 import ./app { App, Pen }
 import ./bill { dollars }
+import ./command { perform }
 import ./dialogs
 import ./grid { Direction, meters }
 import ./map_view
@@ -128,31 +129,42 @@ fn status_line(app: App) {
 }
 
 fn map_keys(edit app: App) {
+  if ui.is_pressed(:char('q')) { ui.quit() }
+  ui.on_event(event => {
+    :key(key, :plain) = event else return false
+    perform(edit app, (edit draft) => map_key(edit draft, key))
+    true
+  })
+}
+
+fn map_key(edit app: App, key: tui.Key) {
   for direction in Direction.all {
-    if ui.is_pressed(arrow_key(direction)) { app.move(direction) }
+    if key == arrow_key(direction) { app.move(direction) }
   }
 
   for pen in Pen.all {
-    if ui.is_pressed(:char(pen_key(pen))) { app.toggle_pen(pen) }
+    if key == :char(pen_key(pen)) { app.toggle_pen(pen) }
   }
 
-  if ui.is_pressed(:char('L')) { app.start_detour() }
-  if ui.is_pressed(:char('H')) { app.hedge_both_sides() }
-  if ui.is_pressed(:char('x')) or ui.is_pressed(:delete) { app.erase() }
-  if ui.is_pressed(:char('d')) { app.edit_driveway() }
-  if ui.is_pressed(:char('t')) { app.place_turnout() }
-  if ui.is_pressed(:char('n')) { app.toggle_ruled_out() }
-  if ui.is_pressed(:char('[')) { app.step_along(is_forward: false) }
-  if ui.is_pressed(:char(']')) { app.step_along(is_forward: true) }
-  if ui.is_pressed(:char('w')) { app.go_to_worst() }
-  if ui.is_pressed(:char('s')) { app.suggest() }
-  if ui.is_pressed(:char('g')) { app.ask_for_scheme() }
-  if ui.is_pressed(:char('m')) { app.open(:costs) }
-  if ui.is_pressed(:char('?')) { app.open(:help) }
-  if ui.is_pressed(:char('p')) { app.edit_prices() }
-  if ui.is_pressed(:char('u')) { app.undo() }
-  if ui.is_pressed(:char('r')) { app.redo() }
-  if ui.is_pressed(:enter) { app.confirm() }
-  if ui.is_pressed(:escape) { app.put_tools_away() }
-  if ui.is_pressed(:char('q')) { ui.quit() }
+  match key {
+    :char('L') => app.start_detour()
+    :char('H') => app.hedge_both_sides()
+    :char('x') | :delete => app.erase()
+    :char('d') => app.edit_driveway()
+    :char('t') => app.place_turnout()
+    :char('n') => app.toggle_ruled_out()
+    :char('[') => app.step_along(is_forward: false)
+    :char(']') => app.step_along(is_forward: true)
+    :char('w') => app.go_to_worst()
+    :char('s') => app.suggest()
+    :char('g') => app.ask_for_scheme()
+    :char('m') => app.open(:costs)
+    :char('?') => app.open(:help)
+    :char('p') => app.edit_prices()
+    :char('u') => app.undo()
+    :char('r') => app.redo()
+    :enter => app.confirm()
+    :escape => app.put_tools_away()
+    else => {}
+  }
 }
