@@ -328,6 +328,34 @@ test "other keys wait until a half-drawn route is finished or canceled" {
   expect desk.app.plan.value == bent_lane()
 }
 
+const already_there = "The route is already there."
+
+test "an arrow that would close a loop of a route is refused, and going back rubs out one square" {
+  var desk = Desk.new(mill_lane())
+  _ = desk.press("]".repeat(8) + "L↓↓↓↓→→→↑←←")
+  route = copy desk.app.detour
+  expect route.size == 1 + 10
+
+  expect desk.press("←").contains(already_there)
+  expect desk.app.detour == route and desk.app.cursor == at(9, 3)
+  expect not desk.press("→").contains(already_there)
+  expect desk.app.detour == route[..1 + 9] and desk.app.cursor == at(10, 3)
+}
+
+test "an arrow onto a route's first square is refused, unless that's the square just before" {
+  var desk = Desk.new(mill_lane())
+  expect desk.press("]".repeat(8) + "L↓→↑←").contains(already_there)
+  route = [at(8, 0), at(8, 1), at(9, 1), at(9, 0)]
+  expect desk.app.detour == route and desk.app.cursor == at(9, 0)
+
+  for (key, left) in [("↓", 2), ("←", 1), ("↑", 0)] {
+    _ = desk.press(key)
+    expect desk.app.detour == route[..1 + left] and desk.app.cursor == route[left]
+  }
+
+  expect desk.app.revision == 0
+}
+
 test "a route with no new square gives way to any other key" {
   var desk = Desk.new(bent_lane())
   _ = desk.press(each("]]L", "]]L↑↓"))
