@@ -176,10 +176,13 @@ pub fn App.toggle_pen(edit self, pen: Pen) {
 }
 
 pub fn App.move(edit self, direction: Direction) {
-  // A route is kept or drawn further, rubbed out back to the cursor, or made part of the lane.
+  // A route is kept or drawn further, loses just its last square as the cursor goes back to the one
+  // before, or is made part of the lane.
   claim (old @detour).is_prefix_of(@detour)
-    or (@detour.is_prefix_of(old @detour) and @detour.last() == @cursor)
-    or every square in old @detour { @plan.lane.has(square) }
+    or (@detour.is_prefix_of(old @detour)
+      and @detour.size == (old @detour).size - 1
+      and @detour.last() == @cursor)
+    or (@detour.is_empty() and every square in old @detour { @plan.lane.has(square) })
 
   point = @cursor.step(direction) else return
   if @detour.is_empty() { @draw_at(point) } else { @draw_detour(point) }

@@ -356,6 +356,24 @@ test "an arrow onto a route's first square is refused, unless that's the square 
   expect desk.app.revision == 0
 }
 
+test "wherever an arrow steps onto a route, only going straight back changes it" (seed: u32) {
+  var desk = Desk.new(mill_lane()), rng = random.new(seed)
+  _ = desk.press("]".repeat(8) + "L↓↓↓")
+  for _ in 0..60 {
+    route = copy desk.app.detour
+    if route.size <= 1 { return }
+    turn = rng.below(4)
+    target = desk.app.cursor.step(Direction.all[turn]) else continue
+    screen = desk.press(["↑", "↓", "←", "→"][turn])
+
+    is_back = target == route[route.size - 2]
+    expect screen.contains(already_there) == (route.has(target) and not is_back)
+    if not route.has(target) { continue }
+    expect desk.app.detour == if is_back { route[..route.size - 1] } else { route[..] }
+    expect desk.app.detour.last() == desk.app.cursor and desk.app.revision == 0
+  }
+}
+
 test "a route with no new square gives way to any other key" {
   var desk = Desk.new(bent_lane())
   _ = desk.press(each("]]L", "]]L↑↓"))
