@@ -13,7 +13,7 @@ None.
 6. A suggestion helps as much as it says, and no other one turnout or trim that may be suggested
    would help more.
 7. My drawing isn't lost: an edit can be undone, and a file that can't be read is never overwritten.
-8. A route that I'm drawing is only lost if I cancel it, rub it out or quit.
+8. A route that I'm drawing is only lost if I cancel it, rub it out square by square, or quit.
 9. Suggested work is never priced below the going price.
 10. A scheme stays within my budget, and its price, longest reverse and shares are just what I get by
     taking it.
@@ -35,6 +35,8 @@ None.
 - Once a new route has a square of its own, and until it rejoins the lane, only the arrows, Esc, `?`
   and `q` work. Any other key for the map changes nothing, and says to finish or cancel the route. An
   unfinished route isn't saved.
+- Going back to the square just before rubs out one square of a route. An arrow onto any other square of
+  it, its first included, moves nothing, and says "The route is already there."
 - A square that's ruled out shows `//`, unless a turnout or a driver is on it. The line under the map
   says so either way. `t` won't add a turnout there, but one that's there counts, and can be edited or
   erased. Erasing leaves the mark, and a square that leaves the lane loses it.

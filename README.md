@@ -34,7 +34,7 @@ public road is on the left, and each square is 5 m. It's made for a terminal of 
 |-|-|
 | arrows | Move, and draw if a pen is down. Enter or Esc lifts the pen. |
 | `l` | Draw the lane from its end. Going back rubs it out. |
-| `L` | Redraw the lane from the cursor, until the new route rejoins it. Esc cancels it. |
+| `L` | Redraw the lane from the cursor, until the new route rejoins it. Going back rubs out a square, and Esc cancels it. |
 | `h` `b` | Draw a hedge, or a building. `H` hedges both sides of the whole lane. |
 | `d` | Add or edit a driveway beside the lane: the household's name, its longest vehicle, and whether it pays a share. |
 | `t` | Add a turnout on the lane. Press it again to set its length, or a quoted cost. |
@@ -111,9 +111,10 @@ works out. Reading the keys and the forms, showing the answers and saving the fi
   Undo and redo step through the plans that were kept, and lose none of them. Every change to the plan
   is marked as needing to be saved.
 - **A half-drawn route** (src/app.stet). Only moving and canceling change it. A move keeps it, draws it
-  further, rubs it out back to the cursor, or makes all of it part of the lane. Meanwhile no other
-  command moves the cursor, edits the plan, undoes or redoes. That only Esc cancels it, and that no form
-  can be open to edit the plan under it, is only tested.
+  further, rubs out just its last square as the cursor goes back to the one before, or makes all of it
+  part of the lane. Meanwhile no other command moves the cursor, edits the plan, undoes or redoes. That
+  only Esc cancels it, that an arrow onto any other square of it is refused, and that no form can be
+  open to edit the plan under it, is only tested.
 
 The proofs are about calls that return. Some indexes and sums are checked at run time, and would
 panic rather than give a wrong figure. The compiler checks that only `PlanFile.save` writes a file.

@@ -197,8 +197,10 @@ pub fn App.start_detour(edit self) {
 fn App.draw_detour(edit self, point: Point) {
   proved require not @detour.is_empty()
 
-  if @detour.find(point) is some(index) {
-    @detour.truncate(index + 1)
+  if @detour.get(@detour.size - 2) == point {
+    _ = @detour.pop()
+  } else if @detour.has(point) {
+    return @notice.add("The route is already there.")
   } else if @plan.lane.has(point) {
     path = @detour + [point]
     if not @change((edit plan) => plan.reroute(path)) { return }
