@@ -135,6 +135,7 @@ fn form(edit app: App) {
       })
     }
 
+    if not form.note.is_empty() { ui.text(form.note) }
     if not form.problem.is_empty() { ui.text(form.problem, style: Style { color: :red }) }
     ui.label("Tab next field  Enter done  Esc cancel", style: Style { dim: true })
     if ui.is_pressed(:escape) { is_canceled = true }

@@ -9,7 +9,13 @@ pub type Subject = driveway(Point) | turnout(Point) | prices | scheme
 // `hint` says what a blank field means.
 pub data Field { label: Text, value: Text, hint: Text = "" }
 
-pub data Form { subject: Subject, title: Text, fields: List<Field>, problem: Text = "" }
+pub data Form {
+  subject: Subject,
+  title: Text,
+  fields: List<Field>,
+  note: Text = "",
+  problem: Text = "",
+}
 
 pub fn for_driveway(plan: Plan, point: Point) -> Form {
   household = plan.household_at(point)
@@ -66,6 +72,8 @@ pub fn for_scheme() -> Form {
       Field { label: "Goal: the longest reverse to allow, in meters", value: "", hint: "0" },
       Field { label: "Budget, in dollars", value: "", hint: "no limit" },
     ],
+    note: "A scheme only uses turnouts that fit everyone who passes. "
+      + "A shorter turnout or a trim may meet the goal for less.",
   }
 }
 

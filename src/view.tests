@@ -600,6 +600,24 @@ test "a bad goal or budget keeps the form open, and it's blank the next time" {
   expect desk.press("\x1bg\r").contains("Scheme: 7 turnouts")
 }
 
+test "the form for a scheme says what it leaves out, in full, even with a refusal" {
+  var desk = Desk.new(mill_lane())
+  screen = desk.press(each("g", "g\t-1\r"))
+  inside = screen.lines().filter_map(row => row.split_text("│").get(1)).join(" ")
+  expect says(
+    inside,
+    "A scheme only uses turnouts that fit everyone who passes. A shorter turnout or a trim may meet the goal for less.",
+  )
+  expect screen.contains("Esc cancel") and not screen.contains("…")
+}
+
+test "a scheme uses a turnout that fits everyone, even if a shorter one would meet the goal" {
+  var desk = Desk.new(mill_lane())
+  screen = desk.press("g110\r")
+  expect screen.contains("Scheme: 1 turnout for $3,600.00. The longest reverse falls to 65 m.")
+  expect screen.contains("Add a 12 m turnout at 175 m")
+}
+
 test "the arrows keep a scheme, and Esc drops it" {
   var desk = Desk.new(mill_lane())
   screen = desk.press("g50\r←")
