@@ -54,7 +54,7 @@ Esc. That has a limit: Esc and the next key may be lost if they're typed while t
 
 Answer `no` to "Pays a share" to excuse a household. It still drives the lane, and the neighbors who
 pass each job make up its part. Work that only excused households pass is billed to nobody, and is
-listed under the total as unshared.
+listed under the total as unshared. A suggestion or a scheme says how much of its price that would be.
 
 NOTES.md says what it assumes about drivers, and how it ranks suggestions and schemes.
 

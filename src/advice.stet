@@ -1,4 +1,5 @@
 // Suggests the most helpful next piece of work.
+import ./bill { Bill }
 import ./grid { Direction, Point }
 import ./passing { Bay, give_way }
 import ./plan { Length, Money, Plan, Price, Turnout }
@@ -57,6 +58,13 @@ pub fn Advice.apply(self, edit plan: Plan) {
     :turnout(turnout) => plan.put_turnout(turnout)
     :trim(squares) => for square in squares { plan.trim(square) }
   }
+}
+
+// The bill as it'll be if this is taken.
+pub fn Advice.bill_after(self, plan: Plan) -> Bill {
+  var after = copy plan
+  @apply(edit after) catch _ { panic("a suggested turnout is on the lane") }
+  Bill.new(after)
 }
 
 // Returns the best work of each kind that helps at all, the most helpful first.

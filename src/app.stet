@@ -39,6 +39,8 @@ pub type App {
   is_mid_stroke: Bool = false,
   // The suggestions that are on offer. The first is on the map.
   pub readonly suggestions: List<Advice> = [],
+  // The bill as the first of them would leave it.
+  suggested_bill: Frozen<Bill>? = none,
   // The scheme that's on the map, which isn't part of the plan until it's taken.
   pub readonly scheme: Frozen<Scheme>? = none,
   pub page: Page = :map,
@@ -107,6 +109,7 @@ fn App.set_plan(edit self, take plan: Frozen<Plan>) {
   @survey = Frozen.of(Survey.new(plan))
   @bill = Frozen.of(Bill.new(plan))
   @suggestions.clear()
+  @suggested_bill = none
   @scheme = none
   @plan = plan
   @revision += 1
@@ -162,6 +165,7 @@ pub fn App.put_tools_away(edit self) {
   @pen = none
   @is_mid_stroke = false
   @suggestions.clear()
+  @suggested_bill = none
   @scheme = none
   @detour.clear()
 }
@@ -257,9 +261,15 @@ pub fn App.shown_meeting(self) -> Meeting? {
   @meeting_here() else @survey.worst()
 }
 
-// The bill as it would be with the scheme that's on the map, or else as it is.
+// The bill as it would be with the scheme or the suggestion that's on the map, or else as it is.
 pub fn App.shown_bill(self) -> read Bill {
-  if @scheme is some(scheme) { scheme.bill } else { @bill.value }
+  if @scheme is some(scheme) { return scheme.bill }
+  if @suggested_bill is some(suggested) { suggested.value } else { @bill.value }
+}
+
+// How much of the offer on the map nobody would pay for, since only the excused pass it.
+pub fn App.unpaid_in_offer(self) -> Int {
+  @shown_bill().left_by_excused() - @bill.left_by_excused()
 }
 
 // Moves the cursor, and draws there if a pen is down. Every pen but the lane's skips over a square
@@ -347,6 +357,7 @@ pub fn App.suggest(edit self) {
 
   if @suggestions.first() is some(shown) {
     @cursor = shown.squares()[0]
+    @suggested_bill = Frozen.of(shown.bill_after(@plan))
   } else {
     @notice = if @survey.worst() is none {
       "Nobody has to back up."

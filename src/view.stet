@@ -78,9 +78,11 @@ fn story(app: App) {
     title = if is_best { "Most helpful" } else { "Another way" }
     ui.text("{title}: {wording.advice(app.plan, advice)}", style: Style { bold: true })
     ui.text(wording.benefit(app.survey, advice))
+    unpaid_line(app)
   } else if app.scheme is some(scheme) {
     ui.text(wording.scheme(scheme), style: Style { bold: true })
     if wording.missed_goal(scheme) is some(miss) { ui.text(miss, style: alarm) }
+    unpaid_line(app)
     ui.text(wording.scheme_square(app.plan, scheme, app.cursor))
   } else if app.shown_meeting() is some(meeting) {
     ui.text(wording.sighting(app.plan, app.survey, meeting))
@@ -97,6 +99,10 @@ fn story(app: App) {
       "Nobody has to back up. Draw whatever blocks the view: h for a hedge, H for hedges along the whole lane, and b for a building."
     )
   }
+}
+
+fn unpaid_line(app: App) {
+  if wording.unpaid(app.unpaid_in_offer()) is some(warning) { ui.text(warning, style: alarm) }
 }
 
 // It takes two rows, as a meeting does, so that the map keeps its size.

@@ -2,7 +2,7 @@
 import random
 import ./bill { Bill }
 import ./model
-import ./plan { Plan, Turnout }
+import ./plan { Household, Plan, Turnout }
 import ./samples { at, bent_lane, blind_bend, excusing, mill_lane, random_plan, settle }
 
 type Desk { app: App, session: ui.Session }
@@ -911,5 +911,65 @@ test "changing whether a household pays changes no meeting, and nothing that s o
     _ = (changed.press(keys), same.press(keys))
     expect changed.app.suggestions == same.app.suggestions
     expect changed.app.scheme?.additions == same.app.scheme?.additions
+  }
+}
+
+fn nobody_would_pay(amount: Str) -> Text {
+  "Nobody would pay for {amount} of this: only the excused pass it."
+}
+
+test "a scheme says how much of it nobody would pay for, apart from what's unshared already" {
+  var desk = Desk.new(excusing(mill_lane(), ["Dunn"]))
+  screen = desk.press("g\r")
+  expect screen.contains("7 turnouts for $25,200.00")
+  expect screen.contains(nobody_would_pay("$3,600.00"))
+  expect desk.press("]←m\x1b").contains(nobody_would_pay("$3,600.00"))
+
+  three = desk.press("g30\r")
+  expect three.contains("3 turnouts for $10,800.00") and not three.contains("Nobody would pay")
+
+  bill = desk.press("\x1b" + "[".repeat(62) + "]".repeat(57) + "tm")
+  expect has_row(bill, "12 m turnout at 285 m 0 $3,600.00")
+  six = desk.press("\x1bg\r")
+  expect six.contains("6 turnouts for $21,600.00") and not six.contains("Nobody would pay")
+}
+
+test "each suggestion says how much of it nobody would pay for" {
+  var desk = Desk.new(excusing(mill_lane(), ["Cole", "Dunn"]))
+  turnout = desk.press("s")
+  expect turnout.contains("Add a 12 m turnout at 175 m")
+  expect turnout.contains(nobody_would_pay("$3,600.00"))
+
+  trim = desk.press("s")
+  expect trim.contains("Another way: Trim") and trim.contains("for $840.00.")
+  expect trim.contains(nobody_would_pay("$780.00"))
+  expect not desk.press("\r").contains("Nobody would pay")
+
+  bill = desk.press("m")
+  expect has_row(bill, "Bell 140 m $60.00")
+  expect has_row(bill, "Unshared: only the excused pass it $780.00")
+}
+
+test "m drops a suggestion, and shows the bill without it" {
+  var desk = Desk.new(mill_lane())
+  screen = desk.press("sm")
+  expect screen.contains("Who pays what") and has_row(screen, "Total $0.00")
+}
+
+test "an offer says just what taking it leaves unpaid, whoever is excused" (seed: u32) {
+  var plan = random_plan(seed), rng = random.new(seed)
+  for household in copy plan.households {
+    plan.put_household(Household { ..household, is_excused: rng.below(3) > 0 })
+  }
+
+  var desk = Desk.new(plan)
+  for _ in 0..4 {
+    before = model.unpaid_cost(desk.app.plan)
+    screen = desk.press(["s", "ss", "sss→", "g\r", "g10\rn", "g\t5000\r]"][rng.below(6)])
+    expect not desk.press("\r").contains("Nobody would pay") and not screen.contains("…")
+
+    added = model.unpaid_cost(desk.app.plan) - before
+    expect screen.lines().filter(row => row.contains("Nobody would pay")).join("")
+      == if added == 0 { "" } else { nobody_would_pay(dollars(added)) }
   }
 }

@@ -86,6 +86,12 @@ pub fn missed_goal(proposed: Scheme) -> Text? {
   "That misses the goal of {goal.with_commas()} m."
 }
 
+// Returns none if all of an offer would be paid for.
+pub fn unpaid(cents: Int) -> Text? {
+  if cents == 0 { return none }
+  "Nobody would pay for {dollars(cents)} of this: only the excused pass it."
+}
+
 // Says what the scheme would build on this square, or else what's there.
 pub fn scheme_square(plan: Plan, proposed: Scheme, point: Point) -> Text {
   addition = proposed.additions.first_where(each => each.turnout.square == point)
