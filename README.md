@@ -100,6 +100,8 @@ works out. Reading the keys and the forms, showing the answers and saving the fi
 - **Taking a scheme** (src/scheme.stet, src/app.stet). It's within its budget, and at the going prices.
   It changes nothing but the turnouts on its own squares, and shortens none. Taking it gives just the
   longest reverse and the bill that it came with, and the plan's turnouts cost just its price more.
+- **What an offer leaves unpaid** (src/app.stet). The amount that's worked out for a suggestion or a
+  scheme is just what taking it adds to the bill's line for work that only the excused pass.
 - **The best scheme** (src/cover.stet, src/scheme.stet). A scheme is the best choice, within the budget,
   of the turnouts that it may use. If any choice meets the goal, it's the cheapest that does. Otherwise
   it comes closest, and is the cheapest that comes so close. There's always a scheme if the goal isn't

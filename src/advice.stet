@@ -1,5 +1,4 @@
 // Suggests the most helpful next piece of work.
-import ./bill { Bill }
 import ./grid { Direction, Point }
 import ./passing { Bay, give_way }
 import ./plan { Length, Money, Plan, Price, Turnout }
@@ -54,17 +53,28 @@ pub spec fn is_priced_at(plan: Plan, turnout: Turnout, cents: Int) -> Bool {
 }
 
 pub fn Advice.apply(self, edit plan: Plan) {
+  // It never just puts the hedges in another order, which `==` wouldn't notice.
+  claim identical(plan, old plan) or plan != old plan
+
   match @change {
     :turnout(turnout) => plan.put_turnout(turnout)
-    :trim(squares) => for square in squares { plan.trim(square) }
+    :trim(squares) => for square in squares {
+      invariant identical(plan, old plan) or any point in squares {
+        (old plan).obstacles.get(point) == :hedge and plan.obstacles.get(point) == :trimmed
+      }
+
+      plan.trim(square)
+    }
   }
 }
 
-// The bill as it'll be if this is taken.
-pub fn Advice.bill_after(self, plan: Plan) -> Bill {
+// The plan as it'll be if this is taken.
+pub fn Advice.plan_after(self, plan: Plan) -> Plan {
+  claim identical(result, plan) or result != plan
+
   var after = copy plan
   @apply(edit after) catch _ { panic("a suggested turnout is on the lane") }
-  Bill.new(after)
+  after
 }
 
 // Returns the best work of each kind that helps at all, the most helpful first.

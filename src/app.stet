@@ -52,9 +52,14 @@ pub type App {
   pub corner: (Int, Int)? = none,
 }
   // What's on the screen is never left over from an earlier plan.
-  claim @survey.is_of(@plan) and @bill.is_of(@plan)
+  claim @survey.is_of(@plan) and @bill.is_of(@plan) and @bill.value == Bill.new(@plan)
   claim every advice in @suggestions { advice.fits(@plan.lane) and advice.is_at_going_price(@plan) }
   claim every advice in @suggestions { advice.avoids(@plan.ruled_out) }
+  claim if @suggestions.first() is some(shown) {
+    @suggested_bill is some(bill) and bill.value == Bill.new(shown.plan_after(@plan))
+  } else {
+    @suggested_bill is none
+  }
   claim @suggestions.is_empty() or @detour.is_empty()
   claim if @scheme is some(scheme) {
     scheme.is_for(@plan) and @detour.is_empty() and @suggestions.is_empty()
@@ -357,7 +362,7 @@ pub fn App.suggest(edit self) {
 
   if @suggestions.first() is some(shown) {
     @cursor = shown.squares()[0]
-    @suggested_bill = Frozen.of(shown.bill_after(@plan))
+    @suggested_bill = Frozen.of(Bill.new(shown.plan_after(@plan)))
   } else {
     @notice = if @survey.worst() is none {
       "Nobody has to back up."
@@ -394,10 +399,13 @@ pub fn App.confirm(edit self) {
       and @survey.longest_reverse() == scheme.longest_reverse
   }
 
+  // What nobody pays for goes up by just what the offer said.
+  claim @bill.left_by_excused() == (old @bill).left_by_excused() + (old self).unpaid_in_offer()
+
   shown: Advice? = copy @suggestions.first()
   proposed = copy @scheme
   if not @begin_command() { return }
-  if shown is some(advice) { _ = @change((edit plan) => advice.apply(edit plan)) }
+  if shown is some(advice) { _ = @change((edit plan) => plan = advice.plan_after(plan)) }
   if proposed is some(scheme) {
     proof changes_the_plan(scheme, @plan)
     _ = @change((edit plan) => plan = scheme.plan)
