@@ -117,7 +117,7 @@ def check_work_after_turnout(side, keys, how, can_save=True):
 # before it's due to be saved.
 BACKLOGS = {
     "a stroke": DOWN + b"h" + DOWN * 1000,
-    "single edits": RIGHT + b"tx" * 1000,
+    "single edits": DOWN + b"bx" * 1000,
     "undo and redo": DOWN + b"b" + b"ur" * 1000,
     "forms": b"p\x151\rp\x152\r" * 400,
     "suggestions": b"sw" * 1000,
