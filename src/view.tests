@@ -1,37 +1,9 @@
-// A Session runs the view with no terminal.
 import random
 import ./bill { Bill }
 import ./model
 import ./plan { Household, Plan, Turnout }
 import ./samples { at, bent_lane, blind_bend, excusing, mill_lane, random_plan, settle }
-
-type Desk { app: App, session: ui.Session }
-
-fn Desk.new(take plan: Plan = Plan.new()) -> Desk {
-  Desk { app: App.new(plan), session: ui.Session.new((80, 24)) }
-}
-
-table bytes_for(key: Char) -> Text {
-  '↑'  => "\x1b[A"
-  '↓'  => "\x1b[B"
-  '→'  => "\x1b[C"
-  '←'  => "\x1b[D"
-  '⌦'  => "\x1b[3~"
-  '⇟'  => "\x1b[6~"
-  else => "{key}"
-}
-
-// Types the keys one at a time, so that Esc is never Alt, and returns the text on the screen.
-fn Desk.press(edit self, keys: Str) -> Text {
-  edit app = @app
-  for key in keys.chars { @session.send_keys(bytes_for(key)) }
-  @session.render((edit provider) => with ui.View = edit provider { show(edit app) }).text()
-}
-
-fn screen_after(keys: Str) -> Text {
-  var desk = Desk.new()
-  desk.press(keys)
-}
+import ./screens/desk { Desk, has_row, has_shares, says, screen_after }
 
 test "the lane follows the arrows around its bends" {
   screen = screen_after("l→→↓↓→→↑\r")
@@ -128,9 +100,6 @@ test "the worst meeting is told and drawn, and a turnout changes it" {
   expect desk.press("u").contains("Longest reverse 100 m (was 15 m)")
 }
 
-// Whether the screen has these words, even if they run over two rows.
-fn says(screen: Str, words: Str) -> Bool { screen.words().list().join(" ").contains(words) }
-
 test "a meeting is told in full, even if the households have long names" {
   var plan = blind_bend()
   settle(edit plan, "The Hendersons", at(20, 21), 12)
@@ -149,11 +118,6 @@ test "following the lane goes around its bends, and stops at its ends" {
   expect desk.press("[" + "]".repeat(25)).contains("The lane, 125 m")
   expect desk.press("→→]").contains("The lane, 125 m")
   expect desk.press("]".repeat(25)).contains("The lane, 200 m")
-}
-
-// Whether a row of the screen has these words, whatever the spaces between them.
-fn has_row(screen: Str, words: Str) -> Bool {
-  screen.lines().any(line => line.words().list().join(" ").contains(words))
 }
 
 test "the bill has each household's share, and follows quotes and prices" {
@@ -419,17 +383,6 @@ test "a turnout shows both drivers, if they meet on it" {
   expect screen.contains("• • • T4• • TX▒▒")
 }
 
-// Returns the two characters that the map shows for this square, or none if it's out of view.
-fn Desk.glyph_at(self, screen: Str, point: grid.Point) -> Text? {
-  (left, top) = try @app.corner
-  rows = screen.lines()
-  map_end = try rows.find_where(row => row.starts_with("road "))
-  (column, row) = (2 * (point.x - left), 1 + point.y - top)
-  if not (0 <= column < 80 and 1 <= row < map_end) { return none }
-  chars = "{rows[row]}{" ".repeat(80)}".char_list()
-  "{chars[column]}{chars[column + 1]}"
-}
-
 table arrow_for(dx: Int, dy: Int) -> Str {
   1  | _  => ">"
   -1 | _  => "<"
@@ -652,15 +605,6 @@ test "] and [ go to a scheme's next and previous turnout, and stop at the ends" 
   }
 }
 
-// Whether the bill on the screen has these shares for the households of Mill Lane.
-fn has_shares(screen: Str, shares: [Str]) -> Bool {
-  rows = screen.lines()
-  names = ["Ames", "Bell", "Cole", "Dunn"]
-  List
-    .filled_by(4, i => rows.any(row => row.contains("│ {names[i]} ") and row.contains(shares[i])))
-    .all(is_there => is_there)
-}
-
 test "m shows the bill as a scheme would leave it, and closing that or the help goes back" {
   shares = ["$0.00", "$1,200.00", "$3,000.00", "$3,000.00"]
   var desk = Desk.new(mill_lane())
@@ -679,11 +623,6 @@ test "setting the prices from a scheme's bill drops the scheme" {
   screen = desk.press("g50\rmp\x15100\r")
   expect screen.contains("Who pays what") and has_row(screen, "Total $0.00")
   expect not desk.press("\x1b").contains("Scheme")
-}
-
-fn Desk.scheme_places(self) -> List<Int> {
-  scheme = @app.scheme else return []
-  scheme.additions.map(addition => 5 * addition.at)
 }
 
 test "n works a scheme out again, for the same goal and budget" {
@@ -797,20 +736,6 @@ test "if everybody is excused, nobody is billed" {
   screen = desk.press("g50\r\rm")
   expect screen.count("Excused") == 4 and has_row(screen, "Total $0.00")
   expect has_row(screen, "Unshared: only the excused pass it $7,200.00")
-}
-
-// Goes to this household's driveway by the arrows, and opens its form.
-fn Desk.open_form(edit self, name: Str) -> Text {
-  household = @app.plan.households.first_where(each => each.name == name) else panic("no {name}")
-  (dx, dy) = (household.driveway.x - @app.cursor.x, household.driveway.y - @app.cursor.y)
-  (across, down) = (if dx < 0 { "←" } else { "→" }, if dy < 0 { "↑" } else { "↓" })
-  @press(across.repeat(dx.abs()) + down.repeat(dy.abs()) + "d")
-}
-
-// Replaces what's in "Pays a share", and presses Enter.
-fn Desk.answer(edit self, name: Str, answer: Str) -> Text {
-  _ = @open_form(name)
-  @press("\t\t\x15{answer}\r")
 }
 
 fn with_two_turnouts() -> Desk {
