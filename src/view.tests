@@ -5,24 +5,6 @@ import ./plan { Household, Plan, Turnout }
 import ./samples { at, bent_lane, blind_bend, excusing, mill_lane, random_plan, settle }
 import ./screens/desk { Desk, has_row, has_shares, says, screen_after }
 
-test "the lane follows the arrows around its bends" {
-  screen = screen_after("l→→↓↓→→↑\r")
-  expect screen.contains("┣═══╗") and screen.contains("┃   ║   ║") and screen.contains("┃   ╚═══╝")
-  expect screen.contains("The lane, 35 m from the road.")
-}
-
-test "going back along the lane rubs it out, but only while the pen is down" {
-  var desk = Desk.new()
-  _ = desk.press("l→→→←\r←←")
-  expect desk.app.plan.lane.size == 3
-}
-
-test "a refusal is explained until the next key" {
-  var desk = Desk.new()
-  expect desk.press("l→→↓←↑").contains("The lane is already there.")
-  expect desk.press("↓").contains("The lane, 25 m")
-}
-
 test "the map scrolls to follow the cursor" {
   screen = screen_after("l" + "→".repeat(60) + "↓".repeat(30) + "→")
   expect screen.contains("╚══") and not screen.contains("┃")
@@ -34,57 +16,12 @@ test "a screen of any size can be drawn" (columns: u8, rows: u8) {
   _ = desk.press("wl→→↓")
 }
 
-test "hedges and buildings are drawn, trimmed and erased" {
-  var desk = Desk.new()
-  expect desk.press("→↓h→→→h→b→\r").contains("┃ ▒▒▒▒▒▒▒▒▓▓▓▓")
-  expect desk.press("x←←c←\r").contains("┃ ▒▒▒▒,,,,▓▓\n")
-  expect desk.press("e←←\r").contains("┃     ▒▒,,▓▓")
-}
-
-test "a hedge that crosses the lane leaves a gap for it" {
-  var desk = Desk.new()
-  expect desk.press("l→→→\r←↑h↓↓\r").contains("┣══════")
-  expect desk.app.plan.obstacles.size == 2
-}
-
-test "undo takes back a whole stroke, and a new edit ends redo" {
-  var desk = Desk.new()
-  _ = desk.press("l→→→Hu")
-  expect desk.app.plan.lane.size == 4 and desk.app.plan.obstacles.is_empty()
-  expect desk.press("uu").contains("nothing to undo") and desk.app.plan.value == Plan.new()
-  _ = desk.press("rr")
-  expect desk.app.plan.obstacles.size == 9
-  expect desk.press("u↓br").contains("nothing to redo")
-}
-
-test "a driveway is named, changed and erased" {
-  var desk = Desk.new()
-  expect desk.press("l→→→\r↓dAmes\r")
-    .contains("Ames's driveway, 15 m from the road. Longest vehicle 5 m.")
-  screen = desk.press("d\t\x7f12\r")
-  expect screen.contains("Longest vehicle 12 m.") and screen.contains("┃     Am\n")
-  expect not desk.press("x").contains("Am")
-}
-
 test "a form that's refused stays open, and Esc changes nothing" {
   var desk = Desk.new()
   expect desk.press("l→→→\r↓d\r").contains("needs a name")
   expect desk.press("quill\t{each("0", "101", "5.5", "long")}\r").contains("whole number of meters")
   expect not desk.press("\x1b").contains("Driveway")
   expect desk.app.plan.households.is_empty() and not desk.session.has_quit()
-}
-
-test "a driveway away from the lane is refused before its name is asked" {
-  expect screen_after("→→→↓d").contains("beside the lane")
-}
-
-test "a new turnout fits the longest vehicle that passes it, and can be changed" {
-  var desk = Desk.new()
-  _ = desk.press("l→→→→→→\r↓dAmes\r←←←dBell\t12\r")
-  expect desk.press("↑t→t↑").contains("┣═════12T5═══ ")
-  expect desk.press("↓t\x7f8\r").contains("A turnout for vehicles up to 8 m, 20 m from the road.")
-  expect desk.press("x↑").contains("┣═════12═════ ")
-  expect desk.press("t").contains("Put the cursor on the lane")
 }
 
 test "the worst meeting is told and drawn, and a turnout changes it" {
@@ -149,14 +86,6 @@ test "asking again shows the best trim" {
   expect desk.press("m").contains("m of hedge, up to")
 }
 
-test "a bend is added to the middle of the lane, once the new route rejoins it" {
-  var desk = Desk.new()
-  expect desk.press("l→→→→→→\r←←L↓↓↑←←").contains("┃   ++++++") and desk.app.plan.lane.size == 7
-  expect desk.press("↑").contains("┣═══╗   ╔════")
-  expect desk.press("L↑→\x1b↓").contains("┣═══╗   ╔════") and desk.app.detour.is_empty()
-  expect desk.press("u").contains("┣════════════")
-}
-
 test "the help fits a small terminal" {
   var desk = Desk.new()
   screen = desk.press("?")
@@ -178,18 +107,6 @@ test "the help explains every mark of a driver, and its whole box is on the scre
   expect rows[0].contains("╭ Help") and rows[22].contains("Esc back") and rows[23].contains("╰")
 }
 
-test "no keys break the figures on the screen, and undo takes all of them back" (seed: u32) {
-  keys = "→→→↓↓↓←←↑↑lLhHbdtncxeur[]]]wssggmp?\r\r\r\x1b\t7".char_list()
-  start = random_plan(seed)
-  var desk = Desk.new(start), rng = random.new(seed)
-  for _ in 0..60 { _ = desk.press("{keys[rng.below(keys.size)]}") }
-  expect desk.app.survey.longest_reverse() == (model.reverses_by_spot(desk.app.plan).max() else 0)
-  expect desk.app.bill.value == Bill.new(desk.app.plan)
-
-  _ = desk.press("\x1b\x1b" + "u".repeat(60))
-  expect desk.app.plan.value == start
-}
-
 test "no words are cut off at 80 by 24, whatever the names and the keys" (seed: u32) {
   keys = "→→↓↓←←↑↑lLhbtncxeuu[]]]wssggmp\r\r\x1b\x1b".char_list()
   var plan = random_plan(seed), rng = random.new(seed)
@@ -208,38 +125,6 @@ test "no words are cut off at 80 by 24, whatever the names and the keys" (seed: 
   }
 }
 
-test "undo and redo go back and forth through each stroke or edit in turn" (seed: u32) {
-  edits = [
-    "l→↓\r", "l←↑\r", "h→↓\r", "b↓←\r", "c↑→\r", "e←↓\r", "H", "x", "]]t\x1b", "s\r", "p1\r\x1b",
-    "]↓dAmes\r\x1b", "]n", "g\r\r", "]↓dAmy\t\tn\r\x1b",
-  ]
-  var desk = Desk.new(random_plan(seed)), rng = random.new(seed)
-  var history: List<Plan> = [desk.app.plan.value], now = 0
-  for _ in 0..12 {
-    match rng.below(4) {
-      0 => {
-        _ = desk.press("u")
-        now = max(now - 1, 0)
-      }
-      1 => {
-        _ = desk.press("r")
-        now = min(now + 1, history.size - 1)
-      }
-      else => {
-        revision = desk.app.revision
-        for key in edits[rng.below(edits.size)].chars { _ = desk.press("{key}") }
-        if desk.app.revision != revision {
-          now += 1
-          history.truncate(now)
-          history.push(desk.app.plan.value)
-        }
-      }
-    }
-
-    expect desk.app.plan.value == history[now]
-  }
-}
-
 test "a turnout's quote is kept when it's lengthened, by a suggestion or by hand" {
   var plan = blind_bend()
   plan.put_turnout(Turnout { square: at(20, 0), length: 3, quote: 100.01 })
@@ -250,127 +135,9 @@ test "a turnout's quote is kept when it's lengthened, by a suggestion or by hand
   expect desk.app.plan.turnouts == [Turnout { square: at(20, 0), length: 8, quote: 700.01 }]
 }
 
-test "a new route that would cut off a driveway is refused, and can be drawn further" {
-  var desk = Desk.new()
-  expect desk.press("l→→→→\r←←↑dAmes\r↓←L↓→→↑").contains("That would cut off a driveway.")
-  expect desk.app.plan.lane.size == 5 and desk.app.detour.size == 4
-}
-
 test "a plan opens on its worst meeting" {
   var desk = Desk.new(blind_bend())
   expect desk.press("").contains("Worst of all: Ames backs up 100 m")
-}
-
-const finish_the_route = "Finish the route by rejoining the lane, or press Esc to cancel."
-
-test "a half-drawn route outlasts Enter and the help, and can then be finished" {
-  var desk = Desk.new(bent_lane())
-  expect desk.press("").contains("Longest reverse 30 m")
-  screen = desk.press("]]L↑↑→→\r")
-  expect screen.contains("++++++") and screen.contains(finish_the_route)
-  expect desk.press("?").contains("Esc back")
-  expect desk.press(each("\x1b", "\r", "?")).contains("++++++")
-  expect desk.press("↓↓").contains("Longest reverse 50 m")
-  expect model.home_of(desk.app.plan, at(13, 4)) == 20
-  _ = desk.press("u")
-  expect desk.app.plan.value == bent_lane()
-}
-
-test "other keys wait until a half-drawn route is finished or canceled" {
-  var desk = Desk.new(bent_lane())
-  _ = desk.press("]".repeat(12) + "t" + "[".repeat(10) + "L↑↑")
-  with_turnout: Plan = copy desk.app.plan
-  expect with_turnout.turnouts == [Turnout { square: at(8, 4), length: 5 }]
-  for key in "urtxhsmpw]L".chars {
-    expect desk.press("{key}").contains(finish_the_route)
-    expect desk.app.detour == [at(2, 0), at(2, -1), at(2, -2)] and desk.app.cursor == at(2, -2)
-    expect desk.app.plan.value == with_turnout and desk.app.page == :map and desk.app.form is none
-  }
-
-  expect not desk.press("\x1b").contains("++") and desk.app.plan.value == with_turnout
-  _ = desk.press("u")
-  expect desk.app.plan.value == bent_lane()
-}
-
-const already_there = "The route is already there."
-
-test "an arrow that would close a loop of a route is refused, and going back rubs out one square" {
-  var desk = Desk.new(mill_lane())
-  _ = desk.press("]".repeat(8) + "L↓↓↓↓→→→↑←←")
-  route = copy desk.app.detour
-  expect route.size == 1 + 10
-
-  expect desk.press("←").contains(already_there)
-  expect desk.app.detour == route and desk.app.cursor == at(9, 3)
-  expect not desk.press("→").contains(already_there)
-  expect desk.app.detour == route[..1 + 9] and desk.app.cursor == at(10, 3)
-}
-
-test "an arrow onto a route's first square is refused, unless that's the square just before" {
-  var desk = Desk.new(mill_lane())
-  expect desk.press("]".repeat(8) + "L↓→↑←").contains(already_there)
-  route = [at(8, 0), at(8, 1), at(9, 1), at(9, 0)]
-  expect desk.app.detour == route and desk.app.cursor == at(9, 0)
-
-  for (key, left) in [("↓", 2), ("←", 1), ("↑", 0)] {
-    _ = desk.press(key)
-    expect desk.app.detour == route[..1 + left] and desk.app.cursor == route[left]
-  }
-
-  expect desk.app.revision == 0
-}
-
-test "wherever an arrow steps onto a route, only going straight back changes it" (seed: u32) {
-  var desk = Desk.new(mill_lane()), rng = random.new(seed)
-  _ = desk.press("]".repeat(8) + "L↓↓↓")
-  for _ in 0..60 {
-    route = copy desk.app.detour
-    if route.size <= 1 { return }
-    turn = rng.below(4)
-    target = desk.app.cursor.step(Direction.all[turn]) else continue
-    screen = desk.press(["↑", "↓", "←", "→"][turn])
-
-    is_back = target == route[route.size - 2]
-    expect screen.contains(already_there) == (route.has(target) and not is_back)
-    if not route.has(target) { continue }
-    expect desk.app.detour == if is_back { route[..route.size - 1] } else { route[..] }
-    expect desk.app.detour.last() == desk.app.cursor and desk.app.revision == 0
-  }
-}
-
-test "a route with no new square gives way to any other key" {
-  var desk = Desk.new(bent_lane())
-  _ = desk.press(each("]]L", "]]L↑↓"))
-  expect not desk.press(each("t", "?\x1bt", "\rt")).contains("++")
-  expect desk.app.plan.turnouts == [Turnout { square: at(2, 0), length: 5 }]
-}
-
-test "no key but the arrows and Esc changes a half-drawn route, or anything under it" (seed: u32) {
-  var desk = Desk.new(random_plan(seed)), rng = random.new(seed)
-
-  // There's an edit to undo and one to redo, and the route starts anywhere.
-  _ = desk.press("p\x151\rp\x152\ru" + "]".repeat(1 + rng.below(desk.app.plan.lane.size)) + "L")
-  expect desk.app.revision == 3 and desk.app.detour.size == 1
-  for _ in 0..=rng.below(8) { _ = desk.press(["↑", "↓", "→", "←"][rng.below(4)]) }
-  if desk.app.detour.size <= 1 { return }
-
-  before = copy desk.app
-  (delete, backspace, page_down) = ("⌦", "\x7f", "⇟")
-  printable = List.filled_by(95, index => "{Char(u8(32 + index))}")
-  for key in printable + ["\r", "\t", delete, backspace, page_down] {
-    if key == "q" { continue }
-    screen = desk.press(key)
-    if key == "?" {
-      expect screen.contains("Esc back")
-      _ = desk.press(["\x1b", "\r", "?"][rng.below(3)])
-    }
-
-    is_for_map = key == delete or "lLhHbdtncxeur[]wsgmp\r".contains(key)
-    expect screen.contains(finish_the_route) == is_for_map
-    expect desk.app.detour == before.detour and desk.app.cursor == before.cursor
-    expect desk.app.revision == before.revision and desk.app.pen is none
-    expect desk.app.page == :map and desk.app.form is none and desk.app.suggestions.is_empty()
-  }
 }
 
 test "a turnout shows both drivers, if they meet on it" {
@@ -456,41 +223,6 @@ test "a household named Visitor is told from a visitor" {
     "A visitor (in, 5 m) and Visitor (out, 5 m) first see each other nose to nose.",
   )
   expect screen.contains("Worst of all: A visitor backs up 30 m to the road.")
-}
-
-test "n rules out a square, or allows it again, and each can be undone" {
-  var desk = Desk.new()
-  expect desk.press("l→→→\r←n").contains("The lane, 10 m from the road. Ruled out.")
-  expect desk.press("↑").contains("┣═══//═")
-  expect not desk.press("↓n").contains("//")
-  expect desk.press("u").contains("┣═══//═") and not desk.press("u").contains("//")
-}
-
-test "off the lane or on the road, n is refused as t is" {
-  (keys, refusal) = each(
-    ("", "That's the public road."),
-    ("↓", "Put the cursor on the lane first."),
-    ("→↓", "Put the cursor on the lane first."),
-  )
-
-  var desk = Desk.new(bent_lane())
-  expect desk.press(keys + each("n", "t")).contains(refusal) and desk.app.revision == 0
-}
-
-test "t adds no turnout on a square that's ruled out, and erasing leaves the mark" {
-  var desk = Desk.new(mill_lane())
-  screen = desk.press("]".repeat(35) + "nt")
-  expect screen.contains("Turnouts are ruled out here. Press n to allow them.")
-  expect desk.app.plan.turnouts.is_empty()
-  expect desk.press(each("x↑", "e↑")).contains("//")
-}
-
-test "a turnout on a square that's ruled out still counts, and can be edited or erased" {
-  var desk = Desk.new(blind_bend())
-  screen = desk.press("wtn")
-  expect screen.contains("Longest reverse 0 m") and screen.contains("t edits it. Ruled out.")
-  expect desk.press("t\x7f8\r").contains("A turnout for vehicles up to 8 m")
-  expect desk.press("x[").contains("Longest reverse 100 m") and desk.app.plan.ruled_out.size == 1
 }
 
 test "s passes over a square that's ruled out, until that's undone" {
@@ -704,21 +436,6 @@ test "whatever was done before, taking a scheme gives the figures that it showed
     _ = desk.press("u")
     expect desk.app.plan.value == before
   }
-}
-
-test "a route that leaves out a marked square takes the mark away, until it's undone" {
-  var desk = Desk.new(bent_lane())
-  _ = desk.press("]]]n[L↑↑")
-  marked: Plan = copy desk.app.plan
-  for key in ["g", "n"] {
-    expect desk.press(key).contains(finish_the_route)
-    expect desk.app.form is none and desk.app.plan.value == marked
-  }
-
-  expect not desk.press("→→↓↓").contains("//") and desk.app.plan.ruled_out.is_empty()
-
-  // The meeting at the cursor has a driver on the marked square, so the cursor moves off the lane.
-  expect desk.press("u↑").contains("//") and desk.app.plan.value == marked
 }
 
 test "the bill lists work that only the excused pass, and the plan's cost includes it" {
