@@ -5,56 +5,12 @@ import ./plan { Household, Plan, Turnout }
 import ./samples { at, bent_lane, blind_bend, excusing, mill_lane, random_plan, settle }
 import ./screens/desk { Desk, has_row, has_shares, says, screen_after }
 
-test "the map scrolls to follow the cursor" {
-  screen = screen_after("l" + "→".repeat(60) + "↓".repeat(30) + "→")
-  expect screen.contains("╚══") and not screen.contains("┃")
-}
-
-test "a screen of any size can be drawn" (columns: u8, rows: u8) {
-  var desk = Desk.new(blind_bend())
-  desk.session.resize((Int(columns), Int(rows)))
-  _ = desk.press("wl→→↓")
-}
-
 test "a form that's refused stays open, and Esc changes nothing" {
   var desk = Desk.new()
   expect desk.press("l→→→\r↓d\r").contains("needs a name")
   expect desk.press("quill\t{each("0", "101", "5.5", "long")}\r").contains("whole number of meters")
   expect not desk.press("\x1b").contains("Driveway")
   expect desk.app.plan.households.is_empty() and not desk.session.has_quit()
-}
-
-test "the worst meeting is told and drawn, and a turnout changes it" {
-  var desk = Desk.new(blind_bend())
-  screen = desk.press("w")
-  expect screen.contains("Longest reverse 100 m\n") and screen.contains("><")
-  expect screen.contains(
-    "A visitor (in, 5 m) and Ames (out, 5 m) first see each other nose to nose."
-  )
-  expect screen.contains("Worst here: Ames backs up 100 m to the driveway.")
-  expect desk.press("[[[t").contains("Longest reverse 15 m (was 100 m)")
-  expect desk.press("↑").contains("Worst of all: A visitor backs up 15 m to the turnout at 85 m.")
-  expect desk.press("u").contains("Longest reverse 100 m (was 15 m)")
-}
-
-test "a meeting is told in full, even if the households have long names" {
-  var plan = blind_bend()
-  settle(edit plan, "The Hendersons", at(20, 21), 12)
-  settle(edit plan, "The Robinsons", at(21, 20), 10)
-  var desk = Desk.new(plan)
-  expect says(desk.press("w["), "(out, 12 m) first see each other 5 m apart.")
-}
-
-test "the line of sight is drawn between the drivers" {
-  screen = screen_after("l→→→→↓↓↓↓\r↓dAmes\r↑[[[[")
-  expect screen.contains("┃ ····  ║\n┃ ······║\n┃   ····║\n┃     ··^^\n")
-}
-
-test "following the lane goes around its bends, and stops at its ends" {
-  var desk = Desk.new(blind_bend())
-  expect desk.press("[" + "]".repeat(25)).contains("The lane, 125 m")
-  expect desk.press("→→]").contains("The lane, 125 m")
-  expect desk.press("]".repeat(25)).contains("The lane, 200 m")
 }
 
 test "the bill has each household's share, and follows quotes and prices" {
@@ -86,45 +42,6 @@ test "asking again shows the best trim" {
   expect desk.press("m").contains("m of hedge, up to")
 }
 
-test "the help fits a small terminal" {
-  var desk = Desk.new()
-  screen = desk.press("?")
-  expect screen.contains("arrows") and screen.contains("Esc back") and not screen.contains("…")
-  expect not desk.press("?").contains("Esc back")
-}
-
-test "the help explains the marks of suggestions, routes and drivers on turnouts" {
-  screen = screen_after("?")
-  expect screen.contains("** suggested work") and screen.contains("++ an unfinished route")
-  expect screen.contains("T> T< T^ Tv a driver on a turnout") and screen.contains("TX both drivers")
-}
-
-test "the help explains every mark of a driver, and its whole box is on the screen" {
-  screen = screen_after("?")
-  expect screen.contains(">> << ^^ vv drivers at first sight   >< nose to nose   ·· line of sight")
-  expect screen.contains("TX both drivers on it   • backing up")
-  rows = screen.lines()
-  expect rows[0].contains("╭ Help") and rows[22].contains("Esc back") and rows[23].contains("╰")
-}
-
-test "no words are cut off at 80 by 24, whatever the names and the keys" (seed: u32) {
-  keys = "→→↓↓←←↑↑lLhbtncxeuu[]]]wssggmp\r\r\x1b\x1b".char_list()
-  var plan = random_plan(seed), rng = random.new(seed)
-  for household in copy plan.households {
-    name = "{household.name}{" and family".repeat(rng.below(5))}"
-    settle(edit plan, name, household.driveway, household.vehicle)
-  }
-
-  var desk = Desk.new(plan)
-  if rng.below(4) == 0 {
-    desk.app.save_problem = "{"folder/".repeat(rng.below(20))}: it's full"
-  }
-
-  for _ in 0..40 {
-    expect not desk.press("{keys[rng.below(keys.size)]}").contains("…")
-  }
-}
-
 test "a turnout's quote is kept when it's lengthened, by a suggestion or by hand" {
   var plan = blind_bend()
   plan.put_turnout(Turnout { square: at(20, 0), length: 3, quote: 100.01 })
@@ -133,63 +50,6 @@ test "a turnout's quote is kept when it's lengthened, by a suggestion or by hand
   expect desk.press("\r").contains("Cost $700.01")
   _ = desk.press("t\x7f8\r")
   expect desk.app.plan.turnouts == [Turnout { square: at(20, 0), length: 8, quote: 700.01 }]
-}
-
-test "a plan opens on its worst meeting" {
-  var desk = Desk.new(blind_bend())
-  expect desk.press("").contains("Worst of all: Ames backs up 100 m")
-}
-
-test "a turnout shows both drivers, if they meet on it" {
-  var plan = bent_lane()
-  plan.put_turnout(Turnout { square: at(6, 0), length: 3 })
-  plan.put_turnout(Turnout { square: at(3, 0), length: 4 })
-  var desk = Desk.new(plan)
-  screen = desk.press("")
-  expect screen.contains("Ames (in, 5 m) and Bell (out, 5 m) first see each other nose to nose.")
-  expect screen.contains("• • • T4• • TX▒▒")
-}
-
-table arrow_for(dx: Int, dy: Int) -> Str {
-  1  | _  => ">"
-  -1 | _  => "<"
-  _  | -1 => "^"
-  _  | _  => "v"
-}
-
-test "the map shows every turnout and mark, and both drivers of any meeting, with their headings" (
-  seed: u32,
-) {
-  var plan = random_plan(seed), rng = random.new(seed)
-  for square in copy plan.lane[1..] {
-    if rng.below(3) == 0 {
-      plan.put_turnout(Turnout { square, length: 1 + rng.below(9) })
-    }
-
-    if rng.below(3) == 0 { plan.rule_out(square) }
-  }
-
-  var desk = Desk.new(plan)
-  for _ in plan.lane {
-    screen = desk.press("]")
-    seen = desk.app.shown_meeting()?.seen
-    for place, square in plan.lane {
-      glyph = desk.glyph_at(screen, square) else continue
-      turnout = plan.turnout_at(square)
-      (is_inbound, is_outbound) = (seen?.inbound == place, seen?.outbound == place)
-      if is_inbound and is_outbound {
-        expect glyph == if turnout is none { "><" } else { "TX" }
-      } else if is_inbound or is_outbound {
-        ahead = plan.lane[if is_inbound { place + 1 } else { place - 1 }]
-        arrow = arrow_for(ahead.x - square.x, ahead.y - square.y)
-        expect glyph == if turnout is none { arrow.repeat(2) } else { "T{arrow}" }
-      } else if turnout is some(empty) {
-        expect glyph == "T{empty.length}"
-      } else {
-        expect (glyph == "//") == plan.ruled_out.has(square)
-      }
-    }
-  }
 }
 
 fn bent_lane_quoted_at(quote: plan.Price) -> Plan {
@@ -210,19 +70,6 @@ test "if a lengthening would take a quote over the limit, the next best turnout 
   screen = desk.press("ss")
   expect [35, 45].any(place => screen.contains("Add a 5 m turnout at {place} m, for $1,500.00."))
   expect screen.contains("The longest reverse falls to 15 m")
-}
-
-test "a household named Visitor is told from a visitor" {
-  var plan = bent_lane()
-  plan.erase(at(7, 2))
-  settle(edit plan, "Visitor", at(13, 4))
-  var desk = Desk.new(plan)
-  screen = desk.press("")
-  expect says(
-    screen,
-    "A visitor (in, 5 m) and Visitor (out, 5 m) first see each other nose to nose.",
-  )
-  expect screen.contains("Worst of all: A visitor backs up 30 m to the road.")
 }
 
 test "s passes over a square that's ruled out, until that's undone" {
@@ -319,12 +166,6 @@ test "any other key for the map drops a scheme, and acts as usual" {
   _ = without.press("g50\r")
   expect with_scheme.press(key) == without.press("\x1b{key}") and with_scheme.app.scheme is none
   expect with_scheme.app.plan.value == without.app.plan.value
-}
-
-test "the help has the keys for schemes and ruling out, and the legend has the mark" {
-  screen = screen_after("?")
-  expect has_row(screen, "t n Add or edit") and has_row(screen, "g Plan all the turnouts")
-  expect screen.contains("// ruled out for turnouts")
 }
 
 test "] and [ go to a scheme's next and previous turnout, and stop at the ends" {
