@@ -1,16 +1,19 @@
+// Who pays what, with and without excused households.
 import random
-import ./bill { Bill }
-import ./model
-import ./plan { Household, Plan, Turnout }
-import ./samples { at, bent_lane, blind_bend, excusing, mill_lane, random_plan, settle }
-import ./screens/desk { Desk, has_row, has_shares, says, screen_after }
+import ../bill { dollars }
+import ../model
+import ../plan { Household }
+import ../samples { excusing, mill_lane, random_plan }
+import ./desk { Desk, has_row, has_shares }
 
-test "a form that's refused stays open, and Esc changes nothing" {
-  var desk = Desk.new()
-  expect desk.press("l→→→\r↓d\r").contains("needs a name")
-  expect desk.press("quill\t{each("0", "101", "5.5", "long")}\r").contains("whole number of meters")
-  expect not desk.press("\x1b").contains("Driveway")
-  expect desk.app.plan.households.is_empty() and not desk.session.has_quit()
+fn with_two_turnouts() -> Desk {
+  var desk = Desk.new(mill_lane())
+  _ = desk.press("g50\r\r")
+  desk
+}
+
+fn nobody_would_pay(amount: Str) -> Text {
+  "Nobody would pay for {amount} of this: only the excused pass it."
 }
 
 test "the bill has each household's share, and follows quotes and prices" {
@@ -24,51 +27,27 @@ test "the bill has each household's share, and follows quotes and prices" {
   expect has_row(desk.press("→→→tm"), "Unshared, since nobody passes it $500.05")
 }
 
-test "a bad goal or budget keeps the form open, and it's blank the next time" {
-  (entries, why) = each(
-    ("12.5", "A goal is a whole number of meters, from 0 to 10,000."),
-    ("10001", "A goal is a whole number of meters, from 0 to 10,000."),
-    ("\t-1", "A budget is in dollars and cents, from 0 to 1,000,000."),
+test "the odd cent goes to the farthest household that pays" {
+  (excused, shares): (List<Str>, List<Str>) = each(
+    ([], ["$25.00", "$25.00", "$25.00", "$25.00"]),
+    (["Dunn"], ["$33.33", "$33.33", "$33.34", "Excused"]),
+    (["Ames", "Bell"], ["Excused", "Excused", "$50.00", "$50.00"]),
   )
 
   var desk = Desk.new(mill_lane())
-  expect desk.press("g{entries}\r").contains(why) and desk.app.form is not none
-  expect desk.app.scheme is none
-  expect desk.press("\x1bg\r").contains("Scheme: 7 turnouts")
+  _ = desk.press("]".repeat(8) + "tt\t100\r")
+  for name in excused { _ = desk.answer(name, "n") }
+  screen = desk.press("m")
+  expect has_shares(screen, shares) and has_row(screen, "Total $100.00")
 }
 
-test "the form for a scheme says what it leaves out, in full, even with a refusal" {
+test "a job of trimming is shared by the households that pay" {
   var desk = Desk.new(mill_lane())
-  screen = desk.press(each("g", "g\t-1\r"))
-  inside = screen.lines().filter_map(row => row.split_text("│").get(1)).join(" ")
-  expect says(
-    inside,
-    "A scheme only uses turnouts that fit everyone who passes. A shorter turnout or a trim may meet the goal for less.",
-  )
-  expect screen.contains("Esc cancel") and not screen.contains("…")
-}
-
-test "the bill lists work that only the excused pass, and the plan's cost includes it" {
-  var desk = Desk.new(excusing(mill_lane(), ["Dunn"]))
-  screen = desk.press("g\r" + each("m", "\rm"))
-  expect has_shares(screen, ["$1,200.00", "$4,800.00", "$15,600.00", "Excused"])
-  expect has_row(screen, "Total $21,600.00") and not screen.contains("nobody passes")
-  expect has_row(screen, "Unshared: only the excused pass it $3,600.00")
-  expect has_row(screen, "12 m turnout at 285 m 0 $3,600.00")
-  expect desk.press("\x1b\r").contains("Cost $25,200.00")
-}
-
-test "if everybody is excused, nobody is billed" {
-  var desk = Desk.new(excusing(mill_lane(), ["Ames", "Bell", "Cole", "Dunn"]))
-  screen = desk.press("g50\r\rm")
-  expect screen.count("Excused") == 4 and has_row(screen, "Total $0.00")
-  expect has_row(screen, "Unshared: only the excused pass it $7,200.00")
-}
-
-fn with_two_turnouts() -> Desk {
-  var desk = Desk.new(mill_lane())
-  _ = desk.press("g50\r\r")
-  desk
+  _ = desk.press("→→→↑c→\r")
+  _ = desk.answer("Cole", "no")
+  screen = desk.press("m")
+  expect has_row(screen, "Trim 10 m of hedge, up to 20 m 3 $120.00")
+  expect has_shares(screen, ["$40.00", "$40.00", "Excused", "$40.00"])
 }
 
 test "the neighbors make up an excused household's share, until that's undone" {
@@ -94,18 +73,21 @@ test "an excused household still drives the lane, and stays excused under a new 
   expect has_row(desk.press("\x1bd\x15Coles\rm"), "Coles 265 m Excused")
 }
 
-test "the odd cent goes to the farthest household that pays" {
-  (excused, shares): (List<Str>, List<Str>) = each(
-    ([], ["$25.00", "$25.00", "$25.00", "$25.00"]),
-    (["Dunn"], ["$33.33", "$33.33", "$33.34", "Excused"]),
-    (["Ames", "Bell"], ["Excused", "Excused", "$50.00", "$50.00"]),
-  )
+test "the bill lists work that only the excused pass, and the plan's cost includes it" {
+  var desk = Desk.new(excusing(mill_lane(), ["Dunn"]))
+  screen = desk.press("g\r" + each("m", "\rm"))
+  expect has_shares(screen, ["$1,200.00", "$4,800.00", "$15,600.00", "Excused"])
+  expect has_row(screen, "Total $21,600.00") and not screen.contains("nobody passes")
+  expect has_row(screen, "Unshared: only the excused pass it $3,600.00")
+  expect has_row(screen, "12 m turnout at 285 m 0 $3,600.00")
+  expect desk.press("\x1b\r").contains("Cost $25,200.00")
+}
 
-  var desk = Desk.new(mill_lane())
-  _ = desk.press("]".repeat(8) + "tt\t100\r")
-  for name in excused { _ = desk.answer(name, "n") }
-  screen = desk.press("m")
-  expect has_shares(screen, shares) and has_row(screen, "Total $100.00")
+test "if everybody is excused, nobody is billed" {
+  var desk = Desk.new(excusing(mill_lane(), ["Ames", "Bell", "Cole", "Dunn"]))
+  screen = desk.press("g50\r\rm")
+  expect screen.count("Excused") == 4 and has_row(screen, "Total $0.00")
+  expect has_row(screen, "Unshared: only the excused pass it $7,200.00")
 }
 
 test "s and g offer the same work once a household is excused, and the scheme's bill leaves it out" {
@@ -119,33 +101,6 @@ test "s and g offer the same work once a household is excused, and the scheme's 
     screen = desk.press(keys)
     expect screen.contains(title)
     expect has_shares(screen, ["$0.00", "Excused", "$5,400.00", "$5,400.00"])
-  }
-}
-
-test "a job of trimming is shared by the households that pay" {
-  var desk = Desk.new(mill_lane())
-  _ = desk.press("→→→↑c→\r")
-  _ = desk.answer("Cole", "no")
-  screen = desk.press("m")
-  expect has_row(screen, "Trim 10 m of hedge, up to 20 m 3 $120.00")
-  expect has_shares(screen, ["$40.00", "$40.00", "Excused", "$40.00"])
-}
-
-test "the form takes only yes or no, and blank means yes" {
-  var desk = Desk.new(mill_lane())
-  expect desk.answer("Bell", "maybe").contains("Answer yes or no.") and desk.app.form is not none
-  expect not desk.press("\x1b").contains("Excused") and desk.app.revision == 0
-  expect desk.answer("Bell", "No").contains("Longest vehicle 7 m. Excused.")
-  expect not desk.answer("Bell", each("YES", "", " ")).contains("Excused")
-  expect desk.app.plan.value == mill_lane() and desk.app.form is none
-}
-
-test "the driveway's form fits a small terminal, even with a refusal" {
-  var desk = Desk.new(excusing(mill_lane(), ["Bell"]))
-  _ = desk.open_form("Bell")
-  screen = desk.press("\t000\r")
-  for words in ["Driveway", "Pays a share (yes or no)", "from 1 to 100.", "Esc cancel"] {
-    expect screen.contains(words) and not screen.contains("…")
   }
 }
 
@@ -164,10 +119,6 @@ test "changing whether a household pays changes no meeting, and nothing that s o
     expect changed.app.suggestions == same.app.suggestions
     expect changed.app.scheme?.additions == same.app.scheme?.additions
   }
-}
-
-fn nobody_would_pay(amount: Str) -> Text {
-  "Nobody would pay for {amount} of this: only the excused pass it."
 }
 
 test "a scheme says how much of it nobody would pay for, apart from what's unshared already" {
