@@ -5,7 +5,7 @@ import server/scenarios {
   HostProcess, becomes_true, main_host, read_file, start_command, write_file,
 }
 import ./plan { Plan, Turnout }
-import ./samples { at, bent_lane }
+import ./samples { at, bent_lane, mill_lane, mill_lane_file, settle }
 
 const up = "\x1b[A"
 const down = "\x1b[B"
@@ -74,12 +74,10 @@ test "quitting saves the plan without a half-drawn route" with scenarios {
   })
 }
 
-const mill_lane: [u8] = embed "../examples/mill-lane.json"
-
 test "on the example, a turnout shows the heading of the driver who's on it" with scenarios {
   scenarios.run(main, autostart: false, () => {
     turnouts = `"turnouts":[{"square":{"x":17,"y":3},"length":3}]`
-    write_file("lane.json", mill_lane.replace(`"turnouts":[]`, turnouts))
+    write_file("lane.json", mill_lane_file.replace(`"turnouts":[]`, turnouts))
     program = start()
     press(program, "", "Cole (in, 10 m) and Dunn (out, 12 m) first see each other 10 m apart.")
     expect screen(program).contains("▒▒Tv▒▒") and screen(program).contains("▒▒^^• ")
@@ -94,7 +92,7 @@ fn tap(program: HostProcess, bytes: Str) {
 
 test "Alt and a key leaves a half-drawn route alone, and Esc then cancels it" with scenarios {
   scenarios.run(main, autostart: false, () => {
-    write_file("lane.json", mill_lane)
+    write_file("lane.json", mill_lane_file)
     program = start()
     tap(program, "]".repeat(8) + "L" + down.repeat(4) + right.repeat(3))
     drawn = screen(program)
@@ -111,13 +109,13 @@ test "Alt and a key leaves a half-drawn route alone, and Esc then cancels it" wi
     tap(program, "\x1b")
     expect not screen(program).contains("++")
     program.type_text("q")
-    expect program.wait_for_exit(5s) == 0 and read_file("lane.json") == mill_lane.utf8()
+    expect program.wait_for_exit(5s) == 0 and read_file("lane.json") == mill_lane_file.utf8()
   })
 }
 
 test "Alt-b goes back a word in a form" with scenarios {
   scenarios.run(main, autostart: false, () => {
-    write_file("lane.json", mill_lane)
+    write_file("lane.json", mill_lane_file)
     program = start()
     press(program, "{right.repeat(18)}{down}d", "Household's name")
     for keys in ["\x1bb", "The "] {
@@ -128,8 +126,8 @@ test "Alt-b goes back a word in a form" with scenarios {
     program.type_text("\rq")
     expect program.wait_for_exit(5s) == 0
 
-    var expected = samples.mill_lane()
-    samples.settle(edit expected, "The Bell", at(18, 1), 7)
+    var expected = mill_lane()
+    settle(edit expected, "The Bell", at(18, 1), 7)
     expect read_file("lane.json") == file_of(expected)
   })
 }
@@ -146,7 +144,7 @@ fn every_key() -> List<Text> {
 
 // Opens Mill Lane with an edit to undo and one to redo, and the cursor on the lane.
 fn start_with_history() -> HostProcess {
-  write_file("lane.json", mill_lane)
+  write_file("lane.json", mill_lane_file)
   program = start()
   press(program, "]]]t]]]]]tu", "The lane, 40 m")
   program
@@ -231,7 +229,7 @@ test "Alt and an arrow may arrive in pieces, and loses no key before it" with sc
 test "a scheme is only saved once it's taken" with scenarios {
   scenarios.run(main, autostart: false, () => {
     (keys, is_taken) = each(("q", false), ("mq", false), ("\rq", true))
-    write_file("lane.json", mill_lane)
+    write_file("lane.json", mill_lane_file)
     program = start()
     press(program, "g50\r", "Scheme: 2 turnouts")
     program.type_text(keys)
@@ -242,7 +240,7 @@ test "a scheme is only saved once it's taken" with scenarios {
 
 test "squares that are ruled out under a scheme still are the next time" with scenarios {
   scenarios.run(main, autostart: false, () => {
-    write_file("lane.json", mill_lane)
+    write_file("lane.json", mill_lane_file)
     first = start()
     press(first, "g50\rn]n", "falls to 45 m")
     tap(first, "\x1b")
@@ -260,7 +258,7 @@ test "a household that's excused still is the next time, and under a new name" w
   scenarios.run(main, autostart: false, () => {
     to_cole = right.repeat(30) + up.repeat(4)
     excused = "'s driveway, 265 m from the road. Longest vehicle 10 m. Excused."
-    write_file("lane.json", mill_lane)
+    write_file("lane.json", mill_lane_file)
     first = start()
     press(first, "{to_cole}d\t\tN\rg50\r\rm", "Who pays what")
     bill = dialog_rows(first)

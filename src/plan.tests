@@ -1,4 +1,4 @@
-fn at(x: grid.Column, y: grid.Row) -> Point { Point { x, y } }
+import ./samples { at, lane }
 
 test "the lane is one unbroken line that never crosses itself or the road" {
   var plan = Plan.new()
@@ -17,12 +17,6 @@ test "the lane can be shortened as far as its mouth" {
   expect plan == Plan.new()
 }
 
-fn straight_lane(squares: Int) -> Plan {
-  var plan = Plan.new()
-  for x in 1..=squares { plan.extend_lane(at(x, 0)) }
-  plan
-}
-
 test "the lane cuts through a hedge, but not through a building" {
   var plan = Plan.new()
   plan.put_obstacle(at(1, 0), :hedge)
@@ -33,13 +27,13 @@ test "the lane cuts through a hedge, but not through a building" {
 }
 
 test "nothing stands on the lane or the road" {
-  var plan = straight_lane(2)
+  var plan = lane([(:right, 2)])
   expect plan.put_obstacle(at(1, 0), each(Obstacle.all)) fails :on_lane
   expect plan.put_obstacle(at(0, 5), :hedge) fails :on_road
 }
 
 test "hedging both sides leaves buildings and trims as they are" {
-  var plan = straight_lane(2)
+  var plan = lane([(:right, 2)])
   plan.put_obstacle(at(1, 1), :building)
   plan.put_obstacle(at(2, 1), :trimmed)
   plan.hedge_both_sides()
@@ -62,7 +56,7 @@ test "only a hedge can be trimmed, and erasing the trim brings it back" {
 fn household(name: Name, driveway: Point) -> Household { Household { name, driveway, vehicle: 5 } }
 
 test "a driveway is beside the lane, and the lane can't be taken from it" {
-  var plan = straight_lane(3)
+  var plan = lane([(:right, 3)])
   expect plan.put_household(household("Ames", at(3, 2))) fails :away_from_lane
   expect plan.put_household(household("Ames", at(3, 0))) fails :on_lane
   plan.put_household(household("Ames", at(3, 1)))
@@ -71,13 +65,13 @@ test "a driveway is beside the lane, and the lane can't be taken from it" {
 }
 
 test "a driveway inside a bend joins the side nearer the road" {
-  var plan = straight_lane(3)
+  var plan = lane([(:right, 3)])
   plan.extend_lane(at(3, 1))
   expect plan.junction(at(2, 1)) == 2
 }
 
 test "two households can't share a name, however it's spelled" {
-  var plan = straight_lane(3)
+  var plan = lane([(:right, 3)])
   plan.put_household(household("Ames", at(1, 1)))
   expect plan.put_household(household("AMES", at(2, 1))) fails :name_taken
   plan.put_household(household("AMES", at(1, 1)))
@@ -87,7 +81,7 @@ test "two households can't share a name, however it's spelled" {
 expect not is_name(" ") and not is_name("a\nb") and not is_name("\x1b[2J") and is_name("Núñez")
 
 test "a turnout is on the lane, and the lane can't be taken from it" {
-  var plan = straight_lane(3)
+  var plan = lane([(:right, 3)])
   expect plan.put_turnout(Turnout { square: mouth, length: 5 }) fails :on_road
   expect plan.put_turnout(Turnout { square: at(3, 1), length: 5 }) fails :stray_turnout
   plan.put_turnout(Turnout { square: at(3, 0), length: 5 })
@@ -97,7 +91,7 @@ test "a turnout is on the lane, and the lane can't be taken from it" {
 }
 
 test "a part of the lane can be redrawn from either end, and what's beyond it moves along" {
-  var plan = straight_lane(5)
+  var plan = lane([(:right, 5)])
   plan.put_household(household("Ames", at(6, 0)))
   plan.put_obstacle(at(2, 1), :hedge)
   var path: List<Point> = [at(1, 0), at(1, 1), at(2, 1), at(3, 1), at(3, 0)]
@@ -109,16 +103,16 @@ test "a part of the lane can be redrawn from either end, and what's beyond it mo
 
 test "a redrawn lane can't leave a driveway or a turnout behind" {
   path = [at(1, 0), at(1, 1), at(2, 1), at(3, 1), at(3, 0)]
-  var plan = straight_lane(5)
+  var plan = lane([(:right, 5)])
   plan.put_turnout(Turnout { square: at(2, 0), length: 5 })
   expect plan.reroute(path) fails :strands_turnout
   plan.put_household(household("Ames", at(2, -1)))
   expect plan.reroute(path) fails :strands_driveway
-  expect plan.lane == straight_lane(5).lane
+  expect plan.lane == lane([(:right, 5)]).lane
 }
 
 test "a redrawn lane keeps to the rules of a new one" {
-  var plan = straight_lane(5)
+  var plan = lane([(:right, 5)])
   plan.put_obstacle(at(2, -1), :building)
   plan.put_household(household("Ames", at(2, 1)))
   around = [at(1, 0), at(1, 1), at(2, 1), at(3, 1), at(3, 0)]
@@ -132,7 +126,7 @@ test "a redrawn lane keeps to the rules of a new one" {
 }
 
 test "a square of the lane is ruled out until it's allowed, even if it's erased" {
-  var plan = straight_lane(3)
+  var plan = lane([(:right, 3)])
   expect plan.rule_out(mouth) fails :on_road
   expect plan.rule_out(at(2, 1)) fails :stray_mark
   plan.put_turnout(Turnout { square: at(2, 0), length: 5 })
@@ -140,11 +134,11 @@ test "a square of the lane is ruled out until it's allowed, even if it's erased"
   plan.erase(at(2, 0))
   expect plan.ruled_out.keys() == [at(2, 0)] and plan.turnouts.is_empty()
   plan.allow(at(2, 0))
-  expect plan == straight_lane(3)
+  expect plan == lane([(:right, 3)])
 }
 
 test "a square that leaves the lane is no longer ruled out, and the others still are" {
-  var plan = straight_lane(5)
+  var plan = lane([(:right, 5)])
   for x in 1..=5 { plan.rule_out(at(x, 0)) }
   plan.shorten_lane()
   plan.extend_lane(at(5, 0))

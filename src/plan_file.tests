@@ -1,6 +1,5 @@
 import sim
-import system { FakeDisk }
-import ./samples { excusing, lane, random_plan }
+import ./samples { disk_with, excusing, lane, mill_lane_file, random_plan }
 
 test "a plan reads back as it was" (seed: u32, prices: Prices, name: plan.Name) {
   var drawn = random_plan(seed)
@@ -55,51 +54,39 @@ test "whatever is out of place in a file, the refusal gives its square and never
   expect not problem.contains("cursor")
 }
 
-const example: [u8] = embed "../examples/mill-lane.json"
-
-test "the example opens" { expect decode(example).households.size == 4 }
+test "the example opens" { expect decode(mill_lane_file).households.size == 4 }
 
 test "a file from before squares could be ruled out has none" {
-  expect not example.contains("ruled_out") and decode(example).ruled_out.is_empty()
+  expect not mill_lane_file.contains("ruled_out") and decode(mill_lane_file).ruled_out.is_empty()
 }
 
 test "a file from before households could be excused has everybody paying" {
-  expect not example.contains("excused")
-  expect decode(example).households.all(household => not household.is_excused)
+  expect not mill_lane_file.contains("excused")
+  expect decode(mill_lane_file).households.all(household => not household.is_excused)
 }
 
 test "the file keeps who's excused" {
-  households = decode(encode(excusing(decode(example), ["Cole"]))).households
+  households = decode(encode(excusing(decode(mill_lane_file), ["Cole"]))).households
   expect households.filter(each => each.is_excused).map(each => "{each.name}") == ["Cole"]
 }
 
-fn disk_with(bytes: [u8]) -> FakeDisk {
-  var disk = FakeDisk.new()
-  disk.files["lane.json"] = copy bytes
-  disk
-}
-
-fn straight(squares: Int) -> Plan {
-  lane([(:right, squares)]) catch _ { panic("it's a lane") }
-}
-
 test "whatever the disk does, the file is a whole plan, and a later save gets through"
-    with Fs, Disk, FileInfo, FileControl = disk_with(encode(straight(1))) {
+    with Fs, Disk, FileInfo, FileControl = disk_with(encode(lane([(:right, 1)]))) {
   var (file, _) = open("lane.json")
   var last_saved = 1
   simulate(
     () => for squares in 2..=4 {
-      file.save(straight(squares)) catch _ { continue }
+      file.save(lane([(:right, squares)])) catch _ { continue }
       last_saved = squares
     }
   )
 
   Disk.restart(Sim.below(9))
   found = decode(Fs.files["lane.json"])
-  expect found == straight(found.lane.size - 1) and found.lane.size - 1 >= last_saved
+  expect found == lane([(:right, found.lane.size - 1)]) and found.lane.size - 1 >= last_saved
 
-  file.save(straight(5))
-  expect decode(Fs.files["lane.json"]) == straight(5)
+  file.save(lane([(:right, 5)]))
+  expect decode(Fs.files["lane.json"]) == lane([(:right, 5)])
 }
 
 test "whatever the disk does, a file that isn't a plan is never taken for a new one"
@@ -108,43 +95,43 @@ test "whatever the disk does, a file that isn't a plan is never taken for a new 
 }
 
 test "whatever the disk does, somebody else's change is never overwritten"
-    with Fs, Disk, FileInfo, FileControl = disk_with(encode(straight(1))) {
+    with Fs, Disk, FileInfo, FileControl = disk_with(encode(lane([(:right, 1)]))) {
   var (file, _) = open("lane.json")
-  file.save(straight(2))
+  file.save(lane([(:right, 2)]))
 
   // Putting back the version that this program opened is a change too.
-  theirs = encode(straight(each(1, 9)))
+  theirs = encode(lane([(:right, each(1, 9))]))
   io.save("lane.json", theirs)
-  simulate(() => { expect file.save(straight(3)) fails FileError { .. } })
+  simulate(() => { expect file.save(lane([(:right, 3)])) fails FileError { .. } })
 
   expect Fs.files["lane.json"] == theirs
 }
 
 test "a save that was refused doesn't make somebody else's later save ours"
-    with Fs, Disk, FileInfo, FileControl = disk_with(encode(straight(1))) {
+    with Fs, Disk, FileInfo, FileControl = disk_with(encode(lane([(:right, 1)]))) {
   var (first, _) = open("lane.json")
   var (second, _) = open("lane.json")
-  first.save(straight(2))
-  expect second.save(straight(3)) fails FileError { .. }
+  first.save(lane([(:right, 2)]))
+  expect second.save(lane([(:right, 3)])) fails FileError { .. }
 
-  first.save(straight(3))
-  expect second.save(straight(2)) fails FileError { .. }
-  expect decode(Fs.files["lane.json"]) == straight(3)
+  first.save(lane([(:right, 3)]))
+  expect second.save(lane([(:right, 2)])) fails FileError { .. }
+  expect decode(Fs.files["lane.json"]) == lane([(:right, 3)])
 }
 
 test "of two copies that take turns, each only replaces what it last opened or saved" (
   turns: List<(Bool, u8)>,
-) with Fs, Disk, FileInfo, FileControl = disk_with(encode(straight(1))) {
+) with Fs, Disk, FileInfo, FileControl = disk_with(encode(lane([(:right, 1)]))) {
   var files = [open("lane.json").0, open("lane.json").0], last_seen = [1, 1], on_disk = 1
   for (is_first, pick) in turns {
     (who, squares) = (if is_first { 0 } else { 1 }, 1 + Int(pick) % 3)
     if on_disk == last_seen[who] or on_disk == squares {
-      files[who].save(straight(squares))
+      files[who].save(lane([(:right, squares)]))
       (last_seen[who], on_disk) = (squares, squares)
     } else {
-      expect files[who].save(straight(squares)) fails FileError { .. }
+      expect files[who].save(lane([(:right, squares)])) fails FileError { .. }
     }
 
-    expect decode(Fs.files["lane.json"]) == straight(on_disk)
+    expect decode(Fs.files["lane.json"]) == lane([(:right, on_disk)])
   }
 }

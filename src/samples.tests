@@ -12,7 +12,8 @@ pub fn lane(legs: [(Direction, Int)]) -> Plan {
   var plan = Plan.new()
   for (direction, squares) in legs {
     for _ in 0..squares {
-      plan.extend_lane(plan.lane_end().step(direction) else panic("off the paper"))
+      next = plan.lane_end().step(direction) else panic("off the paper")
+      plan.extend_lane(next) catch refusal { panic("{refusal.message}") }
     }
   }
 
@@ -51,13 +52,17 @@ pub fn bent_lane() -> Plan {
   plan
 }
 
-const example: [u8] = embed "../examples/mill-lane.json"
+pub fn disk_with(bytes: [u8]) -> FakeDisk {
+  var disk = FakeDisk.new()
+  disk.files["lane.json"] = copy bytes
+  disk
+}
+
+pub const mill_lane_file: [u8] = embed "../examples/mill-lane.json"
 
 // The example, whose longest reverse is 150 m.
 pub fn mill_lane() -> Plan {
-  var disk = FakeDisk.new()
-  disk.files["lane.json"] = copy example
-  with Fs, Disk, FileInfo, FileControl = take disk { plan_file.open("lane.json").1 }
+  with Fs, Disk, FileInfo, FileControl = disk_with(mill_lane_file) { plan_file.open("lane.json").1 }
 }
 
 // These have odd cents, and both ends of the range.

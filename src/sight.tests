@@ -1,4 +1,4 @@
-fn at(x: Column, y: Row) -> Point { Point { x, y } }
+import ./samples { at }
 
 test "a blocker on the line hides the other driver, and one beside it doesn't" {
   expect not can_see(Set.of([at(3, 0)]), at(1, 0), at(5, 0))
