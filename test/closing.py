@@ -1,12 +1,7 @@
 #!/usr/bin/env python3
 """Ends the built program while it's catching up on a long lane, and looks for the edits that it had shown."""
-import fcntl, json, os, pty, re, select, signal, struct, subprocess, termios, time
-
-DOWN, RIGHT = b"\x1b[B", b"\x1b[C"
-
-
-def point(x, y):
-    return {"x": x, "y": y}
+import json, re, signal
+from program import DOWN, RIGHT, Program, point, saved
 
 
 def one_bend(side):
@@ -20,55 +15,9 @@ def one_bend(side):
     return {"lane": [point(*square) for square in lane], "hedges": hedges, "households": households}
 
 
-class Program:
-    def __init__(self, plan):
-        with open("lane.json", "w") as file:
-            json.dump(plan, file)
-        self.terminal, theirs = pty.openpty()
-        fcntl.ioctl(theirs, termios.TIOCSWINSZ, struct.pack("HHHH", 24, 80, 0, 0))
-        self.process = subprocess.Popen(
-            [os.environ["PROGRAM"], "lane.json"], stdin=theirs, stdout=theirs, stderr=theirs,
-            env={**os.environ, "TERM": "xterm"}, start_new_session=True,
-            preexec_fn=lambda: fcntl.ioctl(0, termios.TIOCSCTTY, 0))
-        os.close(theirs)
-        self.output = b""
-        self.press(b"", until=b"Longest")
-
-    def press(self, keys, until=b""):
-        os.write(self.terminal, keys)
-        while until not in self.output:
-            self.output += os.read(self.terminal, 65536)
-
-    def watch(self, seconds):
-        """Reads what's drawn for this long, or until the program ends."""
-        deadline = time.monotonic() + seconds
-        try:
-            while select.select([self.terminal], [], [], max(deadline - time.monotonic(), 0))[0]:
-                if not (chunk := os.read(self.terminal, 65536)):
-                    return
-                self.output += chunk
-        except OSError:  # Linux says this when the other end closes.
-            pass
-
-    def end(self, how):
-        """Returns the exit code."""
-        if how == "SIGTERM":
-            self.process.terminate()
-        elif how == "q":
-            self.press(b"q")
-        if how != "closing":
-            self.watch(300)
-        os.close(self.terminal)
-        return self.process.wait(60)
-
-    def longest_hedge_shown(self):
-        text = re.sub(rb"\x1b\[[0-9;]*m", b"", self.output).decode(errors="replace")
-        return max(map(len, re.findall("▒+", text)), default=0) // 2
-
-
-def saved():
-    with open("lane.json") as file:
-        return json.load(file)
+def longest_hedge_shown(program):
+    text = re.sub(rb"\x1b\[[0-9;]*m", b"", program.output).decode(errors="replace")
+    return max(map(len, re.findall("▒+", text)), default=0) // 2
 
 
 def turnout_squares(plan):
@@ -90,7 +39,7 @@ def check_hedge_after_turnout(how):
     planted = plan["hedges"][len(drawn["hedges"]):]
     assert turnout_squares(plan) == [point(3, 0)], how
     assert planted == [point(3 + step, 3) for step in range(len(planted))], how
-    assert len(planted) == 41 if how == "q" else len(planted) >= program.longest_hedge_shown(), how
+    assert len(planted) == 41 if how == "q" else len(planted) >= longest_hedge_shown(program), how
     assert Program(plan).end("q") == 0, how
     print(f"{how}: kept the turnout, and {len(planted)} squares of hedge")
 

@@ -1,13 +1,10 @@
 #!/usr/bin/env python3
 """Opens lanes of 5 km with 50 households in the built program, takes a suggestion and schemes on each,
 and excuses a household."""
-import fcntl, json, os, pty, struct, subprocess, termios, time
+import time
+from program import DOWN, RIGHT, UP, Program, point, saved
 
 STEPS = {"R": (1, 0), "L": (-1, 0), "U": (0, -1), "D": (0, 1)}
-
-
-def point(square):
-    return {"x": square[0], "y": square[1]}
 
 
 def plan(moves, has_hedge):
@@ -21,31 +18,19 @@ def plan(moves, has_hedge):
     for number, (x, y) in enumerate(lane[20::20]):
         driveway = next((x + dx, y + dy) for dx, dy in STEPS.values() if (x + dx, y + dy) in verge)
         verge.remove(driveway)
-        households.append({"name": f"House {number}", "driveway": point(driveway), "vehicle": 4 + number % 9})
+        households.append({"name": f"House {number}", "driveway": point(*driveway), "vehicle": 4 + number % 9})
 
-    hedges = [point(square) for square in sorted(verge) if has_hedge(square)]
-    return {"lane": [point(square) for square in lane], "hedges": hedges, "households": households}
+    hedges = [point(*square) for square in sorted(verge) if has_hedge(square)]
+    return {"lane": [point(*square) for square in lane], "hedges": hedges, "households": households}
 
 
-def run(keys):
-    """Types the keys once the screen is up, and returns the seconds until then and after that."""
-    ours, theirs = pty.openpty()
-    fcntl.ioctl(theirs, termios.TIOCSWINSZ, struct.pack("HHHH", 24, 80, 0, 0))
+def run(drawn, keys):
+    """Opens the plan, types the keys and quits. Returns the seconds until the screen was up, and after that."""
     start = time.monotonic()
-    program = subprocess.Popen([os.environ["PROGRAM"], "lane.json"], stdin=theirs, stdout=theirs, stderr=theirs,
-                               env={**os.environ, "TERM": "xterm"}, start_new_session=True)
-    os.close(theirs)
-    output = b""
-    while b"Longest" not in output:
-        output += os.read(ours, 65536)
+    program = Program(drawn)
     opened = time.monotonic()
-    os.write(ours, keys)
-    try:
-        while chunk := os.read(ours, 65536):
-            output += chunk
-    except OSError:  # Linux says this when the other end closes.
-        pass
-    assert program.wait() == 0 and b"panic" not in output, output[-500:]
+    program.press(keys)
+    assert program.end("q") == 0 and b"panic" not in program.output, program.output[-500:]
     return opened - start, time.monotonic() - opened
 
 
@@ -57,33 +42,25 @@ LANES = {
 }
 
 for name, drawn in LANES.items():
-    with open("lane.json", "w") as file:
-        json.dump(drawn, file)
-    opening, suggesting = run(b"s\rq")
-    with open("lane.json") as file:
-        saved = json.load(file)
-    assert saved["lane"] == drawn["lane"] and (saved.get("turnouts") or saved.get("trims")), name
+    opening, suggesting = run(drawn, b"s\r")
+    after = saved()
+    assert after["lane"] == drawn["lane"] and (after.get("turnouts") or after.get("trims")), name
     print(f"{name}: opened in {opening:.2f} s, and took a suggestion in {suggesting:.2f} s")
 
     for entries in ["", "50", "\t40000"]:
-        with open("lane.json", "w") as file:
-            json.dump(drawn, file)
-        _, proposing = run(f"g{entries}\rq".encode())
+        _, proposing = run(drawn, f"g{entries}\r".encode())
         assert proposing < 3, (name, entries, proposing)
-        _, taking = run(f"g{entries}\r\rq".encode())
-        with open("lane.json") as file:
-            turnouts = json.load(file)["turnouts"]
+        _, taking = run(drawn, f"g{entries}\r\r".encode())
+        turnouts = saved()["turnouts"]
         assert turnouts and ("40000" not in entries or sum(300 * each["length"] for each in turnouts) <= 40000), name
         print(f"  {entries!r}: {len(turnouts)} turnouts in {proposing:.2f} s, or {taking:.2f} s with taking them")
 
     # Every hedge is trimmed, which makes the longest bill, and every other household is excused already.
     households = [{**each, "is_excused": number % 2 == 1} for number, each in enumerate(drawn["households"])]
-    with open("lane.json", "w") as file:
-        json.dump({"lane": drawn["lane"], "trims": drawn["hedges"], "households": households}, file)
+    trimmed = {"lane": drawn["lane"], "trims": drawn["hedges"], "households": households}
     x, y = households[0]["driveway"].values()
-    to_driveway = "\x1b[C" * x + ("\x1b[B" if y > 0 else "\x1b[A") * abs(y)
-    _, excusing = run(f"{to_driveway}d\t\tno\rmq".encode())
+    to_driveway = RIGHT * x + (DOWN if y > 0 else UP) * abs(y)
+    _, excusing = run(trimmed, to_driveway + b"d\t\tno\rm")
     households[0]["is_excused"] = True
-    with open("lane.json") as file:
-        assert json.load(file)["households"] == households, name
+    assert saved()["households"] == households, name
     print(f"  excused a household and opened the bill in {excusing:.2f} s")
