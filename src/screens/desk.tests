@@ -1,5 +1,6 @@
 // The helpers that this folder's tests share. A Desk runs the view at 80 by 24, with no terminal.
 import extra/term_ui as ui
+import extra/tui { Frame }
 import ../app { App }
 import ../grid { Point }
 import ../plan { Plan }
@@ -23,9 +24,14 @@ table bytes_for(key: Char) -> Text {
 
 // Types the keys one at a time, so that Esc is never Alt, and returns the text on the screen.
 pub fn Desk.press(edit self, keys: Str) -> Text {
-  edit app = @app
   for key in keys.chars { @session.send_keys(bytes_for(key)) }
-  @session.render((edit provider) => with ui.View = edit provider { show(edit app) }).text()
+  @frame().text()
+}
+
+// Returns the screen with its colors.
+pub fn Desk.frame(edit self) -> Frame {
+  edit app = @app
+  @session.render((edit provider) => with ui.View = edit provider { show(edit app) })
 }
 
 pub fn screen_after(keys: Str) -> Text {

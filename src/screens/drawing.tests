@@ -6,6 +6,24 @@ import ../plan { Plan, Turnout }
 import ../samples { at, bent_lane, blind_bend, mill_lane, random_plan }
 import ./desk { Desk, screen_after }
 
+test "a new file says what to do next, and what can't be done yet" {
+  var desk = Desk.new()
+  expect desk.press("")
+    .contains("Press l, and draw the lane with the arrow keys. Each square is 5 m.")
+  expect desk.press("w").contains("Nobody has to back up.")
+
+  screen = desk.press("l→→→")
+  expect screen.contains("Move beside the lane, and press d for each household's driveway.")
+  expect screen.contains(
+    "Drawing the lane with the arrows. Enter stops. The lane, 15 m from the road."
+  )
+
+  // A second l lifts the pen.
+  expect desk.press("l↓").contains("Open ground.") and desk.app.plan.lane.size == 4
+  expect desk.press("L").contains("Put the cursor on the lane first.")
+  expect desk.press("d山田\r").contains("┃     山\n")
+}
+
 test "the lane follows the arrows around its bends" {
   screen = screen_after("l→→↓↓→→↑\r")
   expect screen.contains("┣═══╗") and screen.contains("┃   ║   ║") and screen.contains("┃   ╚═══╝")
@@ -57,6 +75,14 @@ test "a new turnout fits the longest vehicle that passes it, and can be changed"
   expect desk.press("↓t\x7f8\r").contains("A turnout for vehicles up to 8 m, 20 m from the road.")
   expect desk.press("x↑").contains("┣═════12═════ ")
   expect desk.press("t").contains("Put the cursor on the lane")
+}
+
+test "a turnout of 100 m shows as T+, and Delete erases it as x does" {
+  var desk = Desk.new(mill_lane())
+  screen = desk.press("]".repeat(35) + "tt\x15100\r")
+  expect desk.glyph_at(screen, desk.app.cursor) == "T+" and screen.contains("Cost $30,000.00")
+  expect desk.press(each("⌦", "x")).contains("Longest reverse 150 m (was 65 m)")
+  expect desk.app.plan.value == mill_lane()
 }
 
 test "n rules out a square, or allows it again, and each can be undone" {

@@ -1,7 +1,9 @@
 // Following the lane, and how a meeting is told and drawn.
 import random
+import extra/tui { Color }
+import ../grid { Point }
 import ../plan { Turnout }
-import ../samples { at, bent_lane, blind_bend, random_plan, settle }
+import ../samples { at, bent_lane, blind_bend, mill_lane, random_plan, settle }
 import ./desk { Desk, says, screen_after }
 
 table arrow_for(dx: Int, dy: Int) -> Str {
@@ -9,6 +11,14 @@ table arrow_for(dx: Int, dy: Int) -> Str {
   -1 | _  => "<"
   _  | -1 => "^"
   _  | _  => "v"
+}
+
+// The color of a square that's in view.
+fn Desk.color_at(edit self, point: Point) -> Color {
+  rows = @frame().runs()
+  (left, top) = @app.corner else panic("the map is drawn")
+  colors = rows[1 + point.y - top].flat_map(run => run.text.chars.map(_ => run.style.color))
+  colors[2 * (point.x - left)]
 }
 
 test "following the lane goes around its bends, and stops at its ends" {
@@ -21,6 +31,19 @@ test "following the lane goes around its bends, and stops at its ends" {
 test "a plan opens on its worst meeting" {
   var desk = Desk.new(blind_bend())
   expect desk.press("").contains("Worst of all: Ames backs up 100 m")
+}
+
+test "the lane's colors and the bar under the map show how far anyone backs up at each place" {
+  var desk = Desk.new(mill_lane())
+  bar = "road _____▁▁▂▂▃▃▃▃▃▄▄▄▄▄▄▄▅▆▆▆▆▆▆▆▆▇▇██████▇▇▆▆▆▆▆▆▅▅▅▄▄▄▄▄▄▃▃▂▂▂▂▂▂▂▁▁___ 310 m"
+  expect desk.press("").contains("\n{bar}\n")
+
+  lane = mill_lane().lane
+  for place in 1..=11 {
+    meters = 5 * place
+    color: Color = if meters <= 15 { :usual } else if meters <= 50 { :yellow } else { :red }
+    expect desk.color_at(lane[place]) == color
+  }
 }
 
 test "the worst meeting is told and drawn, and a turnout changes it" {

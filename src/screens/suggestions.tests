@@ -27,6 +27,56 @@ test "asking again shows the best trim" {
   expect desk.press("m").contains("m of hedge, up to")
 }
 
+test "s goes back and forth between the two kinds, and Enter takes just the one that's shown" {
+  turnout = "Most helpful: Add a 12 m turnout at 175 m, for $3,600.00."
+  var desk = Desk.new(mill_lane())
+  screen = desk.press("s")
+  expect screen.contains(turnout)
+  expect screen.contains("The longest reverse falls to 65 m, with 50% less reversing in all.")
+  expect screen.contains("Enter adds it to the plan. s shows another way. Esc leaves it.")
+  expect desk.press("s").contains("Another way: Trim 70 m of hedge near 135 m, for $840.00.")
+  expect desk.press("s").contains(turnout)
+  expect desk.press("↓").contains(turnout)
+
+  var expected = mill_lane()
+  expected.put_turnout(Turnout { square: expected.lane[35], length: 12 })
+  _ = desk.press("\r")
+  expect desk.app.plan.value == expected
+}
+
+test "following the lane, the help, the form for a scheme and n each drop a suggestion" {
+  (keys, place) = each(("]", 180), ("?\x1b", 175), ("g\x1b", 175), ("n", 175))
+  var expected = mill_lane(), desk = Desk.new(mill_lane())
+  if keys == "n" { expected.rule_out(expected.lane[35]) }
+  screen = desk.press("s{keys}")
+  expect not screen.contains("**") and screen.contains("The lane, {place} m from the road.")
+  _ = desk.press("\r")
+  expect desk.app.plan.value == expected
+}
+
+test "a suggestion may leave the longest reverse as it is, if there's less reversing in all" {
+  var desk = Desk.new(mill_lane())
+  expect desk.press("]".repeat(35) + "t")
+    .contains("Worst here: Dunn pulls aside at the turnout at 175 m, and nobody backs up.")
+  screen = desk.press("s")
+  expect screen.contains("Add a 12 m turnout at 65 m")
+  expect screen.contains("The longest reverse stays at 65 m, with 44% less reversing in all.")
+}
+
+test "a turnout at a blind bend ends all backing up, unless buildings leave no room for one" {
+  var hedged = Desk.new(blind_bend())
+  screen = hedged.press("s")
+  expect screen.contains("Add a 5 m turnout at 100 m, for $1,500.00.")
+  expect screen.contains("Nobody would have to back up.")
+
+  var plan = blind_bend()
+  for point in copy plan.obstacles.keys() { plan.put_obstacle(point, :building) }
+  var walled = Desk.new(plan)
+  refused = walled.press("s")
+  expect refused.contains("No one turnout or trim would help.")
+  expect refused.contains("Longest reverse 100 m")
+}
+
 test "m drops a suggestion, and shows the bill without it" {
   var desk = Desk.new(mill_lane())
   screen = desk.press("sm")
