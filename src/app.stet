@@ -1,10 +1,10 @@
 // The state of the interface, and what the user can do to it. It knows nothing about the screen.
-import ./advice { Advice, suggest }
 import ./bill { Bill }
 import ./form { Form }
 import ./grid { Direction, Point, meters }
+import ./offer { Offer, Suggestion, any_change_is_noticed, most_helpful }
 import ./plan { Plan, Refusal, Turnout, mouth }
-import ./scheme { Request, Scheme, changes_the_plan, propose }
+import ./scheme { Request, Scheme, propose }
 import ./survey { Meeting, Survey }
 
 // While a pen is down, it draws wherever the cursor goes.
@@ -37,12 +37,8 @@ pub type App {
   future: List<Frozen<Plan>> = [],
   // Whether the pen has changed the plan since it went down. A whole stroke is undone at once.
   is_mid_stroke: Bool = false,
-  // The suggestions that are on offer. The first is on the map.
-  pub readonly suggestions: List<Advice> = [],
-  // The bill as the first of them would leave it.
-  suggested_bill: Frozen<Bill>? = none,
-  // The scheme that's on the map, which isn't part of the plan until it's taken.
-  pub readonly scheme: Frozen<Scheme>? = none,
+  // The suggestion or the scheme that's on the map.
+  pub readonly offer: Frozen<Offer>? = none,
   pub page: Page = :map,
   pub form: Form? = none,
   // Why the last key did nothing.
@@ -53,17 +49,7 @@ pub type App {
 }
   // What's on the screen is never left over from an earlier plan.
   claim @survey.is_of(@plan) and @bill.is_of(@plan) and @bill.value == Bill.new(@plan)
-  claim every advice in @suggestions { advice.fits(@plan.lane) and advice.is_at_going_price(@plan) }
-  claim every advice in @suggestions { advice.avoids(@plan.ruled_out) }
-  claim if @suggestions.first() is some(shown) {
-    @suggested_bill is some(bill) and bill.value == Bill.new(shown.plan_after(@plan))
-  } else {
-    @suggested_bill is none
-  }
-  claim @suggestions.is_empty() or @detour.is_empty()
-  claim if @scheme is some(scheme) {
-    scheme.is_for(@plan) and @detour.is_empty() and @suggestions.is_empty()
-  }
+  claim if @offer is some(offer) { offer.is_for(@plan) and @detour.is_empty() }
   // A plan is saved when its revision has changed, so no edit may go uncounted.
   claim every method {
     @revision > old @revision or (@revision == old @revision and identical(@plan, old @plan))
@@ -113,9 +99,7 @@ fn App.set_plan(edit self, take plan: Frozen<Plan>) {
   if not @is_mid_stroke { @earlier_reverse = @survey.longest_reverse() }
   @survey = Frozen.of(Survey.new(plan))
   @bill = Frozen.of(Bill.new(plan))
-  @suggestions.clear()
-  @suggested_bill = none
-  @scheme = none
+  @offer = none
   @plan = plan
   @revision += 1
 }
@@ -169,9 +153,7 @@ fn App.begin_command(edit self) -> Bool {
 pub fn App.put_tools_away(edit self) {
   @pen = none
   @is_mid_stroke = false
-  @suggestions.clear()
-  @suggested_bill = none
-  @scheme = none
+  @offer = none
   @detour.clear()
 }
 
@@ -237,7 +219,7 @@ fn App.follow_lane(edit self, squares: Int) {
 
 // Goes to the scheme's next or previous turnout, or with no scheme, one square along the lane.
 pub fn App.step_along(edit self, is_forward: Bool) {
-  scheme = @scheme else return @follow_lane(if is_forward { 1 } else { -1 })
+  scheme = @scheme() else return @follow_lane(if is_forward { 1 } else { -1 })
   at = @plan.nearest_on_lane(@cursor)
   others = scheme.additions.filter(addition => addition.turnout.square != @cursor)
   next = if is_forward {
@@ -262,14 +244,18 @@ pub fn App.meeting_here(self) -> Meeting? {
 }
 
 pub fn App.shown_meeting(self) -> Meeting? {
-  if not @suggestions.is_empty() or @scheme is not none { return none }
+  if @offer is not none { return none }
   @meeting_here() else @survey.worst()
 }
 
-// The bill as it would be with the scheme or the suggestion that's on the map, or else as it is.
+// The offer on the map, if it's a scheme, which more keys keep than a suggestion.
+pub fn App.scheme(self) -> read Scheme? {
+  if @offer is some(:scheme(scheme)) { scheme } else { none }
+}
+
+// The bill as it would be with the offer on the map, or else as it is.
 pub fn App.shown_bill(self) -> read Bill {
-  if @scheme is some(scheme) { return scheme.bill }
-  if @suggested_bill is some(suggested) { suggested.value } else { @bill.value }
+  if @offer is some(offer) { offer.bill() } else { @bill.value }
 }
 
 // How much of the offer on the map nobody would pay for, since only the excused pass it.
@@ -340,7 +326,7 @@ pub fn App.place_turnout(edit self) {
 
 // A scheme that's on the map is worked out again.
 pub fn App.toggle_ruled_out(edit self) {
-  request = @scheme?.request
+  request = @scheme()?.request
   if not @begin_command() { return }
   square = @cursor
   _ = @change((edit plan) => {
@@ -353,23 +339,21 @@ pub fn App.toggle_ruled_out(edit self) {
 
 // Shows the most helpful work. Asking again shows the best of the other kind.
 pub fn App.suggest(edit self) {
-  if @suggestions.is_empty() {
-    if not @begin_command() { return }
-    @suggestions = suggest(@plan, @survey)
+  if @offer is some(:suggestion(shown)) { return @show_suggestion(shown.another_way(@plan)) }
+  if not @begin_command() { return }
+  if most_helpful(@plan, @survey) is some(best) { return @show_suggestion(best) }
+  @notice = if @survey.worst() is none {
+    "Nobody has to back up."
   } else {
-    @suggestions.reverse()
+    "No one turnout or trim would help."
   }
+}
 
-  if @suggestions.first() is some(shown) {
-    @cursor = shown.squares()[0]
-    @suggested_bill = Frozen.of(Bill.new(shown.plan_after(@plan)))
-  } else {
-    @notice = if @survey.worst() is none {
-      "Nobody has to back up."
-    } else {
-      "No one turnout or trim would help."
-    }
-  }
+fn App.show_suggestion(edit self, take suggestion: Suggestion) {
+  proved require suggestion.is_for(@plan), @detour.is_empty()
+
+  @cursor = suggestion.advice.squares()[0]
+  @offer = Frozen.of(Offer.suggestion(suggestion))
 }
 
 pub fn App.ask_for_scheme(edit self) {
@@ -379,10 +363,10 @@ pub fn App.ask_for_scheme(edit self) {
 
 // Puts the best scheme on the map, or says why there's none.
 fn App.show_scheme(edit self, request: Request) {
-  require @detour.is_empty(), @suggestions.is_empty()
+  require @detour.is_empty()
 
-  @scheme = propose(@plan, @survey, request).map(scheme => Frozen.of(scheme))
-  if @scheme is not none { return }
+  @offer = propose(@plan, @survey, request).map(scheme => Frozen.of(Offer.scheme(scheme)))
+  if @offer is not none { return }
   longest = @survey.longest_reverse()
   @notice = if longest <= request.allowed_reverse() {
     "The longest reverse is already {meters(longest)}."
@@ -391,30 +375,26 @@ fn App.show_scheme(edit self, request: Request) {
   }
 }
 
-// Takes the suggestion or the scheme that's on the map, if there is one.
+// Takes the offer on the map, if there is one.
 pub fn App.confirm(edit self) {
-  claim if old @scheme is some(scheme) {
-    @plan.value == scheme.plan
-      and @bill.value == scheme.bill
-      and @survey.longest_reverse() == scheme.longest_reverse
+  claim if old @offer is some(offer) { @plan.value == offer.plan() and @bill.value == offer.bill() }
+  claim if old @offer is some(:scheme(scheme)) {
+    @survey.longest_reverse() == scheme.longest_reverse
   }
 
   // What nobody pays for goes up by just what the offer said.
   claim @bill.left_by_excused() == (old @bill).left_by_excused() + (old self).unpaid_in_offer()
 
-  shown: Advice? = copy @suggestions.first()
-  proposed = copy @scheme
+  shown = copy @offer
   if not @begin_command() { return }
-  if shown is some(advice) { _ = @change((edit plan) => plan = advice.plan_after(plan)) }
-  if proposed is some(scheme) {
-    proof changes_the_plan(scheme, @plan)
-    _ = @change((edit plan) => plan = scheme.plan)
-  }
+  offer = shown else return
+  proof any_change_is_noticed(offer, @plan)
+  _ = @change((edit plan) => plan = offer.plan())
 }
 
 // Either page can be read over a scheme, and the help in the middle of a route.
 pub fn App.open(edit self, page: Page) {
-  keeps_tools = @scheme is not none or (page == :help and @is_mid_route())
+  keeps_tools = @scheme() is not none or (page == :help and @is_mid_route())
   if keeps_tools or @begin_command() { @page = page }
 }
 
@@ -447,6 +427,6 @@ fn App.submit_request(edit self, filled: Form) -> Bool {
   }
 
   @show_scheme(request)
-  if @scheme is some(scheme) { @cursor = scheme.additions[0].turnout.square }
+  if @offer is some(offer) { @cursor = offer.squares()[0] }
   true
 }

@@ -68,7 +68,7 @@ fn close_on(key: Char, edit app: App) {
 }
 
 fn costs(edit app: App) {
-  title = if app.scheme is none { "Who pays what" } else { "Who would pay what" }
+  title = if app.offer is none { "Who pays what" } else { "Who would pay what" }
   ui.dialog("costs", title, width: :fixed(70), () => {
     shares(app.shown_bill())
     ui.label("")

@@ -53,12 +53,8 @@ pub fn paint(edit frame: Frame, edit app: App) {
   }
 
   proposed = Tile { glyph: "**", style: Style { color: :black, background: :yellow, bold: true } }
-  if app.suggestions.first() is some(advice) {
-    for point in advice.squares() { picture.put(point, proposed) }
-  }
-
-  if app.scheme is some(scheme) {
-    for addition in scheme.additions { picture.put(addition.turnout.square, proposed) }
+  if app.offer is some(offer) {
+    for point in offer.squares() { picture.put(point, proposed) }
   }
 
   for row in 0..rows {

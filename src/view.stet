@@ -7,6 +7,7 @@ import ./command { perform }
 import ./dialogs
 import ./grid { Direction, meters }
 import ./map_view
+import ./offer { Offer }
 import ./wording
 
 const alarm = Style { color: :red, bold: true }
@@ -71,19 +72,10 @@ fn headline(app: App) {
   })
 }
 
-// Tells the suggestion, the scheme or the meeting that's on the map, or else what to do next.
+// Tells the offer or the meeting that's on the map, or else what to do next.
 fn story(app: App) {
-  if app.suggestions.first() is some(advice) {
-    is_best = app.suggestions.all(other => advice.rank() <= other.rank())
-    title = if is_best { "Most helpful" } else { "Another way" }
-    ui.text("{title}: {wording.advice(app.plan, advice)}", style: Style { bold: true })
-    ui.text(wording.benefit(app.survey, advice))
-    unpaid_line(app)
-  } else if app.scheme is some(scheme) {
-    ui.text(wording.scheme(scheme), style: Style { bold: true })
-    if wording.missed_goal(scheme) is some(miss) { ui.text(miss, style: alarm) }
-    unpaid_line(app)
-    ui.text(wording.scheme_square(app.plan, scheme, app.cursor))
+  if app.offer is some(offer) {
+    offer_story(app, offer)
   } else if app.shown_meeting() is some(meeting) {
     ui.text(wording.sighting(app.plan, app.survey, meeting))
     title = if app.meeting_here() is none { "Worst of all" } else { "Worst here" }
@@ -101,6 +93,35 @@ fn story(app: App) {
   }
 }
 
+fn offer_story(app: App, offer: Offer) {
+  proved require offer.is_for(app.plan)
+
+  match offer {
+    :suggestion(suggestion) => {
+      title = if suggestion.is_most_helpful() { "Most helpful" } else { "Another way" }
+      ui.text("{title}: {wording.advice(app.plan, suggestion.advice)}", style: Style { bold: true })
+      ui.text(wording.benefit(app.survey, suggestion.advice))
+      unpaid_line(app)
+    }
+    :scheme(scheme) => {
+      ui.text(wording.scheme(scheme), style: Style { bold: true })
+      if wording.missed_goal(scheme) is some(miss) { ui.text(miss, style: alarm) }
+      unpaid_line(app)
+      ui.text(wording.scheme_square(app.plan, scheme, app.cursor))
+    }
+  }
+}
+
+fn offer_keys(offer: Offer) -> Text {
+  match offer {
+    :suggestion(suggestion) => {
+      another = if suggestion.other is none { "" } else { "s shows another way. " }
+      "Enter adds it to the plan. {another}Esc leaves it."
+    }
+    :scheme(_) => "Enter adds it all. [ ] visit its turnouts. n rules out a square. Esc drops it."
+  }
+}
+
 fn unpaid_line(app: App) {
   if wording.unpaid(app.unpaid_in_offer()) is some(warning) { ui.text(warning, style: alarm) }
 }
@@ -111,14 +132,8 @@ fn hint(words: Str) { ui.column(height: :fixed(2), () => ui.text(words)) }
 fn status_line(app: App) {
   if not app.notice.is_empty() {
     ui.text(app.notice, style: alarm)
-  } else if not app.suggestions.is_empty() {
-    another = if app.suggestions.size > 1 { "s shows another way. " } else { "" }
-    ui.text("Enter adds it to the plan. {another}Esc leaves it.", style: Style { color: :cyan })
-  } else if app.scheme is not none {
-    ui.text(
-      "Enter adds it all. [ ] visit its turnouts. n rules out a square. Esc drops it.",
-      style: Style { color: :cyan },
-    )
+  } else if app.offer is some(offer) {
+    ui.text(offer_keys(offer), style: Style { color: :cyan })
   } else if not app.detour.is_empty() {
     ui.text(
       "Draw the new route with the arrows, until it rejoins the lane. Esc cancels.",

@@ -1,5 +1,6 @@
 // Who pays what, with and without excused households.
 import random
+import ../advice { Advice }
 import ../bill { dollars }
 import ../model
 import ../plan { Household }
@@ -10,6 +11,12 @@ fn with_two_turnouts() -> Desk {
   var desk = Desk.new(mill_lane())
   _ = desk.press("g50\r\r")
   desk
+}
+
+// The suggestion that's on the map, and the one that s would show next.
+fn Desk.suggested(self) -> (Advice, Advice?)? {
+  some(:suggestion(suggestion)) = @app.offer else return none
+  (suggestion.advice, suggestion.other)
 }
 
 fn nobody_would_pay(amount: Str) -> Text {
@@ -116,8 +123,8 @@ test "changing whether a household pays changes no meeting, and nothing that s o
 
   for keys in ["s", "g{seed % 20}\r"] {
     _ = (changed.press(keys), same.press(keys))
-    expect changed.app.suggestions == same.app.suggestions
-    expect changed.app.scheme?.additions == same.app.scheme?.additions
+    expect changed.suggested() == same.suggested()
+    expect changed.app.scheme()?.additions == same.app.scheme()?.additions
   }
 }
 

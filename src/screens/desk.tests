@@ -65,7 +65,7 @@ pub fn Desk.glyph_at(self, screen: Str, point: Point) -> Text? {
 }
 
 pub fn Desk.scheme_places(self) -> List<Int> {
-  scheme = @app.scheme else return []
+  scheme = @app.scheme() else return []
   scheme.additions.map(addition => 5 * addition.at)
 }
 

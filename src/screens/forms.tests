@@ -37,7 +37,7 @@ test "a bad goal or budget keeps the form open, and it's blank the next time" {
 
   var desk = Desk.new(mill_lane())
   expect desk.press("g{entries}\r").contains(why) and desk.app.form is not none
-  expect desk.app.scheme is none
+  expect desk.app.offer is none
   expect desk.press("\x1bg\r").contains("Scheme: 7 turnouts")
 }
 

@@ -143,6 +143,6 @@ test "no key but the arrows and Esc changes a half-drawn route, or anything unde
     expect screen.contains(finish_the_route) == is_for_map
     expect desk.app.detour == before.detour and desk.app.cursor == before.cursor
     expect desk.app.revision == before.revision and desk.app.pen is none
-    expect desk.app.page == :map and desk.app.form is none and desk.app.suggestions.is_empty()
+    expect desk.app.page == :map and desk.app.form is none and desk.app.offer is none
   }
 }

@@ -91,7 +91,7 @@ test "any other key for the map drops a scheme, and acts as usual" {
   var with_scheme = Desk.new(mill_lane()), without = Desk.new(mill_lane())
   _ = with_scheme.press("g50\r")
   _ = without.press("g50\r")
-  expect with_scheme.press(key) == without.press("\x1b{key}") and with_scheme.app.scheme is none
+  expect with_scheme.press(key) == without.press("\x1b{key}") and with_scheme.app.scheme() is none
   expect with_scheme.app.plan.value == without.app.plan.value
 }
 
@@ -119,7 +119,7 @@ test "if n rules out the last square that would help, the scheme goes" {
 
   var desk = Desk.new(plan)
   expect desk.press("g\rn").contains("No scheme would shorten the longest reverse.")
-  expect desk.app.scheme is none
+  expect desk.app.scheme() is none
 }
 
 test "m shows the bill as a scheme would leave it, and closing that or the help goes back" {
@@ -163,9 +163,9 @@ test "whatever was done before, taking a scheme gives the figures that it showed
   var desk = Desk.new(random_plan(seed)), rng = random.new(seed)
   _ = desk.press("")
   for _ in 0..30 {
-    if desk.app.scheme is none { _ = desk.press("\x1b\x1bg{rng.below(20)}\r") }
+    if desk.app.scheme() is none { _ = desk.press("\x1b\x1bg{rng.below(20)}\r") }
     expect not desk.press("{keys[rng.below(keys.size)]}").contains("…")
-    shown = copy desk.app.scheme else continue
+    shown = copy desk.app.scheme() else continue
     expect shown.additions.all(each => not desk.app.plan.ruled_out.has(each.turnout.square))
     if desk.app.page != :map or rng.below(4) > 0 { continue }
 
