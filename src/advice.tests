@@ -155,16 +155,16 @@ fn is_in_patch(hedge: Point, center: Point) -> Bool {
   max((hedge.x - center.x).abs(), (hedge.y - center.y).abs()) <= 4
 }
 
-fn hedges_with_payers(plan: Plan) -> List<Point> {
+fn passed_hedges(plan: Plan) -> List<Point> {
   last_home = model.homes(plan).max() else return []
   plan.obstacles.keys()
     .filter(point => plan.obstacles[point] == :hedge and model.place_of(plan, point) <= last_home)
 }
 
-test "no patch of hedge that anyone would pay for beats the suggested trim" (seed: u32) {
+test "no patch of hedge that anyone passes beats the suggested trim" (seed: u32) {
   plan = random_plan(seed)
   (best, _) = standing(plan, trim_advice(plan))
-  hedges = hedges_with_payers(plan)
+  hedges = passed_hedges(plan)
   for center in hedges {
     var other = copy plan
     for hedge in hedges {
@@ -175,10 +175,10 @@ test "no patch of hedge that anyone would pay for beats the suggested trim" (see
   }
 }
 
-test "a suggested trim is in one patch of hedge that somebody would pay for" (seed: u32) {
+test "a suggested trim is in one patch of hedge that somebody passes" (seed: u32) {
   plan = random_plan(seed)
   squares = trim_advice(plan)?.squares() else return
-  hedges = hedges_with_payers(plan)
+  hedges = passed_hedges(plan)
   expect squares.all(square => hedges.has(square))
   expect hedges.any(center => squares.all(square => is_in_patch(square, center)))
 }

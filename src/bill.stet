@@ -8,15 +8,15 @@ pub type Kind = turnout(Length) | trimming(squares: Size)
 
 pub data Job { kind: Kind, work: Work }
 
-pub data Payer { name: Name, home: Home }
+pub data HouseholdLine { name: Name, home: Home }
 
 pub data Bill {
   // The nearest to the road is first.
   jobs: List<Job>,
   // Every household, excused or not. The farthest from the road is first, so the odd cents fall on
   // those who use the lane most.
-  payers: List<Payer>,
-  // It has a share for each of `payers`.
+  households: List<HouseholdLine>,
+  // It has a share for each of `households`.
   division: Division,
 }
 
@@ -41,8 +41,8 @@ pub spec fn turnouts_in(plan: Plan) -> [Work] {
 // All the work that's drawn, before any of it is grouped into jobs.
 pub spec fn work_in(plan: Plan) -> [Work] { trims_in(plan) + turnouts_in(plan) }
 
-spec fn payers_in(plan: Plan) -> [Payer] {
-  plan.households.map(household => Payer {
+spec fn household_lines_in(plan: Plan) -> [HouseholdLine] {
+  plan.households.map(household => HouseholdLine {
     name: household.name,
     home: Home {
       at: plan.lane.find_where(square => square.is_beside(household.driveway)) else 0,
@@ -53,18 +53,18 @@ spec fn payers_in(plan: Plan) -> [Payer] {
 
 // Every household is on the bill once, with a fair share of the work that's drawn.
 pub spec fn Bill.is_of(self, plan: Plan) -> Bool {
-  is_permutation(@payers, payers_in(plan))
-    and @division.is_fair(work_in(plan), @payers.map(payer => payer.home))
+  is_permutation(@households, household_lines_in(plan))
+    and @division.is_fair(work_in(plan), @households.map(line => line.home))
     and @jobs.sum(job => job.work.cents) == work_in(plan).sum(work => work.cents)
-    and shares.cost_beyond(@jobs.map(job => job.work), @payers.map(payer => payer.home))
-      == shares.cost_beyond(work_in(plan), @payers.map(payer => payer.home))
+    and shares.cost_beyond(@jobs.map(job => job.work), @households.map(line => line.home))
+      == shares.cost_beyond(work_in(plan), @households.map(line => line.home))
 }
 
 pub fn Bill.new(plan: Plan) -> Bill {
   claim result.is_of(plan)
 
-  payers = payers_of(plan).sorted_by(payer => -payer.home.at)
-  homes = payers.map(payer => payer.home)
+  households = household_lines_of(plan).sorted_by(line => -line.home.at)
+  homes = households.map(line => line.home)
   trimming = trimming_jobs(trims_of(plan), homes)
   spec grouped = trimming.map(job => job.work)
   var jobs = trimming + turnout_jobs(plan)
@@ -75,13 +75,13 @@ pub fn Bill.new(plan: Plan) -> Bill {
   works = jobs.map(job => job.work)
   division = divide(works, homes)
   proof shares.stays_fair(division, works, grouped, trims_in(plan), turnouts_in(plan), homes)
-  Bill { division, jobs, payers }
+  Bill { division, jobs, households }
 }
 
-fn payers_of(plan: Plan) -> List<Payer> {
-  claim result == payers_in(plan)
+fn household_lines_of(plan: Plan) -> List<HouseholdLine> {
+  claim result == household_lines_in(plan)
 
-  plan.households.map(household => Payer {
+  plan.households.map(household => HouseholdLine {
     name: household.name,
     home: Home { at: plan.home(household), is_excused: household.is_excused },
   })
@@ -137,8 +137,9 @@ fn trimming_jobs(trims: [Work], homes: [Home]) -> List<Job> {
   jobs
 }
 
+// How many households pay for this job, which are those that pass it and aren't excused.
 pub fn Bill.payer_count(self, job: Job) -> Size {
-  @payers.count(payer => payer.home.pays_for(job.work))
+  @households.count(line => line.home.pays_for(job.work))
 }
 
 // The cost of the work that somebody passes, whoever is excused.
@@ -146,9 +147,11 @@ pub fn Bill.cost(self) -> Int { @jobs.sum(job => job.work.cents) - @unshared() }
 
 // The cost of the work that's beyond the last driveway.
 pub fn Bill.unshared(self) -> Int {
-  claim result == shares.cost_beyond(@jobs.map(job => job.work), @payers.map(payer => payer.home))
+  claim result == shares.cost_beyond(@jobs.map(job => job.work), @households.map(line => line.home))
 
-  @jobs.filter(job => @payers.all(payer => payer.home.at < job.work.at)).sum(job => job.work.cents)
+  @jobs
+    .filter(job => @households.all(line => line.home.at < job.work.at))
+    .sum(job => job.work.cents)
 }
 
 // The cost of the work that only excused households pass. It's beyond every other driveway, so the

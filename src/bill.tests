@@ -7,7 +7,7 @@ expect dollars(123_456_705) == "$1,234,567.05" and dollars(0) == "$0.00"
 
 fn owed(plan: Plan) -> List<(Text, Int)> {
   bill = Bill.new(plan)
-  List.filled_by(bill.payers.size, i => ("{bill.payers[i].name}", bill.division.shares[i]))
+  List.filled_by(bill.households.size, i => ("{bill.households[i].name}", bill.division.shares[i]))
 }
 
 fn three_houses() -> Plan {
@@ -94,10 +94,10 @@ test "the jobs are the same whoever is excused, and each is divided to the cent"
     .sorted_by(pair => -pair.0)
   var shares = Map.of(plan.households, each => ("{each.name}", 0))
   for job in jobs {
-    sharers = homes.filter(((home, each)) => home >= job.work.at and not each.is_excused)
-    expect Bill.new(plan).payer_count(job) == sharers.size
-    for turn, (_, each) in sharers {
-      shares[each.name] += (job.work.cents + sharers.size - 1 - turn) / sharers.size
+    payers = homes.filter(((home, each)) => home >= job.work.at and not each.is_excused)
+    expect Bill.new(plan).payer_count(job) == payers.size
+    for turn, (_, each) in payers {
+      shares[each.name] += (job.work.cents + payers.size - 1 - turn) / payers.size
     }
   }
 

@@ -82,14 +82,14 @@ fn costs(edit app: App) {
 
 fn shares(bill: Bill) {
   bill_row("Household", "Driveway at", "Share", Style { underline: true })
-  for index, payer in reverse bill.payers {
-    share: Text = if payer.home.is_excused {
+  for index, line in reverse bill.households {
+    share: Text = if line.home.is_excused {
       "Excused"
     } else {
       dollars(bill.division.shares[index])
     }
 
-    bill_row(payer.name, meters(payer.home.at), share)
+    bill_row(line.name, meters(line.home.at), share)
   }
 
   bill_row("Total", "", dollars(bill.division.total), Style { bold: true })

@@ -15,12 +15,17 @@ pub type Division { pub readonly shares: List<Int>, pub readonly total: Int }
 
 spec fn is_payer(home: Home, work: Work) -> Bool { not home.is_excused and work.at <= home.at }
 
-pub spec fn passers(work: Work, homes: [Home]) -> Int { homes.count(home => home.at >= work.at) }
-pub spec fn payers(work: Work, homes: [Home]) -> Int { homes.count(home => is_payer(home, work)) }
+pub spec fn passer_count(work: Work, homes: [Home]) -> Int {
+  homes.count(home => home.at >= work.at)
+}
+
+pub spec fn payer_count(work: Work, homes: [Home]) -> Int {
+  homes.count(home => is_payer(home, work))
+}
 
 // An equal part of the work's cost for a household that pays for it, rounded down.
 spec fn least_share(work: Work, homes: [Home], home: Home) -> Int {
-  if is_payer(home, work) { work.cents / max(payers(work, homes), 1) } else { 0 }
+  if is_payer(home, work) { work.cents / max(payer_count(work, homes), 1) } else { 0 }
 }
 
 spec fn most_share(work: Work, homes: [Home], home: Home) -> Int {
@@ -28,7 +33,7 @@ spec fn most_share(work: Work, homes: [Home], home: Home) -> Int {
 }
 
 spec fn shared_part(work: Work, homes: [Home]) -> Int {
-  if payers(work, homes) > 0 { work.cents } else { 0 }
+  if payer_count(work, homes) > 0 { work.cents } else { 0 }
 }
 
 spec fn beyond_part(work: Work, homes: [Home]) -> Int {
@@ -105,7 +110,7 @@ pub fn divide(works: [Work], homes: [Home]) -> Division {
 fn charge(edit shares: List<Int>, work: Work, homes: [Home]) -> Int {
   require shares.size == homes.size
   claim shares.size == homes.size and shares.sum() == (old shares).sum() + result
-  claim result == if payers(work, homes) > 0 { work.cents } else { 0 }
+  claim result == if payer_count(work, homes) > 0 { work.cents } else { 0 }
   claim every i in 0..homes.size {
     added = shares[i] - (old shares)[i]
     least_share(work, homes, homes[i]) <= added <= most_share(work, homes, homes[i])
@@ -118,7 +123,7 @@ fn charge(edit shares: List<Int>, work: Work, homes: [Home]) -> Int {
   (part, odd_cents) = (work.cents / count, work.cents % count)
   var charged = 0
   for at, home in homes {
-    invariant shares.size == homes.size and charged == payers(work, homes[..at])
+    invariant shares.size == homes.size and charged == payer_count(work, homes[..at])
     invariant shares.sum() == (old shares).sum() + charged * part + min(charged, odd_cents)
     invariant every i in at..homes.size { shares[i] == (old shares)[i] }
     invariant every i in 0..at {

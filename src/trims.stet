@@ -18,7 +18,7 @@ data View { seen: Sighting, hedges: List<Point> }
 // Returns a trim for each of the patches that help most, if any helps. `troubles` are the meetings
 // in which somebody backs up.
 pub fn most_helpful_trims(plan: Plan, survey: Survey, troubles: [Meeting]) -> List<Trim> {
-  hedges = payable_hedges(plan, survey)
+  hedges = passed_hedges(plan, survey)
   var by_timing = Map<Size, List<Size>>()
   for index, meeting in troubles {
     by_timing.get_or_insert(meeting.seen.timing(), []).push(index)
@@ -67,8 +67,8 @@ fn hedges_in(views: [View], opened: [Size]) -> List<Point> {
   Set.of(opened.flat_map(index => views[index].hedges)).keys()
 }
 
-// Nobody would pay for a trim beyond the last driveway.
-fn payable_hedges(plan: Plan, survey: Survey) -> Set<Point> {
+// The hedges that some household passes, whether or not it's excused.
+fn passed_hedges(plan: Plan, survey: Survey) -> Set<Point> {
   var hedges = Set<Point>()
   for point, obstacle in plan.obstacles {
     if obstacle == :hedge and plan.trim_place(point) < survey.worst_by_spot.size {

@@ -7,7 +7,7 @@ part of bill
 pub proof fn adds_up(plan: Plan, bill: Bill) {
   require bill.is_of(plan)
 
-  spec homes = bill.payers.map(payer => payer.home)
+  spec homes = bill.households.map(line => line.home)
   claim if bill.unshared() returns unshared { unshared == shares.cost_beyond(work_in(plan), homes) }
   claim if bill.left_by_excused() returns left {
     left == shares.cost_left_by_excused(work_in(plan), homes)
@@ -24,26 +24,27 @@ pub proof fn pays_nothing_beyond(plan: Plan, bill: Bill, household: Household, h
   require bill.is_of(plan),
     plan.households.has(household),
     joins_at(plan.lane, household.driveway, home)
-  claim bill.payers.size == plan.households.size and bill.payers.size == bill.division.shares.size
+  claim bill.households.size == plan.households.size
+    and bill.households.size == bill.division.shares.size
 
   spec its_home = Home { at: home, is_excused: household.is_excused }
-  claim bill.payers.has(Payer { name: household.name, home: its_home })
-  claim every line, payer in bill.payers {
-    if payer.name == household.name {
-      0 <= bill.division.shares[line] <= shares.cost_up_to(work_in(plan), its_home)
+  claim bill.households.has(HouseholdLine { name: household.name, home: its_home })
+  claim every index, line in bill.households {
+    if line.name == household.name {
+      0 <= bill.division.shares[index] <= shares.cost_up_to(work_in(plan), its_home)
     }
   }
 
-  permutation_has_same_items(bill.payers, payers_in(plan))
+  permutation_has_same_items(bill.households, household_lines_in(plan))
 }
 
 // An excused household has a line with its name on it, which is marked, and comes to nothing.
 pub proof fn excused_pays_nothing(plan: Plan, bill: Bill, household: Household) {
   require bill.is_of(plan), plan.households.has(household), household.is_excused
-  claim any payer in bill.payers { payer.name == household.name }
-  claim every line, payer in bill.payers {
-    if payer.name == household.name { payer.home.is_excused and bill.division.shares[line] == 0 }
+  claim any line in bill.households { line.name == household.name }
+  claim every index, line in bill.households {
+    if line.name == household.name { line.home.is_excused and bill.division.shares[index] == 0 }
   }
 
-  permutation_has_same_items(bill.payers, payers_in(plan))
+  permutation_has_same_items(bill.households, household_lines_in(plan))
 }

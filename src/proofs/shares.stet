@@ -4,15 +4,15 @@ part of shares
 pub proof fn merging_is_fair(job: Work, parts: [Work], homes: [Home]) {
   require parts.size > 0, job.cents == parts.sum(part => part.cents)
   require every part in parts {
-    part.at <= job.at and passers(part, homes) == passers(job, homes)
+    part.at <= job.at and passer_count(part, homes) == passer_count(job, homes)
   }
 
   claim stands_for([job], parts, homes)
 
-  count = max(payers(job, homes), 1)
+  count = max(payer_count(job, homes), 1)
   rounding(parts, count)
   prove every part in parts {
-    payers(part, homes) == payers(job, homes)
+    payer_count(part, homes) == payer_count(job, homes)
       and every home in homes { (home.at >= part.at) == (home.at >= job.at) }
   } by {
     same_passers(part, job, homes)
@@ -29,9 +29,9 @@ pub proof fn merging_is_fair(job: Work, parts: [Work], homes: [Home]) {
 // If as many households pass two places, then they're the same ones, and so as many of them pay.
 proof fn same_passers(near: Work, far: Work, homes: [Home]) {
   require near.at <= far.at
-  claim passers(near, homes) >= passers(far, homes)
-  claim if passers(near, homes) == passers(far, homes) {
-    payers(near, homes) == payers(far, homes)
+  claim passer_count(near, homes) >= passer_count(far, homes)
+  claim if passer_count(near, homes) == passer_count(far, homes) {
+    payer_count(near, homes) == payer_count(far, homes)
       and every home in homes { (home.at >= near.at) == (home.at >= far.at) }
   }
 }
@@ -47,13 +47,13 @@ proof fn rounding(parts: [Work], count: Int) {
 
 // The work that this many households pass.
 pub spec fn group_of(parts: [Work], homes: [Home], count: Int) -> [Work] {
-  parts.filter(part => passers(part, homes) == count)
+  parts.filter(part => passer_count(part, homes) == count)
 }
 
 // If each of `jobs` stands for one group of `parts`, then together they stand for all of them.
 pub proof fn grouping_is_fair(jobs: [Work], counts: [Int], parts: [Work], homes: [Home]) {
   require jobs.size == counts.size, counts.all_distinct(count => count)
-  require every part in parts { counts.has(passers(part, homes)) }
+  require every part in parts { counts.has(passer_count(part, homes)) }
   require every i, job in jobs { stands_for([job], group_of(parts, homes, counts[i]), homes) }
   claim stands_for(jobs, parts, homes)
 
@@ -75,7 +75,7 @@ proof fn compare_sums(
   f: fn(Work) -> Int,
 ) {
   require jobs.size == counts.size, counts.all_distinct(count => count)
-  require every part in parts { counts.has(passers(part, homes)) }
+  require every part in parts { counts.has(passer_count(part, homes)) }
   claim if every i, job in jobs { f(job) <= group_of(parts, homes, counts[i]).sum(f) } {
     jobs.sum(f) <= parts.sum(f)
   }
@@ -91,7 +91,7 @@ proof fn compare_sums(
 proof fn groups_add_up(counts: [Int], parts: [Work], homes: [Home], f: fn(Work) -> Int) {
   require counts.all_distinct(count => count)
   claim counts.sum(count => group_of(parts, homes, count).sum(f))
-    == parts.sum(part => if counts.has(passers(part, homes)) { f(part) } else { 0 })
+    == parts.sum(part => if counts.has(passer_count(part, homes)) { f(part) } else { 0 })
 
   if counts.last() is some(last) { groups_add_up(counts[..counts.size - 1], parts, homes, f) }
 }
