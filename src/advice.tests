@@ -19,7 +19,7 @@ fn badness_of(plan: Plan) -> model.Badness {
 fn standing(plan: Plan, advice: Advice? = none) -> (model.Badness, Int) {
   var after = copy plan
   if advice is some(taken) { taken.apply(edit after) }
-  (badness_of(after), model.shared_cost(after))
+  (badness_of(after), model.passed_cost(after))
 }
 
 test "a suggestion does what it says, at the cost that it says, and somebody passes it" (
@@ -30,12 +30,12 @@ test "a suggestion does what it says, at the cost that it says, and somebody pas
     var after = copy plan
     advice.apply(edit after)
     expect advice.score == score_of(after) and advice.score < score_of(plan)
-    expect advice.cents == Bill.new(after).cost() - Bill.new(plan).cost()
+    expect advice.cents == Bill.new(after).passed_cost() - Bill.new(plan).passed_cost()
 
     driven = model.badness(model.reverses(after).values())
     expect (advice.score.longest, advice.score.count_of_longest, advice.score.total) == driven
     expect driven < badness_of(plan)
-    expect advice.cents == model.shared_cost(after) - model.shared_cost(plan)
+    expect advice.cents == model.passed_cost(after) - model.passed_cost(plan)
   }
 }
 
@@ -74,7 +74,7 @@ test "no turnout anywhere, of any length, beats the suggested one or matches it 
       other = with_turnout(plan, square, length) else continue
       badness = badness_of(other)
       expect badness >= best
-      if advice is not none and badness == best { expect model.shared_cost(other) >= cost }
+      if advice is not none and badness == best { expect model.passed_cost(other) >= cost }
     }
   }
 }

@@ -259,8 +259,8 @@ pub fn App.shown_bill(self) -> read Bill {
 }
 
 // How much of the offer on the map nobody would pay for, since only the excused pass it.
-pub fn App.unpaid_in_offer(self) -> Int {
-  @shown_bill().left_by_excused() - @bill.left_by_excused()
+pub fn App.excused_only_cost_of_offer(self) -> Int {
+  @shown_bill().excused_only_cost() - @bill.excused_only_cost()
 }
 
 // Moves the cursor, and draws there if a pen is down. Every pen but the lane's skips over a square
@@ -383,7 +383,8 @@ pub fn App.confirm(edit self) {
   }
 
   // What nobody pays for goes up by just what the offer said.
-  claim @bill.left_by_excused() == (old @bill).left_by_excused() + (old self).unpaid_in_offer()
+  claim @bill.excused_only_cost()
+    == (old @bill).excused_only_cost() + (old self).excused_only_cost_of_offer()
 
   shown = copy @offer
   if not @begin_command() { return }

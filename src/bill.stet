@@ -1,4 +1,8 @@
-// Prices a plan's turnouts and trims, and says who pays what.
+// Prices a plan's turnouts and trims, and says who pays what. Each cent is in one of three costs:
+// - `shared_cost`, for work that some paying household passes. It's the total of the shares.
+// - `excused_only_cost`, for work that only excused households pass.
+// - `unpassed_cost`, for work that's beyond every driveway.
+// The first two make up `passed_cost`. The screen calls the last two unshared.
 part proofs/bill
 
 import ./plan { Household, Length, Money, Name, Plan, joins_at }
@@ -56,8 +60,8 @@ pub spec fn Bill.is_of(self, plan: Plan) -> Bool {
   is_permutation(@households, household_lines_in(plan))
     and @division.is_fair(work_in(plan), @households.map(line => line.home))
     and @jobs.sum(job => job.work.cents) == work_in(plan).sum(work => work.cents)
-    and shares.cost_beyond(@jobs.map(job => job.work), @households.map(line => line.home))
-      == shares.cost_beyond(work_in(plan), @households.map(line => line.home))
+    and shares.unpassed_cost(@jobs.map(job => job.work), @households.map(line => line.home))
+      == shares.unpassed_cost(work_in(plan), @households.map(line => line.home))
 }
 
 pub fn Bill.new(plan: Plan) -> Bill {
@@ -143,11 +147,12 @@ pub fn Bill.payer_count(self, job: Job) -> Size {
 }
 
 // The cost of the work that somebody passes, whoever is excused.
-pub fn Bill.cost(self) -> Int { @jobs.sum(job => job.work.cents) - @unshared() }
+pub fn Bill.passed_cost(self) -> Int { @jobs.sum(job => job.work.cents) - @unpassed_cost() }
 
-// The cost of the work that's beyond the last driveway.
-pub fn Bill.unshared(self) -> Int {
-  claim result == shares.cost_beyond(@jobs.map(job => job.work), @households.map(line => line.home))
+// The cost of the work that nobody passes, since it's beyond the last driveway.
+pub fn Bill.unpassed_cost(self) -> Int {
+  claim result
+    == shares.unpassed_cost(@jobs.map(job => job.work), @households.map(line => line.home))
 
   @jobs
     .filter(job => @households.all(line => line.home.at < job.work.at))
@@ -156,6 +161,6 @@ pub fn Bill.unshared(self) -> Int {
 
 // The cost of the work that only excused households pass. It's beyond every other driveway, so the
 // neighbors can't be billed for it.
-pub fn Bill.left_by_excused(self) -> Int { @cost() - @division.total }
+pub fn Bill.excused_only_cost(self) -> Int { @passed_cost() - @division.total }
 
 pub fn dollars(cents: Int) -> Text { "${Money.units(cents).text().with_commas()}" }

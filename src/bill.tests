@@ -42,20 +42,20 @@ test "a trim between two arms belongs to the nearer one, if nobody drives up the
   var plan = lane([(:right, 10), (:down, 2), (:left, 8)])
   settle(edit plan, "Ames", at(11, 0))
   plan.put_obstacle(at(4, 1), :trimmed)
-  expect owed(plan) == [("Ames", 6000)] and Bill.new(plan).unshared() == 0
+  expect owed(plan) == [("Ames", 6000)] and Bill.new(plan).unpassed_cost() == 0
 }
 
 test "work beyond the last driveway is nobody's to pay" {
   var plan = three_houses()
   plan.put_turnout(Turnout { square: at(31, 0), length: 5 })
-  expect Bill.new(plan).unshared() == 150_000 and owed(plan).all(((_, cents)) => cents == 0)
+  expect Bill.new(plan).unpassed_cost() == 150_000 and owed(plan).all(((_, cents)) => cents == 0)
 }
 
 test "a trim that's past the end of the lane is beyond the last driveway" {
   var plan = lane([(:right, 10)])
   settle(edit plan, "Ames", at(10, 1))
   plan.put_obstacle(at(30, 0), :trimmed)
-  expect owed(plan) == [("Ames", 0)] and Bill.new(plan).unshared() == 60_00
+  expect owed(plan) == [("Ames", 0)] and Bill.new(plan).unpassed_cost() == 60_00
 }
 
 test "an excused household's share and odd cent go to its neighbors" {
@@ -79,7 +79,7 @@ test "work that only excused households pass isn't billed to their neighbors" {
 
   bill = Bill.new(plan)
   expect owed(plan) == [("Cole", 0), ("Bell", 100), ("Ames", 0)]
-  expect (bill.left_by_excused(), bill.unshared(), bill.cost()) == (20, 3, 120)
+  expect (bill.excused_only_cost(), bill.unpassed_cost(), bill.passed_cost()) == (20, 3, 120)
   expect bill.jobs.map(job => bill.payer_count(job)) == [1, 0, 0]
 }
 
@@ -118,9 +118,9 @@ test "each household pays its equal part of what it passes, give or take the odd
 
   expect shares.values().sum()
     == items.filter(((at, _)) => paying.any(home => home >= at)).sum(item => item.1)
-  expect Bill.new(plan).cost() == model.shared_cost(plan)
-  expect shares.values().sum() + Bill.new(plan).left_by_excused() == model.shared_cost(plan)
-  expect Bill.new(plan).unshared()
+  expect Bill.new(plan).passed_cost() == model.passed_cost(plan)
+  expect shares.values().sum() + Bill.new(plan).excused_only_cost() == model.passed_cost(plan)
+  expect Bill.new(plan).unpassed_cost()
     == items.filter(((at, _)) => homes.all(home => home < at)).sum(item => item.1)
 }
 
@@ -188,12 +188,12 @@ test "a trim anywhere costs nothing to a household that doesn't drive past it" (
 
 test "a trim anywhere is paid for in full if it's passed, unless only by the excused" (seed: u32) {
   plan = priced_plan(seed)
-  (before, cost) = (owed(plan).sum(line => line.1), Bill.new(plan).cost())
+  (before, cost) = (owed(plan).sum(line => line.1), Bill.new(plan).passed_cost())
   for (point, after) in with_each_trim(plan) {
     is_passed = plan.households.any(household => drives_past(plan, household, point))
     is_paid =
       is_passed and model.paying_homes(plan).any(home => home >= model.place_of(plan, point))
-    expect Bill.new(after).cost() == cost + if is_passed { 60_00 } else { 0 }
+    expect Bill.new(after).passed_cost() == cost + if is_passed { 60_00 } else { 0 }
     expect owed(after).sum(line => line.1) == before + if is_paid { 60_00 } else { 0 }
   }
 }

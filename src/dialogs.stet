@@ -93,8 +93,8 @@ fn shares(bill: Bill) {
   }
 
   bill_row("Total", "", dollars(bill.division.total), Style { bold: true })
-  unshared_row("Unshared: only the excused pass it", bill.left_by_excused())
-  unshared_row("Unshared, since nobody passes it", bill.unshared())
+  unshared_row("Unshared: only the excused pass it", bill.excused_only_cost())
+  unshared_row("Unshared, since nobody passes it", bill.unpassed_cost())
 }
 
 fn unshared_row(title: Str, cents: Int) {

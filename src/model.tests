@@ -185,13 +185,13 @@ pub fn work_items(plan: Plan) -> List<(Int, Int)> {
 }
 
 // The cents for all the work that some household passes.
-pub fn shared_cost(plan: Plan) -> Int {
+pub fn passed_cost(plan: Plan) -> Int {
   last_home = homes(plan).max() else return 0
   work_items(plan).filter(((at, _)) => at <= last_home).sum(item => item.1)
 }
 
 // The cents for all the work that some household passes, but none that pays.
-pub fn unpaid_cost(plan: Plan) -> Int {
-  last_payer = paying_homes(plan).max() else return shared_cost(plan)
-  shared_cost(plan) - work_items(plan).filter(((at, _)) => at <= last_payer).sum(item => item.1)
+pub fn excused_only_cost(plan: Plan) -> Int {
+  last_payer = paying_homes(plan).max() else return passed_cost(plan)
+  passed_cost(plan) - work_items(plan).filter(((at, _)) => at <= last_payer).sum(item => item.1)
 }

@@ -69,7 +69,7 @@ fn options_on(plan: Plan) -> List<Option> {
   built.map(((places, after)) => Option {
     places,
     plan: after,
-    cents: model.shared_cost(after) - model.shared_cost(plan),
+    cents: model.passed_cost(after) - model.passed_cost(plan),
     meters: 5 * Survey.new(after).longest_reverse(),
   })
 }
@@ -121,8 +121,8 @@ test "a scheme costs what it says, and leaves what driving every pair finds" (se
   plan = random_plan(seed)
   scheme = scheme_for(plan, Goal.of(seed % 20)) else return
   expect scheme.longest_reverse == (model.reverses(scheme.plan).values().max() else 0)
-  expect scheme.cents == model.shared_cost(scheme.plan) - model.shared_cost(plan)
-  expect scheme.cents == scheme.bill.cost() - Bill.new(plan).cost()
+  expect scheme.cents == model.passed_cost(scheme.plan) - model.passed_cost(plan)
+  expect scheme.cents == scheme.bill.passed_cost() - Bill.new(plan).passed_cost()
   expect scheme.cents == scheme.additions.sum(addition => addition.cents)
   expect scheme.additions.all(each => model.scheme_turnout(plan, each.at) == each.turnout)
 }

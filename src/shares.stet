@@ -36,11 +36,11 @@ spec fn shared_part(work: Work, homes: [Home]) -> Int {
   if payer_count(work, homes) > 0 { work.cents } else { 0 }
 }
 
-spec fn beyond_part(work: Work, homes: [Home]) -> Int {
+spec fn unpassed_part(work: Work, homes: [Home]) -> Int {
   if homes.all(home => home.at < work.at) { work.cents } else { 0 }
 }
 
-spec fn passed_part(work: Work, home: Home) -> Int {
+spec fn part_up_to(work: Work, home: Home) -> Int {
   if work.at <= home.at { work.cents } else { 0 }
 }
 
@@ -50,15 +50,16 @@ pub spec fn shared_cost(works: [Work], homes: [Home]) -> Int {
 }
 
 pub spec fn cost_up_to(works: [Work], home: Home) -> Int {
-  works.sum(work => passed_part(work, home))
+  works.sum(work => part_up_to(work, home))
 }
 
-pub spec fn cost_beyond(works: [Work], homes: [Home]) -> Int {
-  works.sum(work => beyond_part(work, homes))
+// The cost of the work that no household passes.
+pub spec fn unpassed_cost(works: [Work], homes: [Home]) -> Int {
+  works.sum(work => unpassed_part(work, homes))
 }
 
 // The cost of the work that's passed, but only by households that are excused.
-pub spec fn cost_left_by_excused(works: [Work], homes: [Home]) -> Int {
+pub spec fn excused_only_cost(works: [Work], homes: [Home]) -> Int {
   works.sum(work => {
     is_passed = homes.any(home => home.at >= work.at)
     if is_passed and homes.all(home => home.at < work.at or home.is_excused) {
@@ -83,7 +84,7 @@ pub spec fn Division.is_fair(self, works: [Work], homes: [Home]) -> Bool {
 pub spec fn stands_for(jobs: [Work], parts: [Work], homes: [Home]) -> Bool {
   jobs.sum(work => work.cents) == parts.sum(work => work.cents)
     and shared_cost(jobs, homes) == shared_cost(parts, homes)
-    and cost_beyond(jobs, homes) == cost_beyond(parts, homes)
+    and unpassed_cost(jobs, homes) == unpassed_cost(parts, homes)
     and every home in homes { is_as_close(jobs, parts, homes, home) }
 }
 

@@ -68,7 +68,7 @@ fn headline(app: App) {
       bold: true,
     })
 
-    if not app.bill.jobs.is_empty() { ui.label("Cost {dollars(app.bill.cost())}") }
+    if not app.bill.jobs.is_empty() { ui.label("Cost {dollars(app.bill.passed_cost())}") }
   })
 }
 
@@ -101,12 +101,12 @@ fn offer_story(app: App, offer: Offer) {
       title = if suggestion.is_most_helpful() { "Most helpful" } else { "Another way" }
       ui.text("{title}: {wording.advice(app.plan, suggestion.advice)}", style: Style { bold: true })
       ui.text(wording.benefit(app.survey, suggestion.advice))
-      unpaid_line(app)
+      excused_only_line(app)
     }
     :scheme(scheme) => {
       ui.text(wording.scheme(scheme), style: Style { bold: true })
       if wording.missed_goal(scheme) is some(miss) { ui.text(miss, style: alarm) }
-      unpaid_line(app)
+      excused_only_line(app)
       ui.text(wording.scheme_square(app.plan, scheme, app.cursor))
     }
   }
@@ -122,8 +122,10 @@ fn offer_keys(offer: Offer) -> Text {
   }
 }
 
-fn unpaid_line(app: App) {
-  if wording.unpaid(app.unpaid_in_offer()) is some(warning) { ui.text(warning, style: alarm) }
+fn excused_only_line(app: App) {
+  if wording.excused_only_cost(app.excused_only_cost_of_offer()) is some(warning) {
+    ui.text(warning, style: alarm)
+  }
 }
 
 // It takes two rows, as a meeting does, so that the map keeps its size.

@@ -87,7 +87,7 @@ pub fn missed_goal(proposed: Scheme) -> Text? {
 }
 
 // Returns none if all of an offer would be paid for.
-pub fn unpaid(cents: Int) -> Text? {
+pub fn excused_only_cost(cents: Int) -> Text? {
   if cents == 0 { return none }
   "Nobody would pay for {dollars(cents)} of this: only the excused pass it."
 }

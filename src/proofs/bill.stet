@@ -8,11 +8,14 @@ pub proof fn adds_up(plan: Plan, bill: Bill) {
   require bill.is_of(plan)
 
   spec homes = bill.households.map(line => line.home)
-  claim if bill.unshared() returns unshared { unshared == shares.cost_beyond(work_in(plan), homes) }
-  claim if bill.left_by_excused() returns left {
-    left == shares.cost_left_by_excused(work_in(plan), homes)
-      and bill.division.shares.sum() + left == bill.cost()
-      and bill.cost() + bill.unshared() == work_in(plan).sum(work => work.cents)
+  claim if bill.unpassed_cost() returns unpassed {
+    unpassed == shares.unpassed_cost(work_in(plan), homes)
+  }
+
+  claim if bill.excused_only_cost() returns excused_only {
+    excused_only == shares.excused_only_cost(work_in(plan), homes)
+      and bill.division.shares.sum() + excused_only == bill.passed_cost()
+      and bill.passed_cost() + bill.unpassed_cost() == work_in(plan).sum(work => work.cents)
   }
 
   shares.all_is_accounted_for(work_in(plan), homes)

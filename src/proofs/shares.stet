@@ -59,11 +59,11 @@ pub proof fn grouping_is_fair(jobs: [Work], counts: [Int], parts: [Work], homes:
 
   compare_sums(jobs, counts, parts, homes, work => work.cents)
   compare_sums(jobs, counts, parts, homes, work => shared_part(work, homes))
-  compare_sums(jobs, counts, parts, homes, work => beyond_part(work, homes))
+  compare_sums(jobs, counts, parts, homes, work => unpassed_part(work, homes))
   prove every home in homes { is_as_close(jobs, parts, homes, home) } by {
     compare_sums(jobs, counts, parts, homes, work => least_share(work, homes, home))
     compare_sums(jobs, counts, parts, homes, work => most_share(work, homes, home))
-    compare_sums(jobs, counts, parts, homes, work => passed_part(work, home))
+    compare_sums(jobs, counts, parts, homes, work => part_up_to(work, home))
   }
 }
 
@@ -118,14 +118,14 @@ pub proof fn stays_fair(
     stands_for(jobs, parts, homes)
   claim division.is_fair(parts + others, homes)
   claim sorted.sum(work => work.cents) == (parts + others).sum(work => work.cents)
-  claim cost_beyond(sorted, homes) == cost_beyond(parts + others, homes)
+  claim unpassed_cost(sorted, homes) == unpassed_cost(parts + others, homes)
 
   permutation_sum(sorted, jobs + others, work => shared_part(work, homes))
-  permutation_sum(sorted, jobs + others, work => beyond_part(work, homes))
+  permutation_sum(sorted, jobs + others, work => unpassed_part(work, homes))
 }
 
 pub proof fn all_is_accounted_for(works: [Work], homes: [Home]) {
-  claim shared_cost(works, homes) + cost_left_by_excused(works, homes) + cost_beyond(works, homes)
+  claim shared_cost(works, homes) + excused_only_cost(works, homes) + unpassed_cost(works, homes)
     == works.sum(work => work.cents)
 
   if works.last() is some(last) { all_is_accounted_for(works[..works.size - 1], homes) }

@@ -119,7 +119,7 @@ test "changing whether a household pays changes no meeting, and nothing that s o
   var changed = Desk.new(plan), same = Desk.new(plan)
   _ = changed.answer(household.name, if household.is_excused { "y" } else { "n" })
   expect changed.app.revision == 1 and changed.app.survey == same.app.survey
-  expect changed.app.bill.cost() == same.app.bill.cost()
+  expect changed.app.bill.passed_cost() == same.app.bill.passed_cost()
 
   for keys in ["s", "g{seed % 20}\r"] {
     _ = (changed.press(keys), same.press(keys))
@@ -160,7 +160,7 @@ test "each suggestion says how much of it nobody would pay for" {
   expect has_row(bill, "Unshared: only the excused pass it $780.00")
 }
 
-test "an offer says just what taking it leaves unpaid, whoever is excused" (seed: u32) {
+test "an offer says just what it adds to the work that only the excused pass" (seed: u32) {
   var plan = random_plan(seed), rng = random.new(seed)
   for household in copy plan.households {
     plan.put_household(Household { ..household, is_excused: rng.below(3) > 0 })
@@ -168,11 +168,11 @@ test "an offer says just what taking it leaves unpaid, whoever is excused" (seed
 
   var desk = Desk.new(plan)
   for _ in 0..4 {
-    before = model.unpaid_cost(desk.app.plan)
+    before = model.excused_only_cost(desk.app.plan)
     screen = desk.press(["s", "ss", "sss→", "g\r", "g10\rn", "g\t5000\r]"][rng.below(6)])
     expect not desk.press("\r").contains("Nobody would pay") and not screen.contains("…")
 
-    added = model.unpaid_cost(desk.app.plan) - before
+    added = model.excused_only_cost(desk.app.plan) - before
     expect screen.lines().filter(row => row.contains("Nobody would pay")).join("")
       == if added == 0 { "" } else { nobody_would_pay(dollars(added)) }
   }

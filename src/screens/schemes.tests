@@ -169,10 +169,10 @@ test "whatever was done before, taking a scheme gives the figures that it showed
     expect shown.additions.all(each => not desk.app.plan.ruled_out.has(each.turnout.square))
     if desk.app.page != :map or rng.below(4) > 0 { continue }
 
-    (before, total): (Plan, Int) = (desk.app.plan.value, desk.app.bill.cost())
+    (before, total): (Plan, Int) = (desk.app.plan.value, desk.app.bill.passed_cost())
     _ = desk.press("\r")
     expect desk.app.survey.longest_reverse() == shown.longest_reverse
-    expect desk.app.bill.value == shown.bill and shown.bill.cost() == total + shown.cents
+    expect desk.app.bill.value == shown.bill and shown.bill.passed_cost() == total + shown.cents
     _ = desk.press("u")
     expect desk.app.plan.value == before
   }
