@@ -104,8 +104,8 @@ spec fn builds_only_at(after: Plan, plan: Plan, places: [Size]) -> Bool {
   }
 }
 
-// Take any other places that are on offer and within the budget, and survey the plan with turnouts
-// there. If that's any better than `now`, there's a scheme, and it's as good.
+// Take any other places that have a candidate and are within the budget, and survey the plan with
+// turnouts there. If that's any better than `now`, there's a scheme, and it's as good.
 spec fn beats_all(found: Scheme?, plan: Plan, now: Int, prices: [Size?], request: Request) -> Bool {
   every places: [Size] {
     every other: Plan {
@@ -141,12 +141,12 @@ pub fn propose(plan: Plan, survey: Survey, request: Request) -> Scheme? {
       result,
       plan,
       survey.longest_reverse(),
-      offers_on(plan, survey).map(offer => offer?.cents),
+      candidates_on(plan, survey).map(candidate => candidate?.cents),
       request,
     )
   }
 
-  offers = offers_on(plan, survey)
+  candidates = candidates_on(plan, survey)
   prove every places: [Size] {
     every other: Plan {
       every later: Survey {
@@ -159,8 +159,9 @@ pub fn propose(plan: Plan, survey: Survey, request: Request) -> Scheme? {
     leaves_no_less(plan, survey, other, later, places)
   }
 
-  (cover, longest_reverse) = try choose(survey, offers.map(offer => offer?.cents), request)
-  additions = cover.places.map(at => offers[at] else panic("only an offer has a price"))
+  (cover, longest_reverse) =
+    try choose(survey, candidates.map(candidate => candidate?.cents), request)
+  additions = cover.places.map(at => candidates[at] else panic("only a candidate has a price"))
 
   prove every i, addition in additions {
     addition.at == cover.places[i]
@@ -202,7 +203,7 @@ fn with_additions(plan: Plan, additions: [Addition]) -> Plan {
       == turnouts_cost(plan) + additions[..done].sum(each => each.cents)
 
     spec before = after
-    after.put_turnout(addition.turnout) catch _ { panic("an offer is on the lane") }
+    after.put_turnout(addition.turnout) catch _ { panic("a candidate is on the lane") }
     proof keeps_its_price(plan, before, additions[..done], addition)
     proof adds_its_price(before, after, addition)
   }
@@ -210,14 +211,14 @@ fn with_additions(plan: Plan, additions: [Addition]) -> Plan {
   after
 }
 
-fn offers_on(plan: Plan, survey: Survey) -> List<Addition?> {
-  List.filled_by(plan.lane.size, at => offer_at(plan, survey, at))
+fn candidates_on(plan: Plan, survey: Survey) -> List<Addition?> {
+  List.filled_by(plan.lane.size, at => candidate_at(plan, survey, at))
 }
 
 // Returns what a scheme may build on this square, which is long enough for everyone who passes it.
-fn offer_at(plan: Plan, survey: Survey, at: Size) -> Addition? {
-  claim if result is some(offer) {
-    offer.at == at and offer.is_allowed(plan) and offer.fits_passers(survey.drivers)
+fn candidate_at(plan: Plan, survey: Survey, at: Size) -> Addition? {
+  claim if result is some(candidate) {
+    candidate.at == at and candidate.is_allowed(plan) and candidate.fits_passers(survey.drivers)
   }
 
   square = plan.lane[at]
