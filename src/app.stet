@@ -1,6 +1,6 @@
 // The state of the interface, and what the user can do to it. It knows nothing about the screen.
 import ./bill { Bill }
-import ./form { Form }
+import ./form { Form, Mistake, Submission }
 import ./grid { Direction, Point, meters }
 import ./offer { Offer, Suggestion, any_change_is_noticed, most_helpful }
 import ./plan { Plan, Refusal, Turnout, mouth }
@@ -72,8 +72,8 @@ pub fn App.new(take plan: Plan) -> App {
   }
 }
 
-// Every change to the plan goes through here. Returns false if it was refused.
-fn App.change(edit self, apply: fn(edit Plan) fails Refusal) -> Bool {
+// Every edit of the plan goes through here. It fails if the edit is refused.
+fn App.edit_plan(edit self, apply: fn(edit Plan) fails Refusal) {
   // The plan as it was before this edit, or before the stroke that it's part of, is kept for undo.
   claim if @revision == old @revision {
     identical(@plan, old @plan) and identical(@past, old @past)
@@ -82,16 +82,21 @@ fn App.change(edit self, apply: fn(edit Plan) fails Refusal) -> Bool {
   }
 
   var draft: Plan = copy @plan
-  apply(edit draft) catch refusal {
-    @notice = refusal.message
-    return false
-  }
-
-  if draft == @plan.value { return true }
+  apply(edit draft)
+  if draft == @plan.value { return }
   if not @is_mid_stroke { @past.push(@plan) }
   @future.clear()
   @set_plan(Frozen.of(draft))
   @is_mid_stroke = @pen is not none
+}
+
+// Edits the plan for a key on the map. Returns false, and says why, if that's refused.
+fn App.change(edit self, apply: fn(edit Plan) fails Refusal) -> Bool {
+  @edit_plan(apply) catch refusal {
+    @notice = refusal.message
+    return false
+  }
+
   true
 }
 
@@ -409,25 +414,24 @@ pub fn App.submit_form(edit self) {
   claim @detour == old @detour
 
   var filled = @form.take() else return
-  is_accepted = if filled.subject == :scheme {
-    @submit_request(filled)
-  } else {
-    @change((edit plan) => filled.apply(edit plan))
-  }
+  @carry_out(filled.read()) catch e {
+    filled.problem = match e {
+      Mistake(mistake) => mistake.message
+      Refusal(refusal) => refusal.message
+    }
 
-  if is_accepted { return }
-  filled.problem = replace(edit @notice, "")
-  @form = filled
+    @form = filled
+  }
 }
 
-// Returns false, and says why, if an entry is refused.
-fn App.submit_request(edit self, filled: Form) -> Bool {
-  request = filled.request() catch refusal {
-    @notice = refusal.message
-    return false
+fn App.carry_out(edit self, submission: Submission) {
+  match submission {
+    :household(household) => @edit_plan((edit plan) => plan.put_household(household))
+    :turnout(turnout) => @edit_plan((edit plan) => plan.put_turnout(turnout))
+    :prices(prices) => @edit_plan((edit plan) => plan.set_prices(prices))
+    :scheme(request) => {
+      @show_scheme(request)
+      if @offer is some(offer) { @cursor = offer.squares()[0] }
+    }
   }
-
-  @show_scheme(request)
-  if @offer is some(offer) { @cursor = offer.squares()[0] }
-  true
 }

@@ -1,7 +1,7 @@
-// The dialogs that ask for a name or a number, and what they do to the plan.
+// The dialogs that ask for a name or a number, and how what's typed in them is read.
 import unicode
 import ./grid { Point }
-import ./plan { Household, Length, Money, Name, Plan, Price, Prices, Refusal, Turnout, car_length }
+import ./plan { Household, Length, Money, Name, Plan, Price, Prices, Turnout, car_length }
 import ./scheme { Goal, Request }
 
 pub type Subject = driveway(Point) | turnout(Point) | prices | scheme
@@ -14,7 +14,21 @@ pub data Form {
   title: Text,
   fields: List<Field>,
   note: Text = "",
+  // Why it was refused, the last time that it was submitted.
   problem: Text = "",
+}
+
+// What a form asks for, once it's filled in.
+pub type Submission = household(Household) | turnout(Turnout) | prices(Prices) | scheme(Request)
+
+// Why a field can't be read.
+pub table Mistake | message: Str {
+  bad_name        | "A household needs a name, on one line."
+  bad_length      | "A length is a whole number of meters, from 1 to 100."
+  bad_answer      | "Answer yes or no."
+  bad_price       | "A price is in dollars and cents, from 0 to 1,000,000."
+  bad_goal        | "A goal is a whole number of meters, from 0 to 10,000."
+  bad_budget      | "A budget is in dollars and cents, from 0 to 1,000,000."
 }
 
 pub fn for_driveway(plan: Plan, point: Point) -> Form {
@@ -77,52 +91,41 @@ pub fn for_scheme() -> Form {
   }
 }
 
-fn Form.values(self) -> List<Str> { @fields.map(field => unicode.trim(field.value)) }
-
-pub fn Form.request(self) -> Request {
-  require @subject == :scheme
-
-  values = @values()
-  var request = Request {}
-  if not values[0].is_empty() { request.goal = parse_goal(values[0]) }
-  if not values[1].is_empty() {
-    request.budget = parse_price(values[1]) catch _ { fail Refusal.bad_budget }
-  }
-
-  request
-}
-
-pub fn Form.apply(self, edit plan: Plan) {
-  values = @values()
+pub fn Form.read(self) -> Submission {
+  values = @fields.map(field => unicode.trim(field.value))
   match @subject {
     :driveway(driveway) => {
-      name = Name.of(values[0]) else fail Refusal.bad_name
+      name = Name.of(values[0]) else fail Mistake.bad_name
       vehicle = if values[1].is_empty() { car_length } else { parse_length(values[1]) }
       pays = values[2].is_empty() or parse_answer(values[2])
-      plan.put_household(Household { name, driveway, vehicle, is_excused: not pays })
+      :household(Household { name, driveway, vehicle, is_excused: not pays })
     }
     :turnout(square) => {
       quote: Price? = if values[1].is_empty() { none } else { parse_price(values[1]) }
-      plan.put_turnout(Turnout { square, length: parse_length(values[0]), quote })
+      :turnout(Turnout { square, length: parse_length(values[0]), quote })
     }
-    :prices => plan.set_prices(Prices {
+    :prices => :prices(Prices {
       turnout_per_meter: parse_price(values[0]),
       trim_per_square: parse_price(values[1]),
     })
-    :scheme => {}  // Asking for one changes nothing.
+    :scheme => {
+      goal: Goal? = if values[0].is_empty() { none } else { parse_goal(values[0]) }
+      budget: Price? = if values[1].is_empty() { none } else { parse_budget(values[1]) }
+      :scheme(Request { goal, budget })
+    }
   }
 }
 
 fn parse_length(text: Str) -> Length {
-  meters = text.to_int() else fail Refusal.bad_length
-  Length.of(meters) else fail Refusal.bad_length
+  meters = text.to_int() else fail Mistake.bad_length
+  Length.of(meters) else fail Mistake.bad_length
 }
 
 fn parse_answer(text: Str) -> Bool {
   match text.lower_ascii() {
     "yes" | "y" => true
     "no" | "n" => false
-    else => fail Refusal.bad_answer
+    else => fail Mistake.bad_answer
   }
 }
 
@@ -133,15 +136,19 @@ fn without_commas(digits: Str) -> Text? {
 }
 
 fn parse_goal(text: Str) -> Goal {
-  bare = without_commas(text) else fail Refusal.bad_goal
-  meters = bare.to_int() else fail Refusal.bad_goal
-  Goal.of(meters) else fail Refusal.bad_goal
+  bare = without_commas(text) else fail Mistake.bad_goal
+  meters = bare.to_int() else fail Mistake.bad_goal
+  Goal.of(meters) else fail Mistake.bad_goal
 }
 
 fn parse_price(text: Str) -> Price {
-  bare = without_commas(text.trim_prefix("$")) else fail Refusal.bad_price
-  amount = Money.read(bare) else fail Refusal.bad_price
-  Price.of(amount) else fail Refusal.bad_price
+  bare = without_commas(text.trim_prefix("$")) else fail Mistake.bad_price
+  amount = Money.read(bare) else fail Mistake.bad_price
+  Price.of(amount) else fail Mistake.bad_price
+}
+
+fn parse_budget(text: Str) -> Price {
+  parse_price(text) catch _ { fail Mistake.bad_budget }
 }
 
 expect parse_price("$1,250.5") == 1250.50

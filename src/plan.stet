@@ -3,6 +3,7 @@
 import unicode
 import ./grid { Point }
 
+// Why an edit is refused.
 pub table Refusal  | message: Str {
   on_road          | "That's the public road."
   on_lane          | "The lane is already there."
@@ -11,13 +12,7 @@ pub table Refusal  | message: Str {
   on_driveway      | "There's a driveway in the way."
   away_from_lane   | "A driveway has to be on a square beside the lane."
   strands_driveway | "That would cut off a driveway. Erase it first."
-  bad_name         | "A household needs a name, on one line."
   name_taken       | "Another household has that name."
-  bad_length       | "A length is a whole number of meters, from 1 to 100."
-  bad_answer       | "Answer yes or no."
-  bad_price        | "A price is in dollars and cents, from 0 to 1,000,000."
-  bad_goal         | "A goal is a whole number of meters, from 0 to 10,000."
-  bad_budget       | "A budget is in dollars and cents, from 0 to 1,000,000."
   off_lane         | "Put the cursor on the lane first."
   stray_turnout    | "A turnout has to be on the lane."
   strands_turnout  | "That would cut off a turnout. Erase it first."

@@ -10,6 +10,13 @@ test "a form that's refused stays open, and Esc changes nothing" {
   expect desk.app.plan.households.is_empty() and not desk.session.has_quit()
 }
 
+test "an edit that the plan refuses is explained in the form, and nowhere else" {
+  var desk = Desk.new(mill_lane())
+  _ = desk.open_form("Bell")
+  expect desk.press("\x15Ames\r").contains("│ Another household has that name.")
+  expect desk.app.notice.is_empty() and desk.app.revision == 0
+}
+
 test "the form takes only yes or no, and blank means yes" {
   var desk = Desk.new(mill_lane())
   expect desk.answer("Bell", "maybe").contains("Answer yes or no.") and desk.app.form is not none
