@@ -30,8 +30,10 @@ pub type App {
   pub readonly earlier_reverse: Size? = none,
   pub readonly cursor: Point = mouth,
   pub readonly pen: Pen? = none,
-  // A new route for part of the lane, which is only added to the plan when it rejoins the lane.
-  pub readonly detour: List<Point> = [],
+  // A new route for part of the lane, which is only added to the plan when it rejoins the lane. Its
+  // first square is the one on the lane where L was pressed, and the rest have been drawn since.
+  // It's empty if there's no route.
+  pub readonly route: List<Point> = [],
   // The plans that undo and redo go back to, the nearest last.
   past: List<Frozen<Plan>> = [],
   future: List<Frozen<Plan>> = [],
@@ -49,7 +51,7 @@ pub type App {
 }
   // What's on the screen is never left over from an earlier plan.
   claim @survey.is_of(@plan) and @bill.is_of(@plan) and @bill.value == Bill.new(@plan)
-  claim if @offer is some(offer) { offer.is_for(@plan) and @detour.is_empty() }
+  claim if @offer is some(offer) { offer.is_for(@plan) and @route.is_empty() }
   // A plan is saved when its revision has changed, so no edit may go uncounted.
   claim every method {
     @revision > old @revision or (@revision == old @revision and identical(@plan, old @plan))
@@ -57,12 +59,15 @@ pub type App {
   // Only the arrows and Esc touch a half-drawn route, or the plan and the history under it. No form
   // is open then, to be submitted.
   claim every pub method except [move, put_tools_away, submit_form] {
-    if (old @detour).size > 1 {
-      @detour == old @detour
+    if is_half_drawn(old @route) {
+      @route == old @route
         and @cursor == old @cursor
         and identical((@plan, @past, @future), old (@plan, @past, @future))
     }
   }
+
+// It has a square of its own, besides the one that it starts from.
+spec fn is_half_drawn(route: [Point]) -> Bool { route.size > 1 }
 
 pub fn App.new(take plan: Plan) -> App {
   App {
@@ -110,7 +115,7 @@ fn App.set_plan(edit self, take plan: Frozen<Plan>) {
 }
 
 pub fn App.undo(edit self) {
-  claim if (old @detour).size <= 1 and (old @past).last() is some(earlier) {
+  claim if not is_half_drawn(old @route) and (old @past).last() is some(earlier) {
     identical(@plan, earlier)
       and identical(@past + [earlier], old @past)
       and identical(@future, old @future + [old @plan])
@@ -125,7 +130,7 @@ pub fn App.undo(edit self) {
 }
 
 pub fn App.redo(edit self) {
-  claim if (old @detour).size <= 1 and (old @future).last() is some(later) {
+  claim if not is_half_drawn(old @route) and (old @future).last() is some(later) {
     identical(@plan, later)
       and identical(@future + [later], old @future)
       and identical(@past, old @past + [old @plan])
@@ -139,8 +144,8 @@ pub fn App.redo(edit self) {
   @set_plan(later)
 }
 
-// Whether a new route has left the lane, and hasn't rejoined it yet.
-fn App.is_mid_route(self) -> Bool { @detour.size > 1 }
+// Whether a route is half drawn. One that's just its starting square has nothing to lose yet.
+fn App.is_mid_route(self) -> Bool { @route.size > 1 }
 
 // Every command starts with the tools put away. Returns false, and says why, if that would lose a
 // half-drawn route.
@@ -159,7 +164,7 @@ pub fn App.put_tools_away(edit self) {
   @pen = none
   @is_mid_stroke = false
   @offer = none
-  @detour.clear()
+  @route.clear()
 }
 
 pub fn App.toggle_pen(edit self, pen: Pen) {
@@ -174,37 +179,37 @@ pub fn App.toggle_pen(edit self, pen: Pen) {
 pub fn App.move(edit self, direction: Direction) {
   // A route is kept or drawn further, loses just its last square as the cursor goes back to the one
   // before, or is made part of the lane.
-  claim (old @detour).is_prefix_of(@detour)
-    or (@detour.is_prefix_of(old @detour)
-      and @detour.size == (old @detour).size - 1
-      and @detour.last() == @cursor)
-    or (@detour.is_empty() and every square in old @detour { @plan.lane.has(square) })
+  claim (old @route).is_prefix_of(@route)
+    or (@route.is_prefix_of(old @route)
+      and @route.size == (old @route).size - 1
+      and @route.last() == @cursor)
+    or (@route.is_empty() and every square in old @route { @plan.lane.has(square) })
 
   point = @cursor.step(direction) else return
-  if @detour.is_empty() { @draw_at(point) } else { @draw_detour(point) }
+  if @route.is_empty() { @draw_at(point) } else { @draw_route(point) }
 }
 
-pub fn App.start_detour(edit self) {
+pub fn App.start_route(edit self) {
   if not @begin_command() { return }
   if not @plan.lane.has(@cursor) { return @notice.add(Refusal.off_lane.message) }
-  @detour.push(@cursor)
+  @route.push(@cursor)
 }
 
-fn App.draw_detour(edit self, point: Point) {
-  proved require not @detour.is_empty()
+fn App.draw_route(edit self, point: Point) {
+  proved require not @route.is_empty()
 
-  if @detour.get(@detour.size - 2) == point {
-    _ = @detour.pop()
-  } else if @detour.has(point) {
+  if @route.get(@route.size - 2) == point {
+    _ = @route.pop()
+  } else if @route.has(point) {
     return @notice.add("The route is already there.")
   } else if @plan.lane.has(point) {
-    path = @detour + [point]
+    path = @route + [point]
     if not @change((edit plan) => plan.reroute(path)) { return }
-    @detour.clear()
+    @route.clear()
   } else if @plan.conflict(point) is some(refusal) {
     return @notice.add(refusal.message)
   } else {
-    @detour.push(point)
+    @route.push(point)
   }
 
   @cursor = point
@@ -244,7 +249,7 @@ pub fn App.go_to_worst(edit self) {
 
 // The worst meeting under the cursor, if drivers can meet there.
 pub fn App.meeting_here(self) -> Meeting? {
-  if @pen is not none or not @detour.is_empty() or @cursor.is_on_road() { return none }
+  if @pen is not none or not @route.is_empty() or @cursor.is_on_road() { return none }
   @survey.worst_by_spot.get(try @plan.lane.find(@cursor))
 }
 
@@ -355,7 +360,7 @@ pub fn App.suggest(edit self) {
 }
 
 fn App.show_suggestion(edit self, take suggestion: Suggestion) {
-  proved require suggestion.is_for(@plan), @detour.is_empty()
+  proved require suggestion.is_for(@plan), @route.is_empty()
 
   @cursor = suggestion.advice.squares()[0]
   @offer = Frozen.of(Offer.suggestion(suggestion))
@@ -368,7 +373,7 @@ pub fn App.ask_for_scheme(edit self) {
 
 // Puts the best scheme on the map, or says why there's none.
 fn App.show_scheme(edit self, request: Request) {
-  require @detour.is_empty()
+  require @route.is_empty()
 
   @offer = propose(@plan, @survey, request).map(scheme => Frozen.of(Offer.scheme(scheme)))
   if @offer is not none { return }
@@ -411,7 +416,7 @@ pub fn App.edit_prices(edit self) {
 
 // A form that's refused stays open, to be corrected.
 pub fn App.submit_form(edit self) {
-  claim @detour == old @detour
+  claim @route == old @route
 
   var filled = @form.take() else return
   @carry_out(filled.read()) catch e {

@@ -48,7 +48,7 @@ pub fn paint(edit frame: Frame, edit app: App) {
 
   for turnout in app.plan.turnouts { picture.put(turnout.square, turnout_tile(turnout.length)) }
   if meeting is some(shown) { paint_drivers(edit picture, app.plan, shown) }
-  for point in app.detour {
+  for point in app.route {
     picture.put(point, Tile { glyph: "++", style: Style { color: :cyan } })
   }
 

@@ -136,7 +136,7 @@ fn status_line(app: App) {
     ui.text(app.notice, style: alarm)
   } else if app.offer is some(offer) {
     ui.text(offer_keys(offer), style: Style { color: :cyan })
-  } else if not app.detour.is_empty() {
+  } else if not app.route.is_empty() {
     ui.text(
       "Draw the new route with the arrows, until it rejoins the lane. Esc cancels.",
       style: Style { color: :cyan },
@@ -170,7 +170,7 @@ fn map_key(edit app: App, key: tui.Key) {
   }
 
   match key {
-    :char('L') => app.start_detour()
+    :char('L') => app.start_route()
     :char('H') => app.hedge_both_sides()
     :char('x') | :delete => app.erase()
     :char('d') => app.edit_driveway()

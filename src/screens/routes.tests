@@ -14,14 +14,14 @@ test "a bend is added to the middle of the lane, once the new route rejoins it" 
   var desk = Desk.new()
   expect desk.press("l→→→→→→\r←←L↓↓↑←←").contains("┃   ++++++") and desk.app.plan.lane.size == 7
   expect desk.press("↑").contains("┣═══╗   ╔════")
-  expect desk.press("L↑→\x1b↓").contains("┣═══╗   ╔════") and desk.app.detour.is_empty()
+  expect desk.press("L↑→\x1b↓").contains("┣═══╗   ╔════") and desk.app.route.is_empty()
   expect desk.press("u").contains("┣════════════")
 }
 
 test "a new route that would cut off a driveway is refused, and can be drawn further" {
   var desk = Desk.new()
   expect desk.press("l→→→→\r←←↑dAmes\r↓←L↓→→↑").contains("That would cut off a driveway.")
-  expect desk.app.plan.lane.size == 5 and desk.app.detour.size == 4
+  expect desk.app.plan.lane.size == 5 and desk.app.route.size == 4
 }
 
 test "a route that leaves out a marked square takes the mark away, until it's undone" {
@@ -42,24 +42,24 @@ test "a route that leaves out a marked square takes the mark away, until it's un
 test "an arrow that would close a loop of a route is refused, and going back rubs out one square" {
   var desk = Desk.new(mill_lane())
   _ = desk.press("]".repeat(8) + "L↓↓↓↓→→→↑←←")
-  route = copy desk.app.detour
+  route = copy desk.app.route
   expect route.size == 1 + 10
 
   expect desk.press("←").contains(already_there)
-  expect desk.app.detour == route and desk.app.cursor == at(9, 3)
+  expect desk.app.route == route and desk.app.cursor == at(9, 3)
   expect not desk.press("→").contains(already_there)
-  expect desk.app.detour == route[..1 + 9] and desk.app.cursor == at(10, 3)
+  expect desk.app.route == route[..1 + 9] and desk.app.cursor == at(10, 3)
 }
 
 test "an arrow onto a route's first square is refused, unless that's the square just before" {
   var desk = Desk.new(mill_lane())
   expect desk.press("]".repeat(8) + "L↓→↑←").contains(already_there)
   route = [at(8, 0), at(8, 1), at(9, 1), at(9, 0)]
-  expect desk.app.detour == route and desk.app.cursor == at(9, 0)
+  expect desk.app.route == route and desk.app.cursor == at(9, 0)
 
   for (key, left) in [("↓", 2), ("←", 1), ("↑", 0)] {
     _ = desk.press(key)
-    expect desk.app.detour == route[..1 + left] and desk.app.cursor == route[left]
+    expect desk.app.route == route[..1 + left] and desk.app.cursor == route[left]
   }
 
   expect desk.app.revision == 0
@@ -69,7 +69,7 @@ test "wherever an arrow steps onto a route, only going straight back changes it"
   var desk = Desk.new(mill_lane()), rng = random.new(seed)
   _ = desk.press("]".repeat(8) + "L↓↓↓")
   for _ in 0..60 {
-    route = copy desk.app.detour
+    route = copy desk.app.route
     if route.size <= 1 { return }
     turn = rng.below(4)
     target = desk.app.cursor.step(Direction.all[turn]) else continue
@@ -78,8 +78,8 @@ test "wherever an arrow steps onto a route, only going straight back changes it"
     is_back = target == route[route.size - 2]
     expect screen.contains(already_there) == (route.has(target) and not is_back)
     if not route.has(target) { continue }
-    expect desk.app.detour == if is_back { route[..route.size - 1] } else { route[..] }
-    expect desk.app.detour.last() == desk.app.cursor and desk.app.revision == 0
+    expect desk.app.route == if is_back { route[..route.size - 1] } else { route[..] }
+    expect desk.app.route.last() == desk.app.cursor and desk.app.revision == 0
   }
 }
 
@@ -110,7 +110,7 @@ test "other keys wait until a half-drawn route is finished or canceled" {
   expect with_turnout.turnouts == [Turnout { square: at(8, 4), length: 5 }]
   for key in "urtxhsmpw]L".chars {
     expect desk.press("{key}").contains(finish_the_route)
-    expect desk.app.detour == [at(2, 0), at(2, -1), at(2, -2)] and desk.app.cursor == at(2, -2)
+    expect desk.app.route == [at(2, 0), at(2, -1), at(2, -2)] and desk.app.cursor == at(2, -2)
     expect desk.app.plan.value == with_turnout and desk.app.page == :map and desk.app.form is none
   }
 
@@ -124,9 +124,9 @@ test "no key but the arrows and Esc changes a half-drawn route, or anything unde
 
   // There's an edit to undo and one to redo, and the route starts anywhere.
   _ = desk.press("p\x151\rp\x152\ru" + "]".repeat(1 + rng.below(desk.app.plan.lane.size)) + "L")
-  expect desk.app.revision == 3 and desk.app.detour.size == 1
+  expect desk.app.revision == 3 and desk.app.route.size == 1
   for _ in 0..=rng.below(8) { _ = desk.press(["↑", "↓", "→", "←"][rng.below(4)]) }
-  if desk.app.detour.size <= 1 { return }
+  if desk.app.route.size <= 1 { return }
 
   before = copy desk.app
   (delete, backspace, page_down) = ("⌦", "\x7f", "⇟")
@@ -141,7 +141,7 @@ test "no key but the arrows and Esc changes a half-drawn route, or anything unde
 
     is_for_map = key == delete or "lLhHbdtncxeur[]wsgmp\r".contains(key)
     expect screen.contains(finish_the_route) == is_for_map
-    expect desk.app.detour == before.detour and desk.app.cursor == before.cursor
+    expect desk.app.route == before.route and desk.app.cursor == before.cursor
     expect desk.app.revision == before.revision and desk.app.pen is none
     expect desk.app.page == :map and desk.app.form is none and desk.app.offer is none
   }
