@@ -17,6 +17,14 @@ const bars = ["_", "▁", "▂", "▃", "▄", "▅", "▆", "▇", "█"]
 // What one square shows.
 data Tile { glyph: Text, style: Style = Style {} }
 
+const ruled_out_tile = Tile { glyph: "//", style: Style { bold: true } }
+const route_tile = Tile { glyph: "++", style: Style { color: :cyan } }
+
+const offer_tile = Tile {
+  glyph: "**",
+  style: Style { color: :black, background: :yellow, bold: true },
+}
+
 // The visible squares that have something on them.
 type Picture { left: Int, top: Int, columns: Int, rows: Int, tiles: Map<Point, Tile> = Map() }
 
@@ -27,42 +35,57 @@ fn Picture.put(edit self, point: Point, take tile: Tile) {
 pub fn paint(edit frame: Frame, edit app: App) {
   (columns, rows) = (frame.columns / 2, frame.rows)
   if columns == 0 or rows == 0 { return }
+  (left, top) = follow_cursor(edit app, columns, rows)
+  var picture = Picture { left, top, columns, rows }
+  paint_layers(edit picture, app)
+  write_picture(edit frame, picture, app.cursor)
+}
+
+// Scrolls a map of this many squares, and returns the one at its top left.
+fn follow_cursor(edit app: App, columns: Int, rows: Int) -> (Int, Int) {
   (old_left, old_top) = app.corner else (0, -rows / 2)
   left = max(scrolled(old_left, columns, app.cursor.x), 0)
   top = scrolled(old_top, rows, app.cursor.y)
   app.corner = (left, top)
+  (left, top)
+}
 
-  var picture = Picture { left, top, columns, rows }
+// A square shows one tile, so the order matters: each layer hides those that come before it.
+fn paint_layers(edit picture: Picture, app: App) {
   meeting = app.shown_meeting()
+
+  // The line of sight only shows on open ground.
   if meeting is some(shown) { paint_sight_line(edit picture, app.plan.lane, shown) }
+
+  // No two of these share a square.
   for point, obstacle in app.plan.obstacles { picture.put(point, obstacle_tile(obstacle)) }
   for household in app.plan.households {
     picture.put(household.driveway, driveway_tile(household.name))
   }
 
   paint_lane(edit picture, app)
-  if meeting is some(shown) { paint_trail(edit picture, app.plan.lane, shown) }
-  for square in app.plan.ruled_out {
-    picture.put(square, Tile { glyph: "//", style: Style { bold: true } })
-  }
 
+  // On the lane, a driver hides a turnout, which hides a ruled-out mark, which hides the trail.
+  if meeting is some(shown) { paint_trail(edit picture, app.plan.lane, shown) }
+  for square in app.plan.ruled_out { picture.put(square, ruled_out_tile) }
   for turnout in app.plan.turnouts { picture.put(turnout.square, turnout_tile(turnout.length)) }
   if meeting is some(shown) { paint_drivers(edit picture, app.plan, shown) }
-  for point in app.route {
-    picture.put(point, Tile { glyph: "++", style: Style { color: :cyan } })
-  }
 
-  proposed = Tile { glyph: "**", style: Style { color: :black, background: :yellow, bold: true } }
+  // What isn't part of the plan yet hides everything else.
+  for point in app.route { picture.put(point, route_tile) }
   if app.offer is some(offer) {
-    for point in offer.squares() { picture.put(point, proposed) }
+    for point in offer.squares() { picture.put(point, offer_tile) }
   }
+}
 
-  for row in 0..rows {
-    for column in 0..columns {
-      point =
-        app.cursor.shifted(left + column - app.cursor.x, top + row - app.cursor.y) else continue
+// Bare ground shows wherever the picture has no tile.
+fn write_picture(edit frame: Frame, picture: Picture, cursor: Point) {
+  for row in 0..picture.rows {
+    for column in 0..picture.columns {
+      (x, y) = (picture.left + column, picture.top + row)
+      point = cursor.shifted(x - cursor.x, y - cursor.y) else continue
       tile = picture.tiles.get(point) else ground(point)
-      frame.put(2 * column, row, tile.glyph, Style { ..tile.style, reverse: point == app.cursor })
+      frame.put(2 * column, row, tile.glyph, Style { ..tile.style, reverse: point == cursor })
     }
   }
 }
