@@ -50,7 +50,7 @@ pub type App {
   pub corner: (Int, Int)? = none,
 }
   // What's on the screen is never left over from an earlier plan.
-  claim @survey.is_of(@plan) and @bill.is_of(@plan) and @bill.value == Bill.new(@plan)
+  claim @survey.is_of(@plan) and @bill.value == Bill.new(@plan)
   claim if @offer is some(offer) { offer.is_for(@plan) and @route.is_empty() }
   // A plan is saved when its revision has changed, so no edit may go uncounted.
   claim every method {

@@ -44,6 +44,8 @@ fn State.save(edit self) {
 // Takes over the terminal, runs the view until it ends, and then puts the terminal back.
 fn run_on_screen(edit state: State) -> ui.Ending {
   (ending, received) = terminal.full_screen(time_to_stop, screen => {
+    // The second ScreenIo wraps the first. term_ui talks to Keyboard, which filters the keys, and
+    // Keyboard's own calls go to the real terminal.
     with ScreenIo = screen.io(), ScreenIo = Keyboard {} {
       ui.run(
         edit state,

@@ -305,12 +305,6 @@ pub fn Plan.put_turnout(edit self, turnout: Turnout) {
   claim if fails { identical(self, old self) }
   claim identical(self, Plan { ..old self, turnouts: @turnouts })
   claim if succeeds {
-    @turnouts.has(turnout)
-      and every other in old @turnouts { other.square == turnout.square or @turnouts.has(other) }
-      and every other in @turnouts { other == turnout or (old @turnouts).has(other) }
-  }
-
-  claim if succeeds {
     @turnouts
       == if (old @turnouts).find_where(other => other.square == turnout.square) is some(index) {
         (old @turnouts).with_item_at(index, turnout)
