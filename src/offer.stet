@@ -46,6 +46,7 @@ pub proof fn any_change_is_noticed(offer: Offer, plan: Plan) {
   require offer.is_for(plan)
   claim identical(offer.plan(), plan) or offer.plan() != plan
 
+  // A scheme always changes a turnout. For a suggestion, this is part of `is_for`.
   if offer is :scheme(scheme) { changes_the_plan(scheme, plan) }
 }
 

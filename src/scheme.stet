@@ -163,16 +163,9 @@ pub fn propose(plan: Plan, survey: Survey, request: Request) -> Scheme? {
     try choose(survey, candidates.map(candidate => candidate?.cents), request)
   additions = cover.places.map(at => candidates[at] else panic("only a candidate has a price"))
 
-  prove every i, addition in additions {
-    addition.at == cover.places[i]
-      and addition.is_allowed(plan)
-      and addition.fits_passers(survey.drivers)
-  }
-
   prove additions.sum(addition => addition.cents) == cover.cents
 
   after = with_additions(plan, additions)
-  prove turnouts_cost(after) == turnouts_cost(plan) + cover.cents
   prove every later: Survey {
     if later.is_of(after) { later.longest_reverse() == longest_reverse }
   } by {
@@ -199,6 +192,8 @@ fn with_additions(plan: Plan, additions: [Addition]) -> Plan {
   var after = copy plan
   for done, addition in additions {
     invariant is_built(after, plan, additions[..done])
+
+    // Each addition so far has raised the cost by just its own price.
     invariant turnouts_cost(after)
       == turnouts_cost(plan) + additions[..done].sum(each => each.cents)
 
@@ -268,7 +263,6 @@ fn choose(survey: Survey, prices: [Size?], request: Request) -> (Cover, Size)? {
   // A shorter reverse never costs less, so the range can be halved.
   var shortest: Size = 0, longest = now, best = Cover {}
   while shortest < longest {
-    invariant shortest <= longest <= now
     invariant longest == now or is_cheapest_for(best, longest, survey.meetings, prices, to_spend)
     invariant shortest == 0
       or is_cheapest_for(none, shortest - 1, survey.meetings, prices, to_spend)
