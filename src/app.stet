@@ -96,7 +96,7 @@ fn App.edit_plan(edit self, apply: fn(edit Plan) fails Refusal) {
 }
 
 // Edits the plan for a key on the map. Returns false, and says why, if that's refused.
-fn App.change(edit self, apply: fn(edit Plan) fails Refusal) -> Bool {
+fn App.try_edit(edit self, apply: fn(edit Plan) fails Refusal) -> Bool {
   @edit_plan(apply) catch refusal {
     @notice = refusal.message
     return false
@@ -204,7 +204,7 @@ fn App.draw_route(edit self, point: Point) {
     return @notice.add("The route is already there.")
   } else if @plan.lane.has(point) {
     path = @route + [point]
-    if not @change((edit plan) => plan.reroute(path)) { return }
+    if not @try_edit((edit plan) => plan.reroute(path)) { return }
     @route.clear()
   } else if @plan.conflict(point) is some(refusal) {
     return @notice.add(refusal.message)
@@ -277,7 +277,7 @@ pub fn App.excused_only_cost_of_offer(self) -> Int {
 // that it can't draw on.
 fn App.draw_at(edit self, point: Point) {
   if @pen is some(pen) {
-    is_drawn = @change((edit plan) => match pen {
+    is_drawn = @try_edit((edit plan) => match pen {
       :lane => draw_lane(edit plan, point)
       :hedge => plan.put_obstacle(point, :hedge)
       :building => plan.put_obstacle(point, :building)
@@ -302,13 +302,13 @@ fn draw_lane(edit plan: Plan, point: Point) {
 
 pub fn App.hedge_both_sides(edit self) {
   if not @begin_command() { return }
-  _ = @change((edit plan) => plan.hedge_both_sides())
+  _ = @try_edit((edit plan) => plan.hedge_both_sides())
 }
 
 pub fn App.erase(edit self) {
   if not @begin_command() { return }
   point = @cursor
-  _ = @change((edit plan) => plan.erase(point))
+  _ = @try_edit((edit plan) => plan.erase(point))
 }
 
 pub fn App.edit_driveway(edit self) {
@@ -327,7 +327,7 @@ pub fn App.place_turnout(edit self) {
     return
   }
 
-  _ = @change((edit plan) => {
+  _ = @try_edit((edit plan) => {
     at = plan.lane.find(square) else fail Refusal.off_lane
     if plan.ruled_out.has(square) { fail Refusal.ruled_out }
     plan.put_turnout(Turnout { square, length: plan.longest_vehicle(at) })
@@ -339,7 +339,7 @@ pub fn App.toggle_ruled_out(edit self) {
   request = @scheme()?.request
   if not @begin_command() { return }
   square = @cursor
-  _ = @change((edit plan) => {
+  _ = @try_edit((edit plan) => {
     if not plan.lane.has(square) { fail Refusal.off_lane }
     if plan.ruled_out.has(square) { plan.allow(square) } else { plan.rule_out(square) }
   })
@@ -400,7 +400,7 @@ pub fn App.confirm(edit self) {
   if not @begin_command() { return }
   offer = shown else return
   proof any_change_is_noticed(offer, @plan)
-  _ = @change((edit plan) => plan = offer.plan())
+  _ = @try_edit((edit plan) => plan = offer.plan())
 }
 
 // Either page can be read over a scheme, and the help in the middle of a route.
