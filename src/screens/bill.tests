@@ -23,6 +23,18 @@ fn nobody_would_pay(amount: Str) -> Text {
   "Nobody would pay for {amount} of this: only the excused pass it."
 }
 
+test "README.md's example goes from a suggestion to who pays for it" {
+  var desk = Desk.new(mill_lane())
+  expect desk.press("").starts_with("Passing Places   Longest reverse 150 m\n")
+  expect desk.press("s").contains("▒▒╚═════**════════╝ ▒▒")
+  expect desk.press("\r").contains("Longest reverse 65 m (was 150 m)   Cost $3,600.00")
+  screen = desk.press("m")
+  expect has_shares(screen, ["$0.00", "$0.00", "$1,800.00", "$1,800.00"])
+  expect has_row(screen, "12 m turnout at 175 m 2 $3,600.00")
+  _ = desk.press("q")
+  expect desk.session.has_quit()
+}
+
 test "the bill has each household's share, and follows quotes and prices" {
   var desk = Desk.new()
   _ = desk.press("l→→→→→→→\r←↓dAmes\r←←←dBell\r↑t→t")
