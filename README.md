@@ -105,7 +105,7 @@ would panic rather than give a wrong figure.
 - Every driveway is beside the lane, and every turnout and ruled-out square is on it.
 - An edit that's refused changes nothing, and every change to the plan is marked as needing to be saved.
 - Undo and redo step through the plans that were kept, and lose none of them.
-- The meetings, the bill and what's on offer are never left over from an earlier plan.
+- The meetings and the bill are never left over from an earlier plan.
 - A move keeps a half-drawn route, extends it, rubs out just its last square, or makes it part of the lane.
 - Apart from moving, canceling and submitting a form, no command touches that route, the cursor or the plan.
 
@@ -122,7 +122,8 @@ would panic rather than give a wrong figure.
 - The shares and the unshared amounts add up, to the cent, to the cost of all the turnouts and trims.
 - What's unshared is just the work that nobody passes, and the work that only excused households pass.
 - Each household has one line on the bill, and an excused household's comes to nothing.
-- Each turnout and trimmed square is split equally, to within a cent, among the other households that pass it.
+- Each turnout and trimmed square is split equally, to within a cent, among the households that pass it
+  and aren't excused.
 - Nobody pays more than the cost of the work up to their own driveway.
 - Unless it's past the lane's end, a trim counts at the nearest square of the lane. In a tie, a square that
   some household drives on wins.
@@ -159,8 +160,9 @@ The compiler also checks that only `PlanFile.save` writes a file.
 
 **Suggestions and schemes**
 - A suggestion is allowed, helps as much as it says, and adds its price to the cost.
-- No other turnout or trim would help more, or as much for less. That covers which views are tried, which
-  hedges may be cut, and that each meeting counts once. A tie between two trims is tested by an example.
+- No other turnout or patch of hedge would help more, and the cheaper wins a tie. That covers which views
+  are tried, which hedges may be cut, and that each meeting counts once. A tie between two trims is tested
+  by an example.
 - Every square of a suggested trim is needed.
 - A scheme overlooks no square, makes no turnout longer than it has to be for everyone who passes, and
   breaks its ties as NOTES.md says. Every set of turnouts is tried, on lanes with up to seven squares open.
